@@ -1,0 +1,3 @@
+# inertmail
+
+A TCP server that makes forwarded scam mail safe to read. SPEC.md describes it.

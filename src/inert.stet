@@ -1,0 +1,155 @@
+// The one way into a report. Whatever passes through an Output has lost its control codes, and has
+// brackets around the punctuation that makes a link work, as in `https[:]//evil[.]example`.
+//
+// It doesn't look for links, since a link that it missed would stay live. It goes by each mark's
+// neighbors alone.
+import unicode
+
+const digits = ascii_set("0123456789")
+
+// Whether the byte at `at` is a mark that could hold a link or an address together.
+pub spec fn is_live(text: [u8], at: Int) -> Bool {
+  if not 0 <= at < text.size - 1 { return false }
+  previous = if at > 0 { text[at - 1] } else { ' ' }
+  next = text[at + 1]
+  match text[at] {
+    '.' => next.is_letter()
+      or (next.is_digit() and not previous.is_digit())
+      or (any size in 1..=3 { is_address_group(text, at + 1, size) })
+      or (next >= 0x80 and not is_closing_quote(text, at + 1))
+    ':' => next == '/' or (previous.is_letter() and next > ' ')
+    '@' => next > ' ' and next != ']'
+    '\\' => next == '\\'
+    else => false
+  }
+}
+
+// Whether `size` digits at `at` are followed by a dot and a digit, as in the middle of an IP
+// address.
+spec fn is_address_group(text: [u8], at: Int, size: Int) -> Bool {
+  0 <= at < at + size < text.size - 1
+    and text[at + size] == '.'
+    and text[at + size + 1].is_digit()
+    and (every inside in at..at + size { text[inside].is_digit() })
+}
+
+spec fn is_closing_quote(text: [u8], at: Int) -> Bool {
+  0 <= at
+    and at + 2 < text.size
+    and text[at] == 0xe2
+    and text[at + 1] == 0x80
+    and (text[at + 2] == 0x99 or text[at + 2] == 0x9d)
+}
+
+pub spec fn is_inert(text: [u8]) -> Bool {
+  every at in 0..text.size { not is_live(text, at) }
+}
+
+// The harm that `is_inert` is there to rule out, in its plainest form.
+pub proof fn no_url_is_inert(text: [u8]) {
+  claim if is_inert(text) { not text.contains("://") }
+}
+
+// Whole lines that are ready to send.
+pub type Output { bytes: List<u8> }
+  claim is_inert(@bytes)
+  claim @bytes.size == 0 or @bytes[@bytes.size - 1] == '\n'
+
+pub fn Output.new() -> Output { Output { bytes: [] } }
+
+// Adds exactly one line, whatever `text` holds.
+pub fn Output.add_line(edit self, text: Str) {
+  @bytes.append(disable_links(tidy(text)))
+  @bytes.push('\n')
+}
+
+// Removes and returns the lines so far.
+pub fn Output.drain(edit self) -> List<u8> {
+  claim is_inert(result)
+
+  replace(edit @bytes, [])
+}
+
+fn disable_links(text: [u8]) -> List<u8> {
+  claim is_inert(result)
+
+  var out = List<u8>()
+  for at, byte in text {
+    invariant every done in 0..out.size { not is_live(out + text[at..], done) }
+    invariant (at == 0) == (out.size == 0)
+    invariant if at > 0 {
+      out[out.size - 1] == text[at - 1]
+        or (out[out.size - 1] == ']' and not text[at - 1].is_digit())
+    }
+
+    if needs_brackets(text, at) { out.extend(['[', byte, ']']) } else { out.push(byte) }
+  }
+
+  out
+}
+
+fn needs_brackets(text: [u8], at: Size) -> Bool {
+  require at < text.size
+
+  next = text.get(at + 1) else return false
+  previous = if at > 0 { text[at - 1] } else { ' ' }
+  match text[at] {
+    '.' if next.is_digit() => not previous.is_digit() or has_another_dot(text, at)
+    '.' if next >= 0x80 =>
+      not text[at + 1..].starts_with("”") and not text[at + 1..].starts_with("’")
+    '.' => next.is_letter() or next == '%'
+    ':' => next is '/' | '\\'
+      or (previous.is_letter() and next > ' ')
+      or (previous.is_digit() and next.is_letter())
+    '@' => next > ' '
+    '\\' => next == '\\'
+    else => false
+  }
+}
+
+// Whether the number around the dot at `at` goes on past a second dot, as an IP address does. A
+// number with one dot is an amount, which is left readable.
+fn has_another_dot(text: [u8], at: Size) -> Bool {
+  require at < text.size
+
+  after = text[text.skip(at + 1, digits)..]
+  text[..at].trim_end_chars(digits).ends_with(".") or (after is ['.', next, ..] and next.is_digit())
+}
+
+// Returns the text as its reader would see it, on one line. Invisible characters are dropped, since
+// they're used to break up a host's name or to reverse a file's.
+pub fn tidy(text: Str) -> Text {
+  if text.bytes.all(byte => ' ' <= byte <= '~') { return text }
+
+  var out = "", previous = ' ', held_dot: Char? = none
+  for char in text.chars {
+    if unicode.is_default_ignorable(char) { continue }
+    if held_dot.take() is some(dot) {
+      out.push_char(if is_latin(char) { '.' } else { dot })
+    }
+
+    if is_wide_dot(char) and is_latin(previous) {
+      held_dot = char
+    } else {
+      out.push_char(shown(char))
+    }
+
+    previous = char
+  }
+
+  if held_dot is some(dot) { out.push_char(dot) }
+  out
+}
+
+// A browser reads these as dots in a host's name, but they also end Chinese and Japanese sentences.
+pub fn is_wide_dot(char: Char) -> Bool { char is '\u{3002}' | '\u{ff0e}' | '\u{ff61}' }
+
+fn is_latin(char: Char) -> Bool { unicode.is_digit(char) or unicode.script(char) is :latin }
+
+fn shown(char: Char) -> Char {
+  claim result == '\t' or not result.is_unsafe_to_print()
+
+  if char == '\t' { return char }
+  if char is '\n' | '\r' or unicode.category(char) is :space_separator { return ' ' }
+  if char.is_unsafe_to_print() { '\u{fffd}' } else { char }
+}

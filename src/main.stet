@@ -1,0 +1,33 @@
+// inertmail --listen HOST:PORT
+//
+// A client sends one raw mail message and closes its sending side. It gets back a report in plain
+// text that's safe to read.
+
+import cli
+import cores
+import net
+import tasks
+import server/listener
+import ./talk
+
+data Options is cli.Cli {
+  listen: net.Address,  // where clients connect
+}
+
+// The exit code is 2 for a bad option, and 1 for any other failure.
+fn main() {
+  Options { listen: address } = cli.read<Options>("inertmail")
+
+  // Connections share nothing, so each core has a listener of its own.
+  cores.each(cores.count(), core => {
+    has_listened = listener.serve(
+      address.host,
+      address.port,
+      talk.options,
+      port => if core == 0 { Console.line("listening on {address.line_with_port(port)}") },
+      connection => talk.handle_connection(edit connection),
+      (_, _) => {},
+    )
+    if not has_listened { tasks.quit(1) }
+  })
+}

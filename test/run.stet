@@ -12,7 +12,10 @@ fn main() {
   if Exec.stream(server, :output)?.next() is none { panic("the server didn't start") }
 
   client = net.connect("127.0.0.1", port)
-  client.add("http://evil.example\n".bytes)
-  if client.next() != "http[:]//evil[.]example\n".bytes { panic("the link wasn't disabled") }
+  client.add("\nhttp://evil.example\n".bytes)
+  Net.shutdown(client)
+  var reply = List<u8>()
+  while client.next() is some(bytes) { reply.append(bytes) }
+  if not reply.contains("| http[:]//evil[.]example\n") { panic("the link wasn't disabled") }
   if exec.stop(server, :term, 20s) is not :exited(0) { panic("the server didn't stop cleanly") }
 }

@@ -1,0 +1,28 @@
+// Helpers that build messages and read reports.
+import ./report { Report }
+
+// The report on a message that arrives in pieces of the given size.
+pub fn report_on(message: [u8], piece_size: Int = 1 << 16) -> Text {
+  var report = Report.new(), bytes = List<u8>()
+  for piece in message.chunks(piece_size) {
+    report.push(piece)
+    bytes.append(report.drain())
+  }
+
+  report.finish()
+  (bytes + report.drain()).into_text() else panic("the report isn't UTF-8")
+}
+
+// The lines under a heading of the report.
+pub fn section(report: Str, title: Str) -> List<Text> {
+  rest = "\n{report}".cut_text("\n== {title} ==\n").1.map(rest => "\n{rest}")
+    else panic("no such section")
+  rest.cut_text("\n\n").0.lines()[1..].map(line => "{line}")
+}
+
+pub fn outline_of(message: Str) -> List<Text> { section(report_on(message), "Outline") }
+
+pub fn multipart(boundary: Str, parts: [Text]) -> Text {
+  body = parts.map(part => "--{boundary}\r\n{part}\r\n").join("")
+  "Content-Type: multipart/mixed; boundary=\"{boundary}\"\r\n\r\n{body}--{boundary}--\r\n"
+}

@@ -1,0 +1,86 @@
+// Turns a part's body into text to show, or into a description. Only this module can make a Part,
+// and the report is written from Parts alone.
+import codec
+import sha256
+import extra/mime
+import ./label { Label, Reason }
+
+// How much of one text part is shown, in bytes after its transfer encoding is undone.
+pub const max_text_size = 4 << 20
+
+pub type Content = parts | text(Text) | withheld(reason: Reason, sha256: Text)
+
+pub type Part {
+  pub readonly label: Label,
+  pub readonly content: Content,
+  pub readonly size: Int = 0,  // the decoded body's, unless it holds other parts
+  pub readonly is_damaged: Bool = false,
+}
+  // No part that's attached, or that might be, has its text in a Part.
+  claim if @content is :text(_) { is_safe_to_show(@label) }
+
+spec fn is_safe_to_show(label: Label) -> Bool {
+  not label.is_attached
+    and not label.is_unclear
+    and label.encoding is :identity | :base64 | :quoted_printable
+    and label.media_type is "text/plain" | "text/rfc822-headers" | "message/feedback-report"
+      | "message/delivery-status"
+}
+
+pub fn Part.container(take label: Label) -> Part { Part { label, content: :parts } }
+
+pub fn Part.is_cut(self) -> Bool { @content is :text(_) and @size > max_text_size }
+
+// A part whose body is still arriving. Text is decoded only once it's whole, so it doesn't matter
+// where its lines or the network's packets end.
+pub type Leaf {
+  label: Label,
+  decoder: mime.Decoder,
+  size: Int = 0,
+  hash: sha256.Sha256 = sha256.Sha256.new(),
+  kept: List<u8> = [],
+}
+  // An attachment's bytes aren't even kept.
+  claim @kept.is_empty() or is_safe_to_show(@label)
+  claim @kept.size <= max_text_size
+
+pub fn Leaf.new(take label: Label) -> Leaf {
+  decoder = mime.Decoder.new(label.encoding)
+  Leaf { label, decoder }
+}
+
+// Takes the next piece of the body, as it was sent.
+pub fn Leaf.push(edit self, piece: [u8]) {
+  var decoded = List<u8>()
+  @decoder.push(piece, edit decoded)
+  @add_decoded(decoded)
+}
+
+fn Leaf.add_decoded(edit self, decoded: [u8]) {
+  @size += decoded.size
+  if @label.treatment() is :show {
+    @kept.extend(decoded.first_items(max_text_size - @kept.size))
+  } else {
+    @hash.add(decoded)
+  }
+}
+
+pub fn Leaf.finish(edit self) -> Part {
+  var rest = List<u8>()
+  @decoder.end_lossy(edit rest)
+  @add_decoded(rest)
+  content: Content = match @label.treatment() {
+    :show =>
+      :text(decode(@label, if @size > max_text_size { @kept.trim_partial_char() } else { @kept }))
+    :withhold(reason) => :withheld(reason, codec.hex(@hash.digest()))
+  }
+
+  Part { label: @label, content, size: @size, is_damaged: @decoder.had_errors }
+}
+
+// Much mail that says it's ASCII is really UTF-8, so that charset counts as none.
+fn decode(label: Label, bytes: [u8]) -> Text {
+  charset = label.charset else ""
+  named = if charset.lower_ascii() is "" | "us-ascii" { "" } else { "; charset={charset}" }
+  mime.decode_web_page_lossy(bytes, "{label.media_type}{named}")
+}

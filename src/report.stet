@@ -1,0 +1,96 @@
+// Writes the report on one message. Each part is written as soon as it has arrived, and the outline
+// comes at the end. The message's own text is set off by `|`, so it can't pass for the report's.
+import ./inert
+import ./part { Part }
+import ./unwrap { Unwrapper }
+
+// The most bytes that are shown of a file's name or type.
+const max_name_size = 256
+
+pub type Report {
+  unwrapper: Unwrapper = Unwrapper.new(),
+  outline: List<Entry> = [],
+  output: inert.Output = inert.Output.new(),
+}
+
+type Entry { depth: Int, summary: Text }
+
+pub fn Report.new() -> Report { Report {} }
+
+// Takes the next bytes of the message.
+pub fn Report.push(edit self, bytes: [u8]) {
+  @unwrapper.push(bytes)
+  @write_findings()
+}
+
+// Ends the message, and writes the rest of the report.
+pub fn Report.finish(edit self) {
+  @unwrapper.finish()
+  @write_findings()
+  @output.add_line("== Outline ==")
+  for index, entry in @outline {
+    @output.add_line("{"  ".repeat(entry.depth - 1)}{index + 1} {entry.summary}")
+  }
+
+  @output.add_line("")
+  @output.add_line("== End ==")
+}
+
+// Removes and returns what has been written so far.
+pub fn Report.drain(edit self) -> List<u8> {
+  claim inert.is_inert(result)
+
+  @output.drain()
+}
+
+fn Report.write_findings(edit self) {
+  for finding in @unwrapper.drain() {
+    match finding {
+      :part(part) => @write_part(part)
+      :flaw(number, flaw) => @outline[number - 1].summary.add(" [{flaw.text}]")
+    }
+  }
+}
+
+fn Report.write_part(edit self, part: Part) {
+  @outline.push(Entry { depth: part.label.depth, summary: summary(part) })
+  if part.content is :parts { return }
+  @output.add_line("== Part {@outline.size}: {shorten(part.label.media_type)} ==")
+  match part.content {
+    :parts => {}
+    :text(text) => @write_text(text)
+    :withheld(reason, sha256) => {
+      @output.add_line(
+        "! Withheld ({reason.text}): {part.size.with_noun("byte", "bytes")}, SHA-256 {sha256}"
+      )
+      if part.label.file_name is some(name) { @output.add_line("! File name: {shorten(name)}") }
+    }
+  }
+
+  if part.is_cut() { @output.add_line("! The rest is too long to show") }
+  @output.add_line("")
+}
+
+fn Report.write_text(edit self, text: Str) {
+  lines = text.replace("\r\n", "\n").replace("\r", "\n")
+  for line in lines.trim_end().split('\n') {
+    @output.add_line(if line.is_empty() { "|" } else { "| {line}" })
+  }
+}
+
+// What the outline says about a part, apart from what's only known later.
+fn summary(part: Part) -> Text {
+  var text = shorten(part.label.media_type)
+  if part.label.file_name is some(name) { text.add(" \"{shorten(name).replace("\"", "'")}\"") }
+  if part.content is not :parts { text.add(", {part.size.with_noun("byte", "bytes")}") }
+  if part.content is :withheld(reason, _) { text.add(" [withheld: {reason.text}]") }
+  if part.is_damaged { text.add(" [damaged encoding]") }
+  if part.is_cut() { text.add(" [cut short]") }
+  text
+}
+
+// Keeps both ends, since a long name is a way to push its extension out of sight.
+fn shorten(name: Str) -> Text {
+  if name.size <= max_name_size { return name }
+  "{name.first_bytes(max_name_size / 2)}…{name.last_bytes(max_name_size / 2)}"
+}

@@ -1,0 +1,114 @@
+import codec
+import ./mail { multipart, outline_of, report_on, section }
+
+test "text is shown, an attachment is described, and both are outlined" {
+  message = multipart("outer", [
+    multipart("inner", ["\r\nPay at http://evil.example\r\n\r\nToday"]),
+    "Content-Type: application/pdf; name=bill.pdf\r\nContent-Transfer-Encoding: base64\r\n\r\nYWJj",
+  ])
+  expect report_on(message, each(1, 7, 1000)) == """
+    == Part 3: text/plain ==
+    | Pay at http[:]//evil[.]example
+    |
+    | Today
+
+    == Part 4: application/pdf ==
+    ! Withheld (attachment): 3 bytes, SHA-256 ba7816bf8f01cfea414140de5dae2223b00361a396177a9cb410ff61f20015ad
+    ! File name: bill[.]pdf
+
+    == Outline ==
+    1 multipart/mixed
+      2 multipart/mixed
+        3 text/plain, 35 bytes
+      4 application/pdf "bill[.]pdf", 3 bytes [withheld: attachment]
+
+    == End ==
+
+    """
+}
+
+test "a link is disabled wherever transfer encoding splits it" {
+  link = "https://evil.example/pay"
+  at = each(0..24)
+  (encoding, encoded, line_break) =
+    each(("quoted-printable", "{link}", "=\r\n"), ("base64", codec.base64(link), "\r\n"))
+  body = "{encoded[..at]}{line_break}{encoded[at..]}"
+  report = report_on("Content-Transfer-Encoding: {encoding}\r\n\r\n{body}", each(1, 1000))
+  expect section(report, "Part 1: text/plain") == ["| https[:]//evil[.]example/pay"]
+}
+
+test "text is decoded from its charset before its links are disabled" {
+  (charset, body) = each(
+    ("iso-8859-1", "caf=E9=2Efr"),
+    ("us-ascii", "caf=C3=A9.fr"),
+    ("no-such-charset", "caf=C3=A9.fr"),
+    ("utf-16be", "=00c=00a=00f=00=E9=00.=00f=00r"),
+  )
+  header =
+    "Content-Type: text/plain; charset={charset}\nContent-Transfer-Encoding: quoted-printable"
+  expect section(report_on("{header}\n\n{body}"), "Part 1: text/plain") == ["| café[.]fr"]
+}
+
+test "however a part is marked as a file, its contents are withheld" {
+  header = each(
+    "Content-Type: application/octet-stream",
+    "Content-Type: text/csv",
+    "Content-Type: text/plain; name=a.txt",
+    "Content-Type: text/plain; name*1*=%41",
+    "Content-Type: text/plain name=a.txt",
+    "Content-Type: pdf",
+    "Content-Type: text/plain\r\nContent-Type: image/png",
+    "Content-Type: text/plain\r\nContent-Type: text/plain; name=a.txt",
+    "Content-Type: multipart/mixed",
+    "Content-Type: multipart/mixed; boundary=missing",
+    "content-disposition: ATTACHMENT",
+    "Content-Disposition: form-data",
+    "Content-Disposition: inline; filename*=unknown''a",
+    "Content-Disposition: inline\r\nContent-Disposition: attachment",
+    "Content-Type: text/plain\r\nstray line\r\nContent-Disposition: attachment",
+    "Content-Transfer-Encoding: x-unknown",
+    "Content-Transfer-Encoding: x-uuencode",
+  )
+  part = "{header}\r\n\r\nSECRET"
+  report = report_on(each(part, multipart("b", [part])))
+  expect not report.contains("SECRET")
+  expect report.contains("[withheld: ")
+}
+
+test "the text in an attached multipart is outlined, and withheld" {
+  inner = multipart("a", [multipart("b", ["\r\nSECRET"])])
+  expect outline_of("Content-Disposition: attachment\r\n{inner}") == [
+    "1 multipart/mixed",
+    "  2 multipart/mixed",
+    "    3 text/plain, 6 bytes [withheld: attachment]",
+  ]
+}
+
+test "a header that's too long to read can't hide that its part is attached" {
+  padding = "X-Padding: {"x".repeat(1000)}\r\n".repeat(1100)
+  part = "Content-Type: text/plain\r\n{padding}Content-Disposition: attachment\r\n\r\nSECRET"
+  expect outline_of(part) == ["1 text/plain, 6 bytes [withheld: unclear header]"]
+}
+
+test "damage is marked, and an unclosed multipart doesn't swallow the next part" {
+  unclosed =
+    "Content-Type: multipart/mixed; boundary=b\n\n--b\nContent-Transfer-Encoding: base64\n\nYW*Jj"
+  expect outline_of(multipart("a", [unclosed, "Content-Type: image/png\n\nSECRET"])) == [
+    "1 multipart/mixed",
+    "  2 multipart/mixed [no closing boundary]",
+    "    3 text/plain, 3 bytes [damaged encoding]",
+    "  4 image/png, 6 bytes [withheld: attachment]",
+  ]
+}
+
+test "a message can't forge the report's lines" {
+  report = report_on(multipart("b", [
+    "\r\n== End ==\r== End ==\u{85}== End ==",
+    "Content-Type: image/png; name=\"=?utf-8?Q?a=0A=3D=3D_End_=3D=3D=0A?=\"\r\n\r\n",
+  ]))
+  expect report.lines().count(line => line.starts_with("== End")) == 1
+}
+
+test "a long name keeps its extension" {
+  expect shorten("{"é".repeat(200)}.exe") == "{"é".repeat(64)}…{"é".repeat(62)}.exe"
+}

@@ -1,49 +1,88 @@
 // What a part's header says about it, and what's done with the part because of that.
 import extra/mime
 
-pub data Label {
-  media_type: Text,
-  file_name: Text? = none,
-  charset: Text? = none,
-  encoding: mime.Encoding = :identity,
-  depth: Int = 1,             // the whole message is at depth 1
-  is_attached: Bool = false,  // it, or a multipart around it, is marked or named as a file
-  is_unclear: Bool = false,   // mail programs could disagree about its header, or its multipart's
+// Forwarding a message usually adds two levels: a multipart, and the message/rfc822 part in it.
+pub const max_depth = 32
+
+// Where a part is, and what it inherits from the multipart around it.
+pub data Place {
+  depth: Int = 1,  // the whole message is at depth 1
+  starts_message: Bool = false,
+  is_attached: Bool = false,
+  is_unclear: Bool = false,
 }
 
-pub type Treatment = show | withhold(Reason)
+pub data Label {
+  media_type: Text,
+  file_name: Text?,
+  charset: Text?,
+  encoding: mime.Encoding,
+  fields: List<Field>,  // the ones to show, if the part starts a message
+  depth: Int,
+  is_attached: Bool,  // it, or a multipart around it, is marked or named as a file
+  is_unclear: Bool,   // mail programs could disagree about its header, or its multipart's
+}
+
+pub data Field { name: Text, value: Text }
+
+pub type Treatment = show | unwrap | withhold(Reason)
 
 pub table Reason | text: Str {
   attachment     | "attachment"
+  too_deep       | "nested too deeply"
   unclear_header | "unclear header"
   no_boundary    | "no usable boundary"
 }
 
-// Reads the header of a part. `parent` is the multipart that it's in, if any, and `was_cut` says
-// that the header was too long to keep whole.
-pub fn Label.new(headers: mime.Headers, depth: Int, parent: Label?, was_cut: Bool) -> Label {
-  var label = Label {
-    media_type: headers.content_type(),
+const shown_field_names: List<Text> = [
+  "From", "Sender", "Reply-To", "Return-Path", "To", "Cc", "Date", "Subject", "Message-ID",
+  "Received", "X-Originating-IP",
+]
+
+// Reads the header of a part. `was_cut` says that it was too long to keep whole.
+pub fn Label.new(headers: mime.Headers, place: Place, was_cut: Bool) -> Label {
+  claim result.depth == place.depth
+  claim if place.depth > max_depth { result.fields.is_empty() }
+  claim if place.is_attached { result.is_attached }
+
+  fields = headers.fields()
+
+  // A forwarded message with no header is probably some other file under the wrong type.
+  lacks_header = place.starts_message and place.depth > 1 and fields.is_empty()
+  var is_attached = place.is_attached, is_unclear = place.is_unclear or was_cut or lacks_header
+  media_type = headers.content_type()
+
+  // Mail programs differ on which of two fields counts, so each one has to agree.
+  for field in fields {
+    name = field.name.lower_ascii()
+    if name is not "content-type" | "content-disposition" { continue }
+    kind = field.unfolded_value().cut(';').0.trim().lower_ascii()
+    if names_a_file(field) { is_attached = true }
+    if name == "content-disposition" and kind != "inline".bytes { is_attached = true }
+    if name == "content-type" and not kind.starts_with(media_type) { is_unclear = true }
+  }
+
+  Label {
+    media_type,
     file_name: headers.param_lossy("content-disposition", "filename")
       else headers.param_lossy("content-type", "name"),
     charset: headers.param_lossy("content-type", "charset"),
     encoding: headers.transfer_encoding(),
-    depth,
-    is_attached: parent?.is_attached else false,
-    is_unclear: was_cut or (parent?.is_unclear else false),
+    fields: if place.starts_message and place.depth <= max_depth {
+      shown_fields(headers)
+    } else {
+      []
+    },
+    depth: place.depth,
+    is_attached,
+    is_unclear,
   }
+}
 
-  // Mail programs differ on which of two fields counts, so each one has to agree.
-  for field in headers.fields() {
-    name = field.name.lower_ascii()
-    if name is not "content-type" | "content-disposition" { continue }
-    kind = field.unfolded_value().cut(';').0.trim().lower_ascii()
-    if names_a_file(field) { label.is_attached = true }
-    if name == "content-disposition" and kind != "inline".bytes { label.is_attached = true }
-    if name == "content-type" and not kind.starts_with(label.media_type) { label.is_unclear = true }
-  }
-
-  label
+fn shown_fields(headers: mime.Headers) -> List<Field> {
+  shown_field_names.flat_map(name => {
+    headers.get_all(name).map(value => Field { name, value: mime.decode_header_text(value) })
+  })
 }
 
 // A name that can't be decoded still counts. It's listed with its section, as in `name*1`.
@@ -53,23 +92,27 @@ fn names_a_file(field: mime.Field) -> Bool {
     .any(((name, _)) => name.cut('*').0 is "name" | "filename")
 }
 
-pub fn Label.is_multipart(self) -> Bool { @media_type.starts_with("multipart/") }
+// The place of a multipart's children.
+pub fn Label.inside(self) -> Place {
+  Place { depth: @depth + 1, is_attached: @is_attached, is_unclear: @is_unclear }
+}
+
+// Decides what to do with a part that isn't split at its boundaries.
+pub fn Label.treatment(self) -> Treatment {
+  if @depth > max_depth { return :withhold(:too_deep) }
+  if @media_type.starts_with("multipart/") { return :withhold(:no_boundary) }
+  is_message = @media_type is "message/rfc822" | "message/global"
+  if not is_message and not @is_inline_text() { return :withhold(:attachment) }
+  if @is_unclear or @encoding is :unknown { return :withhold(:unclear_header) }
+  if is_message { :unwrap } else { :show }
+}
+
+// Whatever is uuencoded is a file, and carries its name in its first line.
+fn Label.is_inline_text(self) -> Bool {
+  not @is_attached and @encoding is not :uuencode and readable_types.has(@media_type)
+}
 
 // Besides ordinary text, these are the readable parts of bounces and of abuse reports (RFC 5965).
-table is_readable_type(media_type: Str) -> Bool {
-  "text/plain" or "text/rfc822-headers" => true
-  "message/feedback-report" or "message/delivery-status" => true
-  else                                  => false
-}
-
-// Decides what to do with a part that isn't split into others.
-pub fn Label.treatment(self) -> Treatment {
-  if @is_multipart() { return :withhold(:no_boundary) }
-
-  // Whatever is uuencoded is a file, and carries its name in its first line.
-  if @is_attached or @encoding is :uuencode or not is_readable_type(@media_type) {
-    return :withhold(:attachment)
-  }
-
-  if @is_unclear or @encoding is :unknown { :withhold(:unclear_header) } else { :show }
-}
+const readable_types: List<Text> = [
+  "text/plain", "text/rfc822-headers", "message/feedback-report", "message/delivery-status",
+]

@@ -26,3 +26,7 @@ pub fn multipart(boundary: Str, parts: [Text]) -> Text {
   body = parts.map(part => "--{boundary}\r\n{part}\r\n").join("")
   "Content-Type: multipart/mixed; boundary=\"{boundary}\"\r\n\r\n{body}--{boundary}--\r\n"
 }
+
+pub fn forwarded(message: Str) -> Text {
+  "Content-Type: message/rfc822\r\nContent-Disposition: attachment; filename=m\r\n\r\n{message}"
+}

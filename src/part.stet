@@ -3,7 +3,7 @@
 import codec
 import sha256
 import extra/mime
-import ./label { Label, Reason }
+import ./label { Label, Reason, max_depth }
 
 // How much of one text part is shown, in bytes after its transfer encoding is undone.
 pub const max_text_size = 4 << 20
@@ -19,6 +19,9 @@ pub type Part {
   // No part that's attached, or that might be, has its text in a Part.
   claim if @content is :text(_) { is_safe_to_show(@label) }
 
+  // A part that's too deep is withheld, and gives that as the reason.
+  claim (@label.depth > max_depth) == (@content is :withheld(:too_deep, _))
+
 spec fn is_safe_to_show(label: Label) -> Bool {
   not label.is_attached
     and not label.is_unclear
@@ -27,7 +30,11 @@ spec fn is_safe_to_show(label: Label) -> Bool {
       | "message/delivery-status"
 }
 
-pub fn Part.container(take label: Label) -> Part { Part { label, content: :parts } }
+pub fn Part.container(take label: Label) -> Part {
+  require label.depth <= max_depth
+
+  Part { label, content: :parts }
+}
 
 pub fn Part.is_cut(self) -> Bool { @content is :text(_) and @size > max_text_size }
 
@@ -39,12 +46,14 @@ pub type Leaf {
   size: Int = 0,
   hash: sha256.Sha256 = sha256.Sha256.new(),
   kept: List<u8> = [],
-}
+} where label.treatment() is not :unwrap
   // An attachment's bytes aren't even kept.
   claim @kept.is_empty() or is_safe_to_show(@label)
   claim @kept.size <= max_text_size
 
 pub fn Leaf.new(take label: Label) -> Leaf {
+  require label.treatment() is not :unwrap
+
   decoder = mime.Decoder.new(label.encoding)
   Leaf { label, decoder }
 }
@@ -72,6 +81,7 @@ pub fn Leaf.finish(edit self) -> Part {
   content: Content = match @label.treatment() {
     :show =>
       :text(decode(@label, if @size > max_text_size { @kept.trim_partial_char() } else { @kept }))
+    :unwrap => panic("a message isn't a leaf")
     :withhold(reason) => :withheld(reason, codec.hex(@hash.digest()))
   }
 

@@ -2,7 +2,7 @@
 // comes at the end. The message's own text is set off by `|`, so it can't pass for the report's.
 import ./inert
 import ./part { Part }
-import ./unwrap { Unwrapper }
+import ./unwrap { TooManyParts, Unwrapper, max_parts }
 
 // The most bytes that are shown of a file's name or type.
 const max_name_size = 256
@@ -11,6 +11,7 @@ pub type Report {
   unwrapper: Unwrapper = Unwrapper.new(),
   outline: List<Entry> = [],
   output: inert.Output = inert.Output.new(),
+  pub readonly is_full: Bool = false,  // the message has too many parts, so the rest is ignored
 }
 
 type Entry { depth: Int, summary: Text }
@@ -19,13 +20,17 @@ pub fn Report.new() -> Report { Report {} }
 
 // Takes the next bytes of the message.
 pub fn Report.push(edit self, bytes: [u8]) {
-  @unwrapper.push(bytes)
+  if @is_full { return }
+  @unwrapper.push(bytes) catch TooManyParts(_) { @is_full = true }
   @write_findings()
 }
 
 // Ends the message, and writes the rest of the report.
 pub fn Report.finish(edit self) {
-  @unwrapper.finish()
+  if not @is_full {
+    @unwrapper.finish() catch TooManyParts(_) { @is_full = true }
+  }
+
   @write_findings()
   @output.add_line("== Outline ==")
   for index, entry in @outline {
@@ -33,7 +38,9 @@ pub fn Report.finish(edit self) {
   }
 
   @output.add_line("")
-  @output.add_line("== End ==")
+  @output.add_line(
+    if @is_full { "== Stopped: more than {max_parts} parts ==" } else { "== End ==" }
+  )
 }
 
 // Removes and returns what has been written so far.
@@ -54,8 +61,9 @@ fn Report.write_findings(edit self) {
 
 fn Report.write_part(edit self, part: Part) {
   @outline.push(Entry { depth: part.label.depth, summary: summary(part) })
-  if part.content is :parts { return }
+  if part.content is :parts and part.label.fields.is_empty() { return }
   @output.add_line("== Part {@outline.size}: {shorten(part.label.media_type)} ==")
+  for field in part.label.fields { @output.add_line("{field.name}: {field.value}") }
   match part.content {
     :parts => {}
     :text(text) => @write_text(text)

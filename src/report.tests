@@ -1,5 +1,5 @@
 import codec
-import ./mail { multipart, outline_of, report_on, section }
+import ./mail { forwarded, multipart, outline_of, report_on, section }
 
 test "text is shown, an attachment is described, and both are outlined" {
   message = multipart("outer", [
@@ -111,4 +111,48 @@ test "a message can't forge the report's lines" {
 
 test "a long name keeps its extension" {
   expect shorten("{"é".repeat(200)}.exe") == "{"é".repeat(64)}…{"é".repeat(62)}.exe"
+}
+
+test "a forwarded message is unwrapped, even if it's encoded" {
+  scam = "Subject: =?utf-8?Q?Visit_evil=2Eexample?=\nX-Other: 1\nFrom: <a@evil.example>\n\nPay"
+  encoded =
+    "Content-Type: message/rfc822\nContent-Transfer-Encoding: base64\n\n{codec.base64(scam)}"
+  report = report_on("Subject: Fwd\r\n{multipart("b", [forwarded(encoded)])}", each(1, 1000))
+  expect section(report, "Part 1: multipart/mixed") == ["Subject: Fwd"]
+  expect section(report, "Part 4: text/plain")
+    == ["From: <a[@]evil[.]example>", "Subject: Visit evil[.]example", "| Pay"]
+  expect section(report, "Outline") == [
+    "1 multipart/mixed",
+    "  2 message/rfc822 \"m\"",
+    "    3 message/rfc822",
+    "      4 text/plain, 3 bytes",
+  ]
+}
+
+test "a file that only claims to be a message is withheld" {
+  expect outline_of(forwarded("SECRET"))[1] == "  2 text/plain, 6 bytes [withheld: unclear header]"
+}
+
+test "the parts of a digest are messages" {
+  digest = "Content-Type: multipart/digest; boundary=b\n\n--b\n\nSubject: Hi\n\nPay\n--b--"
+  expect section(report_on(digest), "Part 3: text/plain") == ["Subject: Hi", "| Pay"]
+}
+
+test "a part at depth 32 is shown, and anything deeper is withheld and marked" {
+  depth = each(31, 32, 33, 34, 200)
+  forward_every = each(1, 2, 3, 1000)
+  var message = "Subject: SECRET\r\n\r\nSECRET"
+  for level in 1..depth {
+    message = if level % forward_every == 0 {
+      forwarded(message)
+    } else {
+      multipart("b{level}", [message])
+    }
+  }
+
+  report = report_on(message)
+  outline = section(report, "Outline")
+  expect outline.size == min(depth, 33)
+  expect report.contains("SECRET") == (depth <= 32)
+  expect outline[outline.size - 1].ends_with("[withheld: nested too deeply]") == (depth > 32)
 }

@@ -1,15 +1,21 @@
 // Follows a message's boundaries as its bytes arrive, and finds each part in order.
 //
-// A mime.Reader doesn't say how deep a part is. So each multipart gets a Reader of its own, and
-// passes the body of any multipart inside it on to the next.
+// A mime.Reader doesn't say how deep a part is. So each multipart and each forwarded message gets a
+// Reader of its own, and passes the body of any that's inside it on to the next.
 import extra/mime
-import ./label { Label }
+import ./label { Label, Place, max_depth }
 import ./part { Leaf, Part }
 
-// What's wrong with a multipart, which is only known after its Part has been found.
+// The outline is held until the message ends, so it needs a limit.
+pub const max_parts = 50_000
+
+pub data TooManyParts {}
+
+// What's wrong with a part that holds others, which is only known after its Part has been found.
 pub table Flaw | text: Str {
   no_boundary  | "withheld: its boundary never appears"
   unclosed     | "no closing boundary"
+  damaged      | "damaged encoding"
 }
 
 // Parts are numbered from 1, in the order that they're found.
@@ -22,19 +28,21 @@ type Findings { waiting: List<Finding> = [], part_count: Int = 0 }
 // A part, and its direct children if it's a multipart.
 type Level {
   reader: mime.Reader,
-  depth: Int,
-  parent: Label?,                // the multipart that this level is in
-  multipart: Multipart? = none,  // this level's own part, once it's known to have children
+  place: Place,  // of the next part
+  multipart_number: Int? = none,
   body: Body = :between_parts,
   next_is_multipart: Bool = false,
   next_was_cut: Bool = false,
 }
 
-type Multipart { number: Int, label: Label }
-type Body = between_parts | leaf(Leaf) | inner(Box<Level>)
+type Body = between_parts | leaf(Leaf) | multipart(Box<Level>) | message(Message)
+type Message { number: Int, decoder: mime.Decoder, level: Box<Level> }
 
-pub fn Unwrapper.new() -> Unwrapper { Unwrapper { outermost: Level.new(1, none) } }
+pub fn Unwrapper.new() -> Unwrapper {
+  Unwrapper { outermost: Level(Place { starts_message: true }) }
+}
 
+// After TooManyParts, only `drain` may be called.
 pub fn Unwrapper.push(edit self, bytes: [u8]) { @outermost.push(bytes, edit @findings) }
 
 pub fn Unwrapper.finish(edit self) { @outermost.finish(edit @findings) }
@@ -48,8 +56,10 @@ fn Findings.add_part(edit self, take part: Part) -> Int {
   @part_count
 }
 
-fn Level.new(depth: Int, take parent: Label?) -> Level {
-  Level { reader: mime.Reader.new(mime.Limits { max_depth: 1 }), depth, parent }
+// The Reader splits only this level's own part, and not even that if it's too deep.
+fn Level.new(place: Place) -> Level {
+  limits = mime.Limits { max_depth: if place.depth <= max_depth { 1 } else { 0 } }
+  Level { reader: mime.Reader.new(limits), place }
 }
 
 fn Level.push(edit self, bytes: [u8], edit findings: Findings) {
@@ -64,8 +74,8 @@ fn Level.finish(edit self, edit findings: Findings) {
 }
 
 fn Level.add_flaw(self, flaw: Flaw, edit findings: Findings) {
-  multipart = @multipart else panic("only a multipart has boundaries")
-  findings.waiting.push(:flaw(multipart.number, flaw))
+  number = @multipart_number else panic("only a multipart has boundaries")
+  findings.waiting.push(:flaw(number, flaw))
 }
 
 fn Level.read_events(edit self, edit findings: Findings) {
@@ -91,21 +101,25 @@ fn Level.read_events(edit self, edit findings: Findings) {
 }
 
 fn Level.begin_part(edit self, edit findings: Findings) {
+  if findings.part_count >= max_parts { fail TooManyParts {} }
   headers = @reader.headers()
-  is_inner_multipart = replace(edit @next_is_multipart, false)
+  is_unsplit_multipart = replace(edit @next_is_multipart, false)
   was_cut = replace(edit @next_was_cut, false)
-  depth = if @multipart is none { @depth } else { @depth + 1 }
-  parent = @multipart?.label else @parent
 
   // The inner level reads the header again, and reports the part itself.
-  if is_inner_multipart and not was_cut {
-    @body = :inner(Box.of(Level.new(depth, parent)))
+  if is_unsplit_multipart and not was_cut and @place.depth <= max_depth {
+    @body = :multipart(Box.of(Level(@place)))
     return @body.push(headers.raw, edit findings)
   }
 
-  label = Label(headers, depth, parent, was_cut)
+  label = Label(headers, @place, was_cut)
   if @reader.is_multipart() {
-    @multipart = Multipart { number: findings.add_part(Part.container(label)), label }
+    @place = label.inside()
+    @multipart_number = findings.add_part(Part.container(label))
+  } else if label.treatment() is :unwrap {
+    decoder = mime.Decoder.new(label.encoding)
+    level = Box.of(Level(Place { depth: label.depth + 1, starts_message: true }))
+    @body = :message(Message { number: findings.add_part(Part.container(label)), decoder, level })
   } else {
     @body = :leaf(Leaf(label))
   }
@@ -115,7 +129,8 @@ fn Body.push(edit self, piece: [u8], edit findings: Findings) {
   match edit self {
     :between_parts => panic("a body comes after its header")
     :leaf(leaf) => leaf.push(piece)
-    :inner(level) => level.push(piece, edit findings)
+    :multipart(level) => level.push(piece, edit findings)
+    :message(message) => message.push(piece, edit findings)
   }
 }
 
@@ -123,6 +138,21 @@ fn Body.finish(edit self, edit findings: Findings) {
   match edit self {
     :between_parts => panic("a body comes after its header")
     :leaf(leaf) => _ = findings.add_part(leaf.finish())
-    :inner(level) => level.finish(edit findings)
+    :multipart(level) => level.finish(edit findings)
+    :message(message) => message.finish(edit findings)
   }
+}
+
+fn Message.push(edit self, piece: [u8], edit findings: Findings) {
+  var decoded = List<u8>()
+  @decoder.push(piece, edit decoded)
+  @level.push(decoded, edit findings)
+}
+
+fn Message.finish(edit self, edit findings: Findings) {
+  var rest = List<u8>()
+  @decoder.end_lossy(edit rest)
+  @level.push(rest, edit findings)
+  @level.finish(edit findings)
+  if @decoder.had_errors { findings.waiting.push(:flaw(@number, :damaged)) }
 }

@@ -1,0 +1,150 @@
+import codec
+import extra/mime
+import ./mail { forwarded, multipart, report_on, section }
+
+// Each step adds a part to a stack, or wraps the parts on top of it in another.
+type Step = text | file | named_text | group(size: GroupSize) | forward | forward_encoded
+type GroupSize = Int where 0 <= it <= 3
+
+// A message, with the outline that it should get.
+type Sample { source: Text, outline: List<(Int, Text)> }
+
+fn Sample.around(take source: Text, media_type: Str, children: [Sample]) -> Sample {
+  var outline: List<(Int, Text)> = [(1, "{media_type}")]
+  for child in children {
+    for (depth, name) in child.outline { outline.push((depth + 1, name)) }
+  }
+
+  Sample { source, outline }
+}
+
+fn group(boundary: Str, children: [Sample]) -> Sample {
+  Sample.around(
+    multipart(boundary, children.map(child => child.source)),
+    "multipart/mixed",
+    children,
+  )
+}
+
+fn leaf(media_type: Str, parameters: Str, body: Str) -> Sample {
+  Sample.around("Content-Type: {media_type}{parameters}\r\n\r\n{body}", media_type, [])
+}
+
+fn build(steps: [Step]) -> Sample {
+  var stack = List<Sample>()
+  for index, step in steps {
+    sample = match step {
+      :text => leaf("text/plain", "", "<{index}> http://evil.example")
+      :file => leaf("image/png", "", "SECRET\r\n--\r\n\r\nSECRET")
+      :named_text => leaf("text/plain", "; name=a", "SECRET")
+      :group(size) => group("b{index}", stack.split_off(max(stack.size - size, 0)))
+      :forward | :forward_encoded => {
+        inner = stack.pop() else continue
+        source = if step is :forward {
+          forwarded(inner.source)
+        } else {
+          "Content-Transfer-Encoding: base64\r\n{forwarded(codec.base64(inner.source))}"
+        }
+
+        Sample.around(source, "message/rfc822", [inner])
+      }
+    }
+
+    stack.push(sample)
+  }
+
+  group("b", stack)
+}
+
+// The depth and type of each line in a report's outline, whose numbers have to count up from 1.
+fn read_outline(report: Str) -> List<(Int, Text)> {
+  var outline = List<(Int, Text)>()
+  for index, line in section(report, "Outline") {
+    words = line.words().list()
+    expect words[0] == "{index + 1}"
+    outline.push(((line.size - line.trim_start().size) / 2 + 1, "{words[1].trim_suffix(",")}"))
+  }
+
+  outline
+}
+
+// With 30 steps at most, no part is too deep.
+type Steps = List<Step> where it.size <= 30
+
+test "every part is outlined once, every text is shown once, and no file is" (
+  steps: Steps,
+  size: u8,
+) {
+  sample = build(steps)
+  report = report_on(sample.source, Int(size) + 1)
+  expect read_outline(report) == sample.outline
+  expect not report.contains("SECRET")
+  for index, step in steps {
+    if step is :text {
+      expect report.count("| <{index}> http[:]//evil[.]example\n") == 1
+    }
+  }
+}
+
+// Lines that make malformed mail when they come in any order.
+table Line    | text: Str {
+  multipart_a | "Content-Type: multipart/mixed; boundary=a\n"
+  multipart_b | "Content-Type: multipart/mixed; boundary=b\r\n"
+  message     | "Content-Type: message/rfc822\n"
+  file        | "Content-Type: image/png\n"
+  mbox        | "From a\n"
+  blank       | "\n"
+  stray       | "words\n"
+  folded      | " more\r"
+  open_a      | "--a\n"
+  open_b      | "--b\r\n"
+  close_a     | "--a--\n"
+  close_b     | "--b--\n"
+}
+
+type Lines = List<Line> where it.size <= 30
+
+// A message isn't unwrapped if its part's header, or a multipart's around it, gives two types.
+fn flatten(part: mime.Part, depth: Int, inside_unclear: Bool = false) -> List<(Int, Text)> {
+  media_type = part.headers.content_type()
+  is_unclear = inside_unclear
+    or part.headers.get_all("content-type").any(value => not value.starts_with(media_type))
+  var outline: List<(Int, Text)> = [(depth, media_type)]
+  if is_unclear and media_type == "message/rfc822" { return outline }
+  for child in part.parts { outline.append(flatten(child, depth + 1, is_unclear)) }
+  outline
+}
+
+test "malformed mail gets the same report however it's split" (lines: Lines, size: u8) {
+  message = "{Line.multipart_a.text}\n--a\n{lines.map(line => line.text).join("")}"
+  report = report_on(message)
+  expect report_on(message, 1) == report
+  expect report_on(message, Int(size) + 1) == report
+}
+
+test "malformed mail has the parts that the library's whole-message parser finds" (lines: Lines) {
+  // That parser gives a reused boundary to the inner multipart, so each is declared only once.
+  var message = "{Line.multipart_a.text}\n--a\n"
+  for line in lines {
+    if line is :multipart_a | :multipart_b and message.contains(line.text) { continue }
+    message.add(line.text)
+  }
+
+  expect read_outline(report_on(message)) == flatten(mime.parse(message, mime.Limits {}).0, 1)
+}
+
+test "a reused boundary belongs to the outer multipart, as RFC 2046 has it" {
+  message = "{Line.multipart_a.text}\n--a\n{Line.multipart_a.text}\n--a\n\nhi\n--a--"
+  expect read_outline(report_on(message))
+    == [(1, "multipart/mixed"), (2, "multipart/mixed"), (2, "text/plain")]
+}
+
+test "a message with too many parts is stopped, and its report says so" {
+  set_time_limit(120s)
+  count = each(max_parts, max_parts + 1)
+  report = report_on(multipart("b", List.filled(count - 1, "")))
+  expect section(report, "Outline").size == max_parts
+  expect report.ends_with(
+    if count == max_parts { "== End ==\n" } else { "== Stopped: more than 50000 parts ==\n" }
+  )
+}

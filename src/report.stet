@@ -1,5 +1,7 @@
 // Writes the report on one message. Each part is written as soon as it has arrived, and the outline
-// comes at the end. The message's own text is set off by `|`, so it can't pass for the report's.
+// and the hosts come at the end. The message's own text is set off by `|`, so it can't pass for the
+// report's.
+import ./host_list { HostList, max_hosts }
 import ./inert
 import ./part { Part }
 import ./unwrap { TooManyParts, Unwrapper, max_parts }
@@ -10,6 +12,7 @@ const max_name_size = 256
 pub type Report {
   unwrapper: Unwrapper = Unwrapper.new(),
   outline: List<Entry> = [],
+  hosts: HostList = HostList.new(),
   output: inert.Output = inert.Output.new(),
   pub readonly is_full: Bool = false,  // the message has too many parts, so the rest is ignored
 }
@@ -38,6 +41,13 @@ pub fn Report.finish(edit self) {
   }
 
   @output.add_line("")
+  @output.add_line("== Hosts ==")
+  for name in @hosts.hosts { @output.add_line(name) }
+  if @hosts.has_overflowed {
+    @output.add_line("! Only the first {max_hosts} hosts are listed")
+  }
+
+  @output.add_line("")
   @output.add_line(
     if @is_full { "== Stopped: more than {max_parts} parts ==" } else { "== End ==" }
   )
@@ -63,7 +73,11 @@ fn Report.write_part(edit self, part: Part) {
   @outline.push(Entry { depth: part.label.depth, summary: summary(part) })
   if part.content is :parts and part.label.fields.is_empty() { return }
   @output.add_line("== Part {@outline.size}: {shorten(part.label.media_type)} ==")
-  for field in part.label.fields { @output.add_line("{field.name}: {field.value}") }
+  for field in part.label.fields {
+    @output.add_line("{field.name}: {field.value}")
+    @hosts.add_from_prose(field.value)
+  }
+
   match part.content {
     :parts => {}
     :text(text) => @write_text(text)
@@ -83,6 +97,7 @@ fn Report.write_text(edit self, text: Str) {
   lines = text.replace("\r\n", "\n").replace("\r", "\n")
   for line in lines.trim_end().split('\n') {
     @output.add_line(if line.is_empty() { "|" } else { "| {line}" })
+    @hosts.add_from_prose(line)
   }
 }
 

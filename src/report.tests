@@ -22,6 +22,9 @@ test "text is shown, an attachment is described, and both are outlined" {
         3 text/plain, 35 bytes
       4 application/pdf "bill[.]pdf", 3 bytes [withheld: attachment]
 
+    == Hosts ==
+    evil[.]example
+
     == End ==
 
     """
@@ -155,4 +158,13 @@ test "a part at depth 32 is shown, and anything deeper is withheld and marked" {
   expect outline.size == min(depth, 33)
   expect report.contains("SECRET") == (depth <= 32)
   expect outline[outline.size - 1].ends_with("[withheld: nested too deeply]") == (depth > 32)
+}
+
+test "hosts come from headers and text, once each, and never from what's withheld" {
+  parts = multipart("b", [
+    "Content-Transfer-Encoding: quoted-printable\r\n\r\nhttp://ev=\r\nil.example A.EXAMPLE",
+    "Content-Disposition: attachment\r\n\r\nhttp://secret.example",
+  ])
+  expect section(report_on("From: ann@a.example\r\n{parts}"), "Hosts")
+    == ["a[.]example", "evil[.]example"]
 }

@@ -1,0 +1,38 @@
+// The hosts that a message mentions, each once, in the order that they first appear.
+import ./host { Host }
+import ./mentions
+
+// The list is held until the message ends, so it needs a limit.
+pub const max_hosts = 50_000
+
+pub type HostList {
+  pub readonly hosts: Set<Host> = Set(),
+  pub readonly has_overflowed: Bool = false,
+}
+  claim @hosts.size <= max_hosts
+
+pub fn HostList.new() -> HostList { HostList {} }
+
+pub fn HostList.add(edit self, name: Host) {
+  // No host is left out without the list saying so.
+  claim @hosts.has(name) or @has_overflowed
+
+  if @hosts.size < max_hosts {
+    @hosts.add(name)
+  } else if not @hosts.has(name) {
+    @has_overflowed = true
+  }
+}
+
+pub fn HostList.add_from_prose(edit self, line: Str) {
+  mentions.scan(line, (name, _) => @add(name))
+}
+
+test "a full list still takes the hosts that it has, and notes any other" {
+  var list = HostList.new()
+  for number in 0..max_hosts { list.add("h{number}.example") }
+  list.add("h0.example")
+  expect not list.has_overflowed
+  list.add("other.example")
+  expect list.has_overflowed and list.hosts.size == max_hosts
+}

@@ -1,0 +1,136 @@
+// Finds the hosts that a text mentions. Nothing here affects whether a link is disabled.
+import unicode
+import ./host { Host }
+import ./inert
+
+// A host is `named` if a reader would take the text to be about it, and `embedded` if it's inside
+// another URL, as the real target of a redirect is.
+pub type Role = named | embedded
+
+// Redirects are wrapped in redirects, and each one escapes the last again.
+const max_escape_layers = 3
+
+const letters = ascii_set_where(byte => byte is 'a'..='z' | 'A'..='Z')
+
+// There's no list of top-level domains here, so any word might be one, apart from these. Endings
+// that are also domains, such as zip and mov, are left out.
+const file_extensions: Set<Text> = Set.of([
+  "asp", "aspx", "bat", "bmp", "cgi", "css", "csv", "dll", "doc", "docm", "docx", "eml", "exe",
+  "gif", "gz", "htm", "html", "ics", "iso", "jar", "jpeg", "jpg", "js", "json", "jsp", "lnk", "msg",
+  "msi", "pdf", "php", "png", "ppt", "pptx", "rar", "rtf", "scr", "svg", "tar", "txt", "vbs", "wav",
+  "webp", "xls", "xlsm", "xlsx", "xml",
+])
+
+// Calls `found` for each host in a line of prose, in order.
+pub fn scan(line: Str, found: fn(Host, Role)) {
+  // Someone who complains has often disabled the link already.
+  text = inert.tidy(line).replace("[.]", ".").replace("[:]", ":")
+  var rest: Str = text
+  while not rest.is_empty() {
+    (word, after) = rest.cut_in(ascii_set(" \t<>\""))
+    if word.has('.') or word.has(':') { scan_word(word, found) }
+    rest = after else ""
+  }
+}
+
+pub fn named_in(line: Str) -> List<Host> {
+  var hosts = List<Host>()
+  scan(line, (name, role) => if role is :named { hosts.push(name) })
+  hosts
+}
+
+// Calls `found` for the host of each full URL, and ignores other names. It suits code and markup.
+pub fn scan_urls(text: Str, found: fn(Host)) {
+  var rest = text
+  while rest.cut_text("://").1 is some(after) {
+    if url_host(after) is some(name) { found(name) }
+    rest = after
+  }
+}
+
+// Like `scan_urls`, but also looks under the escapes in a URL's path and query.
+pub fn scan_embedded(url: Str, found: fn(Host)) {
+  var text = "{url}"
+  scan_urls(text, found)
+  for _ in 0..max_escape_layers {
+    if not text.has('%') { return }
+    text = text.percent_decode_lenient().utf8_lossy()
+    scan_urls(text, found)
+  }
+}
+
+fn scan_word(word: Str, found: fn(Host, Role)) {
+  if ipv6_address(word) is some(address) { return found(address, :named) }
+  (before, url) = word.cut_text("://")
+  is_in_path = scan_bare(if url is none { before } else { before.trim_end_chars(letters) }, found)
+  if not is_in_path and url is some(rest) {
+    if url_host(rest) is some(name) { found(name, :named) }
+    scan_embedded(rest, name => found(name, :embedded))
+  } else if is_in_path {
+    scan_embedded(word, name => found(name, :embedded))
+  }
+}
+
+// As in a Received field. A first group of four digits tells an address from a time.
+fn ipv6_address(word: Str) -> Host? {
+  address = word.trim_chars(ascii_set("[]().,;")).trim_prefix("IPv6:")
+  if address.find(':') == 4 { host.canonical("[{address}]") } else { none }
+}
+
+// Finds hosts that have no scheme. Stops and returns true if one is followed by a path.
+fn scan_bare(word: Str, found: fn(Host, Role)) -> Bool {
+  spaced = word.replace("..", "  ")
+  var rest: Str = spaced
+  while not rest.is_empty() {
+    (gap, from_name) = unicode.split_prefix_where(rest, char => not is_in_name(char))
+    (run, after) = unicode.split_prefix_where(from_name, char => is_in_name(char))
+    rest = after
+    name = run.trim_chars(ascii_set(".-_"))
+    is_mailbox_name = rest.starts_with("@")
+    if is_mailbox_name or not looks_like_host(name, gap.ends_with("@")) { continue }
+    found(host.canonical(name) else continue, :named)
+    if rest.starts_with("/") or rest.starts_with("?") { return true }
+  }
+
+  false
+}
+
+// In prose a URL has no clear end, so its host stops at the first punctuation, as in
+// `(http://a.b)`.
+fn url_host(after_scheme: Str) -> Host? {
+  // Stopping at a slash too keeps a long run of URLs from being read once for each.
+  first_segment = after_scheme.trim_start_chars("/").cut_in(ascii_set("/ \t\r\n<>\"")).0
+  authority = host.authority(first_segment)
+  written = host.without_port(authority)
+  if written.starts_with("[") { return host.canonical(written) }
+  short = unicode.split_prefix_where(written, char => is_in_name(char)).0.trim_end_chars(".")
+  if short.has('.') { return host.canonical(short.cut_text("..").0) }
+  long = unicode.split_prefix_where(written, char => is_in_name(char) or unicode.is_letter(char)).0
+  host.canonical(long.trim_end_chars("."))
+}
+
+// Scripts that put no spaces between words are left out, or a name would run into its sentence.
+fn is_in_name(char: Char) -> Bool {
+  if Int(char) < 128 {
+    return char is 'a'..='z' | 'A'..='Z' | '0'..='9' | '.' | '-' | '_'
+  }
+
+  if unicode.script(char) is :han | :hiragana | :katakana | :hangul | :thai { return false }
+  unicode.is_letter(char)
+    or unicode.is_digit(char)
+    or unicode.category(char) is :nonspacing_mark | :spacing_mark
+}
+
+fn looks_like_host(name: Str, follows_at_sign: Bool) -> Bool {
+  (_, some(ending)) = name.cut_last('.') else return false
+  if ending.to_u64() is not none { return name.count(".") == 3 }
+  lowered = ending.lower_ascii()
+  if follows_at_sign or name.bytes.starts_with_no_case_ascii("www.") { return true }
+  if lowered.starts_with("xn--") or lowered is "com" | "net" | "org" { return true }
+
+  // A capital suggests a missing space, as in `Mr.Smith`.
+  if file_extensions.has(lowered) { return false }
+  [first, second, ..] = ending.first_chars(2).char_list() else return false
+  not (unicode.is_upper(first) and unicode.is_lower(second))
+    and not ending.bytes.any(byte => byte.is_digit() or byte is '-' | '_')
+}

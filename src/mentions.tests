@@ -1,0 +1,50 @@
+fn embedded_in(line: Str) -> List<Host> {
+  var hosts = List<Host>()
+  scan(line, (name, role) => if role is :embedded { hosts.push(name) })
+  hosts
+}
+
+test "a host is found however prose sets it off" {
+  line = each(
+    "Go to https://evil.example/a.b/c.zip now",
+    "(HTTP://Evil.Example:8080).",
+    "Go now.http://evil.example...",
+    "http://bank.example@evil.example/",
+    "hxxps[:]//evil[.]example",
+    "Ann <ann.lee@evil.example>",
+    "wait...evil.example/pay.now",
+    "请访问evil.example了解",
+    "请访问http://evil.example了解",
+    "e\u{200b}vil。example",
+    "ｅｖｉｌ．ｅｘａｍｐｌｅ",
+    `\\evil.example\share`,
+  )
+  expect named_in(line) == ["evil.example"]
+}
+
+test "addresses and unusual names are found" {
+  expect named_in("from a.example ([192.0.2.1]) by [IPv6:2001:db8::1]; 10:30:00")
+    == ["a.example", "192.0.2.1", "2001:db8::1"]
+  expect named_in("http://3221225985/ http://[::1]/ http://intranet, http://例え.jp/")
+    == ["192.0.2.1", "::1", "intranet", "xn--r8jz45g.jp"]
+  expect named_in("PayPal.Com,a@b.example,WWW.Shop.Top")
+    == ["paypal.com", "b.example", "www.shop.top"]
+}
+
+test "prose that only has dots names no host" {
+  expect named_in("Mr.Smith, e.g. sent $1,250.50 in bill.PDF on 6.1.2027 (v2.0b). Ok...") == []
+}
+
+test "the target of a redirect is embedded, and not named" {
+  line = each(
+    "https://safe.example/?u=http://evil.example&x=1",
+    "https://safe.example/?u=https%253A%252F%252Fevil.example%252F",
+    "safe.example/?u=http%3A%2F%2Fevil.example",
+  )
+  expect named_in(line) == ["safe.example"]
+  expect embedded_in(line) == ["evil.example"]
+}
+
+test "a very long word takes no longer than many short ones" {
+  expect named_in(each("a..", "://", "%25", "@.").repeat(100_000)) == []
+}

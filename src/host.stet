@@ -1,4 +1,5 @@
-// Gives each host one spelling, which is the one that a browser would look up.
+// Finds the host that a link leads to, and gives each host one spelling, which is the one that a
+// browser would look up.
 import addr
 import unicode
 import ./inert
@@ -72,4 +73,41 @@ pub fn authority(rest: Str) -> Text {
 pub fn without_port(authority: Str) -> Str {
   if authority.starts_with("[") and authority.find(']') is some(end) { return authority[..end + 1] }
   authority.cut(':').0
+}
+
+// `nowhere` is for a link with no host, such as a script or a phone number.
+pub type Destination = host(Host) | relative | nowhere
+
+const scheme_bytes =
+  ascii_set_where(byte => byte is 'a'..='z' | 'A'..='Z' | '0'..='9' | '+' | '-' | '.')
+
+// Reads a link's target as forgivingly as a browser does, since scams rely on that.
+pub fn destination(target: Str) -> Destination {
+  cleaned = clean_target(target)
+  (scheme, after_scheme) = cleaned.cut(':')
+  has_scheme = after_scheme is not none and scheme.bytes.skip(0, scheme_bytes) == scheme.size
+  rest = if has_scheme { cleaned[scheme.size + 1..] } else { cleaned[..] }
+  has_slashes = rest.bytes is ['/' | '\\', '/' | '\\', ..]
+  if not has_scheme and not has_slashes { return :relative }
+  written = match (if has_scheme { scheme.lower_ascii() } else { "http" }) {
+    "http" | "https" | "ftp" | "ws" | "wss" => authority(rest)
+    "mailto" => mail_domain(rest) else return :nowhere
+    "javascript" | "vbscript" | "data" => return :nowhere
+    else => if has_slashes { authority(rest) } else { return :nowhere }
+  }
+
+  :host(canonical(without_port(written)) else return :nowhere)
+}
+
+// A browser ignores tabs and line breaks anywhere in a target, and control codes around it.
+pub fn clean_target(target: Str) -> Text {
+  target.trim_chars(spaces_and_controls).replace("\t", "").replace("\n", "").replace("\r", "")
+}
+
+const spaces_and_controls = ascii_set_where(byte => byte <= ' ')
+
+// The domain of the first recipient.
+fn mail_domain(recipients: Str) -> Text? {
+  decoded = recipients.cut('?').0.percent_decode_lenient().utf8_lossy()
+  "{(try decoded.cut(',').0.cut_last('@').1).trim_chars(ascii_set(" >"))}"
 }

@@ -51,3 +51,24 @@ test "a URL's host comes after any user name, and before any port or path" {
 test "a host is always ASCII" (written: Text) {
   if canonical(written) is some(host) { expect host.bytes.is_ascii() }
 }
+
+test "a link leads where a browser would take it" {
+  target = each(
+    " HT\tTPS://evil.example\u{1}",
+    "http:evil.example",
+    `https:\\evil.example\bank.example`,
+    "//evil.example",
+    `/\evil.example`,
+    "https://bank.example, please@evil.example:443",
+    "mailto:bank.example%40evil.example?cc=a@bank.example",
+    "file://evil.example/share",
+  )
+  expect destination(target) == :host("evil.example")
+  expect destination("http://bank.example&a.evil.example") == :host("bank.example&a.evil.example")
+}
+
+test "some links lead to no host" {
+  expect destination(each("", "#top", "/a:b", "bank.example")) == :relative
+  expect destination(each("tel:5550100", "javascript://bank.example/%0Ago()", "http://", "mailto:"))
+    == :nowhere
+}

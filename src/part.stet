@@ -26,8 +26,8 @@ spec fn is_safe_to_show(label: Label) -> Bool {
   not label.is_attached
     and not label.is_unclear
     and label.encoding is :identity | :base64 | :quoted_printable
-    and label.media_type is "text/plain" | "text/rfc822-headers" | "message/feedback-report"
-      | "message/delivery-status"
+    and label.media_type is "text/plain" | "text/html" | "text/rfc822-headers"
+      | "message/feedback-report" | "message/delivery-status"
 }
 
 pub fn Part.container(take label: Label) -> Part {

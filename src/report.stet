@@ -2,6 +2,7 @@
 // and the hosts come at the end. The message's own text is set off by `|`, so it can't pass for the
 // report's.
 import ./host_list { HostList, max_hosts }
+import ./html_text
 import ./inert
 import ./part { Part }
 import ./unwrap { TooManyParts, Unwrapper, max_parts }
@@ -80,6 +81,7 @@ fn Report.write_part(edit self, part: Part) {
 
   match part.content {
     :parts => {}
+    :text(source) if part.label.media_type == "text/html" => @write_html(source)
     :text(text) => @write_text(text)
     :withheld(reason, sha256) => {
       @output.add_line(
@@ -93,10 +95,16 @@ fn Report.write_part(edit self, part: Part) {
   @output.add_line("")
 }
 
+fn Report.write_html(edit self, source: Str) {
+  page = html_text.render(source)
+  @write_text(page.text)
+  for name in page.hosts { @hosts.add(name) }
+}
+
 fn Report.write_text(edit self, text: Str) {
   lines = text.replace("\r\n", "\n").replace("\r", "\n")
   for line in lines.trim_end().split('\n') {
-    @output.add_line(if line.is_empty() { "|" } else { "| {line}" })
+    @output.add_line("| {line}".trim_end())
     @hosts.add_from_prose(line)
   }
 }

@@ -56,6 +56,7 @@ test "however a part is marked as a file, its contents are withheld" {
   header = each(
     "Content-Type: application/octet-stream",
     "Content-Type: text/csv",
+    "Content-Type: text/html; name=login.html",
     "Content-Type: text/plain; name=a.txt",
     "Content-Type: text/plain; name*1*=%41",
     "Content-Type: text/plain name=a.txt",
@@ -167,4 +168,13 @@ test "hosts come from headers and text, once each, and never from what's withhel
   ])
   expect section(report_on("From: ann@a.example\r\n{parts}"), "Hosts")
     == ["a[.]example", "evil[.]example"]
+}
+
+test "a link that HTML spells with references or splits with tags is disabled" {
+  source =
+    "<a href=3D'https&colon;//ev=\r\nil&#46;example'>www<b>.</b>evil<!-- -->&period;example</a>"
+  report =
+    report_on("Content-Type: text/html\nContent-Transfer-Encoding: quoted-printable\n\n{source}")
+  expect section(report, "Part 1: text/html")
+    == ["| www[.]evil[.]example <https[:]//evil[.]example>"]
 }

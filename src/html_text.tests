@@ -1,0 +1,33 @@
+test "markup becomes lines of text" {
+  source =
+    "<!DOCTYPE html><style>p \{}</style><div><p>Dear\n <b>s</b>ir,<p>Pay&nbsp;&lt;now&gt;<br>"
+      + "<table><tr><td>a<td>b</table><pre>x  y\nz</pre><script>hidden()</script></div>"
+  expect render(source).text == "Dear sir,\n\nPay\u{a0}<now>\na b\n\nx  y\nz\n\n"
+}
+
+test "a link's target follows its wording, even if the link is never closed" {
+  expect render(
+    "<a href='ht\ntp://a&#46;example'>Pay</a>! <a href=/b><img alt=Logo><a href=/c>Go"
+  ).text == "Pay <http://a.example>! [image: Logo] </b>Go </c>"
+  expect render("<form action=//a.example>PIN</form>").text == "[form] <//a.example>PIN\n"
+}
+
+test "hosts are found in markup that shows nothing" {
+  source = each(
+    "<img src=//evil.example/pixel>",
+    "<a href='http:evil.example'></a>",
+    "<p style=\"background: url('http://evil.example/a')\">",
+    "<meta http-equiv=refresh content='0; url=http://evil.example'>",
+    "<script>go('https://evil.example')</script>",
+    "<!--[if mso]><v:rect href='http://evil.example'><![endif]-->",
+  )
+  noise = "<!DOCTYPE html PUBLIC 'http://www.w3.org/a.dtd'><html xmlns:o='http://o.example'>"
+  expect render(noise + source).hosts.keys() == ["evil.example"]
+}
+
+test "a file in a data URL is withheld" {
+  file = "DA\tTA:text/html,SECRET http://secret.example"
+  page = render("<a href=' {file}'>Bill</a><img src='{file}'><iframe src='{file}'></iframe>")
+  expect page.text == "Bill <embedded file withheld> [iframe] <embedded file withheld>"
+  expect page.hosts.is_empty()
+}

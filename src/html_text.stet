@@ -1,17 +1,27 @@
 // Turns an HTML part into plain text, with each link's target written out after its wording.
 // Text that a style would hide is shown too, since it's evidence.
 import html
+import html/appearance
 import ./host { Host }
 import ./mentions
 
 pub data Page {
   text: Text = "",
   hosts: Set<Host> = Set(),  // the ones in its markup, which may not be in `text`
+  links: List<Link> = [],
+  base: Text? = none,  // the address that relative links start from
 }
+
+// Hidden text can break up a name in a link's wording, so there's a version without it too.
+pub data Link { target: Text, wording: Text = "", visible_wording: Text = "" }
+
+// A hidden element inside a link, and how many elements of its name are open.
+type Hidden { tag_name: Text, open_count: Int = 1 }
 
 type Writer {
   page: Page = Page {},
-  open_link: Text? = none,  // its target
+  open_link: Link? = none,
+  hidden: Hidden? = none,
   in_code: Bool = false,
   in_pre: Bool = false,
 }
@@ -57,16 +67,27 @@ fn Writer.start(edit self, tag: html.Tag) {
     @scan_markup(value)
   }
 
+  @track_hidden(tag)
   @add_break(break_at(tag.name))
   match tag.name {
     "a" => {
       @close_link()
-      @open_link = tag.get("href").map(target => "{target}")
+      @open_link = tag.get("href").map(target => Link { target })
     }
-    "br" => @page.text.add("\n")
+    "br" => {
+      @page.text.add("\n")
+      @add_wording(" ")
+    }
     "pre" => @in_pre = true
     "img" => if tag.get("alt") is some(alt) and not alt.is_blank() { @add_text(" [image: {alt}] ") }
-    "area" | "base" => @add_labeled_target(tag.name, tag.get("href"))
+    "area" => if tag.get("href") is some(target) {
+      @page.links.push(Link { target, wording: tag.get("alt") else "" })
+      @add_labeled_target(tag.name, target)
+    }
+    "base" => if tag.get("href") is some(target) {
+      if @page.base is none { @page.base = "{target}" }
+      @add_labeled_target(tag.name, target)
+    }
     "form" => @add_labeled_target(tag.name, tag.get("action"))
     "iframe" | "frame" => @add_labeled_target(tag.name, tag.get("src"))
     else => {}
@@ -78,10 +99,34 @@ fn Writer.end(edit self, name: Str) {
   if name == "a" { @close_link() }
   if name == "pre" { @in_pre = false }
   @add_break(break_at(name))
+  if edit @hidden is some(hidden) and hidden.tag_name == name {
+    hidden.open_count -= 1
+    if hidden.open_count == 0 { @hidden = none }
+  }
+}
+
+fn Writer.track_hidden(edit self, tag: html.Tag) {
+  if @open_link is none or html.is_void(tag.name) { return }
+  if edit @hidden is some(hidden) {
+    if hidden.tag_name == tag.name { hidden.open_count += 1 }
+    return
+  }
+
+  style = appearance.read_style(tag.get("style") else "", tag.get("hidden"))
+  if style.is_displayed == false or style.is_invisible { @hidden = Hidden { tag_name: tag.name } }
+}
+
+fn Writer.add_wording(edit self, text: Str) {
+  edit link = @open_link else return
+  link.wording.add(text)
+  if @hidden is none { link.visible_wording.add(text) }
 }
 
 fn Writer.close_link(edit self) {
-  if @open_link.take() is some(target) { @add_target(target) }
+  link = @open_link.take() else return
+  @hidden = none
+  @add_target(link.target)
+  @page.links.push(link)
 }
 
 fn Writer.add_labeled_target(edit self, label: Str, target: Str?) {
@@ -111,10 +156,11 @@ fn Writer.scan_markup(edit self, text: Str) {
 }
 
 fn Writer.add_text(edit self, text: Str) {
+  @add_wording(text)
   if @in_pre { return @page.text.add(text) }
   for char in text.chars {
     if char is ' ' | '\t' | '\n' | '\r' | '\u{c}' {
-      @add_break(:space)
+      @add_space()
     } else {
       @page.text.push_char(char)
     }
@@ -123,9 +169,15 @@ fn Writer.add_text(edit self, text: Str) {
 
 // Adds only what's missing, so that nested blocks don't pile up blank lines.
 fn Writer.add_break(edit self, kind: Break) {
+  if kind is :none_needed { return }
+  @add_wording(" ")
+  if kind is :space { return @add_space() }
   edit text = @page.text
   if text.is_empty() { return }
-  if kind is :space and not text.ends_with(" ") and not text.ends_with("\n") { text.add(" ") }
-  if kind is :line | :paragraph and not text.ends_with("\n") { text.add("\n") }
+  if not text.ends_with("\n") { text.add("\n") }
   if kind is :paragraph and not text.ends_with("\n\n") { text.add("\n") }
+}
+
+fn Writer.add_space(edit self) {
+  if @page.text.bytes is [.., last] and last is not ' ' | '\n' { @page.text.add(" ") }
 }

@@ -1,9 +1,11 @@
 // Writes the report on one message. Each part is written as soon as it has arrived, and the outline
 // and the hosts come at the end. The message's own text is set off by `|`, so it can't pass for the
 // report's.
+import ./host
 import ./host_list { HostList, max_hosts }
 import ./html_text
 import ./inert
+import ./misleading { Misleading }
 import ./part { Part }
 import ./unwrap { TooManyParts, Unwrapper, max_parts }
 
@@ -65,7 +67,7 @@ fn Report.write_findings(edit self) {
   for finding in @unwrapper.drain() {
     match finding {
       :part(part) => @write_part(part)
-      :flaw(number, flaw) => @outline[number - 1].summary.add(" [{flaw.text}]")
+      :flaw(number, flaw) => @mark(number, flaw.text)
     }
   }
 }
@@ -82,7 +84,7 @@ fn Report.write_part(edit self, part: Part) {
   match part.content {
     :parts => {}
     :text(source) if part.label.media_type == "text/html" => @write_html(source)
-    :text(text) => @write_text(text)
+    :text(text) => @write_plain(text)
     :withheld(reason, sha256) => {
       @output.add_line(
         "! Withheld ({reason.text}): {part.size.with_noun("byte", "bytes")}, SHA-256 {sha256}"
@@ -97,15 +99,47 @@ fn Report.write_part(edit self, part: Part) {
 
 fn Report.write_html(edit self, source: Str) {
   page = html_text.render(source)
-  @write_text(page.text)
+  @write_text(page.text, _ => {})
   for name in page.hosts { @hosts.add(name) }
+  base = page.base.map(target => host.destination(target))
+  base_host: host.Host? = if base is some(:host(name)) { name } else { none }
+  var misleading = Misleading.new()
+  for link in page.links {
+    misleading.check_link(link.wording, link.target, base_host)
+    if link.visible_wording != link.wording {
+      misleading.check_link(link.visible_wording, link.target, base_host)
+    }
+  }
+
+  @write_notes(misleading)
 }
 
-fn Report.write_text(edit self, text: Str) {
+fn Report.write_plain(edit self, text: Str) {
+  var misleading = Misleading.new()
+  @write_text(text, line => misleading.check_plain_line(line))
+  @write_notes(misleading)
+}
+
+fn Report.write_notes(edit self, misleading: Misleading) {
+  for target, names in misleading.names_by_target {
+    @output.add_line(
+      "! Misleading link: names {names.keys().join(" and ")}, but leads to {target else "no host"}"
+    )
+  }
+
+  if not misleading.names_by_target.is_empty() { @mark(@outline.size, "misleading links") }
+}
+
+fn Report.mark(edit self, part_number: Int, note: Str) {
+  @outline[part_number - 1].summary.add(" [{note}]")
+}
+
+fn Report.write_text(edit self, text: Str, on_line: fn(Str)) {
   lines = text.replace("\r\n", "\n").replace("\r", "\n")
   for line in lines.trim_end().split('\n') {
     @output.add_line("| {line}".trim_end())
     @hosts.add_from_prose(line)
+    on_line(line)
   }
 }
 

@@ -1,0 +1,63 @@
+import ./mail { outline_of, report_on }
+
+fn notes_on(media_type: Str, body: Str) -> List<Text> {
+  report_on("Content-Type: {media_type}\n\n{body}")
+    .lines()
+    .filter_map(
+      line => line.strip_prefix("! Misleading link: ").map(note => note.replace("[.]", "."))
+    )
+}
+
+test "a link whose wording names a different host is noted" {
+  source = each(
+    "<a href=http://evil.example>https://bank.example/login</a>",
+    "<a href=http://bank.example@evil.example>Log in at Bank.EXAMPLE.",
+    "<a href=http://evil.example><b>ba</b>n&#8203;k&#46;example</a>",
+    "<a href=http://evil.example>bank<i style='display: none'> <i>x</i> </i>.example</a>",
+    "<a href=http://evil.example>evil.example or bank.example</a>",
+    "<a href=http://evil.example><img alt=bank.example></a>",
+    "<a href=http://evil.example><div>bank.example</div>now</a>",
+    "<a href=mailto:a@evil.example>help@bank.example</a>",
+    "<a href=/login>bank.example</a><base href=http://evil.example><base href=http://bank.example>",
+    "<area href=http://evil.example alt=bank.example>",
+  )
+  expect notes_on("text/html", source) == ["names bank.example, but leads to evil.example"]
+}
+
+test "a host that only resembles the named one is different" {
+  actual = each("bank.example.evil.example", "mybank.example", "sites.bank.example", "192.0.2.1")
+  expect notes_on("text/html", "<a href=//{actual}>bank.example</a>")
+    == ["names bank.example, but leads to {actual}"]
+  expect notes_on("text/html", "<a href=//p\u{430}ypal.com>paypal.com</a>")
+    == ["names paypal.com, but leads to xn--pypal-4ve.com"]
+}
+
+test "a link that names a host and leads to none is noted" {
+  expect notes_on("text/html", "<a href='javascript:go()'>bank.example</a>")
+    == ["names bank.example, but leads to no host"]
+}
+
+test "an honest link isn't noted" {
+  source = each(
+    "<a href=https://www.bank.example:443/a>BANK.example</a> or other.example",
+    "<a href=https://bank.example>www.bank.example/a.b</a>",
+    "<a href=www.bank.example>www.bank.example</a>",
+    "<a href=http://xn--mnchen-3ya.de>münchen.de</a>",
+    "<a href=http://a.example/?u=http://b.example>http://a.example/?u=http://b.example</a>",
+    "<a href=http://a.example>Download bill.pdf</a>",
+    "<a name=top>bank.example</a>",
+  )
+  expect notes_on("text/html", source) == []
+}
+
+test "links that were flattened to plain text are checked too, and grouped by their target" {
+  body = "a.example<http://evil.example> b.example <http://evil.example/b>\n"
+    + "c.example <http://c.example> bank.example <ann@d.example> 1 < 2"
+  expect notes_on("text/plain", body)
+    == ["names a.example and b.example, but leads to evil.example"]
+}
+
+test "the outline marks a part that has a misleading link" {
+  expect outline_of("\na.example <http://b.example>")
+    == ["1 text/plain, 28 bytes [misleading links]"]
+}

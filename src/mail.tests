@@ -15,9 +15,10 @@ pub fn report_on(message: [u8], piece_size: Int = 1 << 16) -> Text {
 
 // The lines under a heading of the report.
 pub fn section(report: Str, title: Str) -> List<Text> {
-  rest = "\n{report}".cut_text("\n== {title} ==\n").1.map(rest => "\n{rest}")
-    else panic("no such section")
-  rest.cut_text("\n\n").0.lines()[1..].map(line => "{line}")
+  lines = report.lines()
+  start = (lines.find("== {title} ==") else panic("no such section")) + 1
+  size = lines[start..].find("") else panic("the section doesn't end")
+  lines[start..start + size].map(line => "{line}")
 }
 
 pub fn outline_of(message: Str) -> List<Text> { section(report_on(message), "Outline") }

@@ -7,6 +7,7 @@ import ./html_text
 import ./inert
 import ./misleading { Misleading }
 import ./part { Part }
+import ./pasted
 import ./unwrap { TooManyParts, Unwrapper, max_parts }
 
 // The most bytes that are shown of a file's name or type.
@@ -134,13 +135,32 @@ fn Report.mark(edit self, part_number: Int, note: Str) {
   @outline[part_number - 1].summary.add(" [{note}]")
 }
 
+// Calls `on_line` for each line that's shown.
 fn Report.write_text(edit self, text: Str, on_line: fn(Str)) {
+  var filter = pasted.Filter.new(), withheld_run = 0, has_withheld = false
   lines = text.replace("\r\n", "\n").replace("\r", "\n")
   for line in lines.trim_end().split('\n') {
+    if filter.withholds(line) {
+      withheld_run += 1
+      has_withheld = true
+      continue
+    }
+
+    @write_withheld_run(replace(edit withheld_run, 0))
     @output.add_line("| {line}".trim_end())
     @hosts.add_from_prose(line)
     on_line(line)
   }
+
+  @write_withheld_run(withheld_run)
+  if has_withheld { @mark(@outline.size, "pasted data withheld") }
+}
+
+fn Report.write_withheld_run(edit self, line_count: Int) {
+  if line_count == 0 { return }
+  @output.add_line(
+    "! Withheld (pasted file or encoded data): {line_count.with_noun("line", "lines")}"
+  )
 }
 
 // What the outline says about a part, apart from what's only known later.

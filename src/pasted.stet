@@ -1,0 +1,87 @@
+// Finds attachments inside a text part. They get there when someone pastes a message's source into
+// a complaint, when a bounce quotes it, or when a file is uuencoded.
+
+// Mail programs wrap Base64 at 60 to 76 columns.
+const min_base64_line_size = 60
+
+const base64_bytes =
+  ascii_set_where(byte => byte is 'a'..='z' | 'A'..='Z' | '0'..='9' | '+' | '/' | '=')
+
+const hex_bytes = ascii_set("0123456789abcdefABCDEF")
+
+pub type Filter {
+  state: State = :prose,
+  boundary: Text? = none,  // the last line that looked like one
+}
+
+// `header` is a pasted header, and holds the state that its blank line leads to.
+type State = prose | header(Body) | body(Body)
+type Body = base64 | attachment | uuencoded
+
+pub fn Filter.new() -> Filter { Filter {} }
+
+// Takes the text's next line, and returns whether it's part of a file.
+pub fn Filter.withholds(edit self, quoted_line: Str) -> Bool {
+  line = quoted_line.trim_start_chars(ascii_set("> \t")).trim_end()
+  if @state is :body(body) {
+    if @continues(body, line) { return true }
+    @state = :prose
+  }
+
+  if line.is_empty() {
+    if @state is :header(body) { @state = :body(body) }
+  } else if is_long_base64(line) {
+    if @state is :prose { @state = :body(:base64) }
+    return true
+  } else if line.starts_with("--") and not line.has(' ') {
+    @boundary = "{line}"
+  } else if begins_uuencoded(line) {
+    @state = :body(:uuencoded)
+  } else if announced_body(line) is some(body) and @state is not :header(:attachment) {
+    @state = :header(body)
+  }
+
+  false
+}
+
+fn Filter.continues(self, body: Body, line: Str) -> Bool {
+  match body {
+    :base64 => is_base64(line)
+    :uuencoded => line != "end"
+    :attachment =>
+      not (@boundary is some(boundary) and line.strip_prefix(boundary) is some("" | "--"))
+  }
+}
+
+fn is_base64(line: Str) -> Bool {
+  not line.is_empty() and line.trim_chars(base64_bytes).is_empty()
+}
+
+// Hashes and wallets' addresses are long too, and they're evidence. Their sizes or letters differ.
+fn is_long_base64(line: Str) -> Bool {
+  if line.size < min_base64_line_size or not is_base64(line) { return false }
+  is_hash = line.trim_chars(hex_bytes).is_empty() and line.bytes.any(byte => byte.is_digit())
+  not is_hash and (line.size % 4 == 0 or line.has('+') or line.has('/'))
+}
+
+fn begins_uuencoded(line: Str) -> Bool {
+  line.starts_with("begin ")
+    and line.words_n(3) is [_, mode, _]
+    and 3 <= mode.size <= 4
+    and mode.parse_digits(8) is not none
+}
+
+// What a line of a pasted header says that its body will be.
+fn announced_body(line: Str) -> Body? {
+  if not line.bytes.starts_with_no_case_ascii("content-") { return none }
+  lowered = line.lower_ascii()
+  (name, rest) = lowered.cut(':')
+  value = (try rest).trim()
+  match name {
+    "content-transfer-encoding" if value == "base64" => :base64
+    "content-disposition" if value.starts_with("attachment") or value.contains("filename") =>
+      :attachment
+    "content-type" if value.cut('/').0 is "application" | "image" | "audio" | "video" => :attachment
+    else => none
+  }
+}

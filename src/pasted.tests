@@ -1,0 +1,53 @@
+import codec
+import ./mail { report_on, section }
+
+fn shown_lines(text: Str) -> List<Text> {
+  var filter = Filter.new(), shown = List<Text>()
+  for line in text.lines() {
+    if not filter.withholds(line) { shown.push(line) }
+  }
+
+  shown
+}
+
+test "an attachment in pasted source is withheld up to its boundary, and its hosts aren't listed" {
+  text = "--b\nContent-Disposition: attachment\nContent-Transfer-Encoding: base64\n\n"
+    + "SECRET\n-----\n\nhttp://secret.example\n--b--\nThanks"
+  report = report_on("\n{text}")
+  expect section(report, "Part 1: text/plain") == [
+    "| --b",
+    "| Content-Disposition: attachment",
+    "| Content-Transfer-Encoding: base64",
+    "|",
+    "! Withheld (pasted file or encoded data): 4 lines",
+    "| --b--",
+    "| Thanks",
+  ]
+  expect section(report, "Hosts") == []
+  expect section(report, "Outline")[0].ends_with(" [pasted data withheld]")
+}
+
+test "a part whose header is broken by its first line is still withheld" {
+  expect not report_on("junk\nContent-Type: application/pdf\n\nSECRET").contains("SECRET")
+}
+
+test "Base64 is withheld, even when it's quoted or short" {
+  long = codec.base64("SECRET".repeat(9))
+  expect shown_lines("See\n> {long}\n> {long}\n> QQ==\nThank you") == ["See", "Thank you"]
+  expect shown_lines("Content-Transfer-Encoding: base64\n\nQQ==\n\nThanks")
+    == ["Content-Transfer-Encoding: base64", "", "", "Thanks"]
+}
+
+test "a uuencoded file is withheld, and its name is shown" {
+  expect shown_lines("begin 644 a.exe\n#0V%T\n`\nend\nBye") == ["begin 644 a.exe", "end", "Bye"]
+}
+
+test "hashes, wallets and a pasted header with no body are shown" {
+  text = each(
+    "ba7816bf8f01cfea414140de5dae2223b00361a396177a9cb410ff61f20015ad",
+    "bc1qrp33g0q5c5txsp9arysrx4k6zdkfs4nce4xj0gdcccefvpysxf3qccfmv3",
+    "Content-Transfer-Encoding: base64\n\nPlease stop this",
+    "begin by paying\nnow",
+  )
+  expect shown_lines(text).join("\n") == text
+}

@@ -66,6 +66,7 @@ pub fn Output.add_line(edit self, text: Str) {
 // Removes and returns the lines so far.
 pub fn Output.drain(edit self) -> List<u8> {
   claim is_inert(result)
+  claim result == old @bytes and @bytes.is_empty()
 
   replace(edit @bytes, [])
 }
@@ -73,9 +74,13 @@ pub fn Output.drain(edit self) -> List<u8> {
 fn disable_links(text: [u8]) -> List<u8> {
   claim is_inert(result)
 
+  // Brackets are all that's added, and nothing is lost.
+  claim without_brackets(result) == without_brackets(text)
+
   var out = List<u8>()
   for at, byte in text {
     invariant every done in 0..out.size { not is_live(out + text[at..], done) }
+    invariant without_brackets(out) == without_brackets(text[..at])
     invariant (at == 0) == (out.size == 0)
     invariant if at > 0 {
       out[out.size - 1] == text[at - 1]
@@ -87,6 +92,8 @@ fn disable_links(text: [u8]) -> List<u8> {
 
   out
 }
+
+spec fn without_brackets(text: [u8]) -> [u8] { text.filter(byte => byte != '[' and byte != ']') }
 
 fn needs_brackets(text: [u8], at: Size) -> Bool {
   require at < text.size
@@ -148,6 +155,8 @@ fn is_latin(char: Char) -> Bool { unicode.is_digit(char) or unicode.script(char)
 
 fn shown(char: Char) -> Char {
   claim result == '\t' or not result.is_unsafe_to_print()
+  claim result == char or result is ' ' | '\u{fffd}'
+  claim if char is '!'..='~' { result == char }
 
   if char == '\t' { return char }
   if char is '\n' | '\r' or unicode.category(char) is :space_separator { return ' ' }

@@ -8,7 +8,11 @@ import cores
 import net
 import tasks
 import server/listener
+import ./inert
 import ./talk
+
+// Whatever a client is sent has had its links disabled. talk.stet rules out other ways to send.
+claim before listener.Connection.send_while_reading(_, bytes, _) { inert.is_inert(bytes) }
 
 data Options is cli.Cli {
   listen: net.Address,  // where clients connect

@@ -75,6 +75,9 @@ fn Leaf.add_decoded(edit self, decoded: [u8]) {
 }
 
 pub fn Leaf.finish(edit self) -> Part {
+  // Ordinary text is always shown.
+  claim (result.content is :text(_)) == (is_safe_to_show(@label) and @label.depth <= max_depth)
+
   var rest = List<u8>()
   @decoder.end_lossy(edit rest)
   @add_decoded(rest)

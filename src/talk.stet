@@ -19,6 +19,11 @@ pub const options: listener.Options = listener.Options {
 }
 
 pub fn handle_connection(edit connection: listener.Connection) {
+  claim never uses network.io except [
+    listener.Connection.read_some,
+    listener.Connection.send_while_reading,
+  ]
+
   var report = Report.new()
 
   // A connection that closes without a byte, as a health check does, gets no report.

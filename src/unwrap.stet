@@ -62,6 +62,7 @@ fn Level.new(place: Place) -> Level {
   Level { reader: mime.Reader.new(limits), place }
 }
 
+// allow(may-not-terminate): each level is deeper than the last, and none opens past max_depth
 fn Level.push(edit self, bytes: [u8], edit findings: Findings) {
   @reader.push(bytes)
   @read_events(edit findings)

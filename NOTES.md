@@ -19,3 +19,31 @@
 5. A link whose wording names a different host is noted.
 6. A message can't forge the report's own lines, or send control codes to whoever reads it.
 7. The report is the same however the network splits the message.
+
+## Other rules
+- The parts that are shown are text/plain, text/html, text/rfc822-headers, message/feedback-report
+  and message/delivery-status. Every version in a multipart/alternative is shown.
+- Text inside a multipart that's marked or named as a file is withheld as an attachment.
+- A part is withheld as unclear if its Content-Type fields are malformed or disagree, if its transfer
+  encoding is unknown, or if it's a forwarded message with no header.
+- Text before a multipart's first boundary or after its last isn't a part, and isn't shown.
+- If a multipart reuses the boundary of one around it, the outer one gets it.
+- Of each message's header, only From, Sender, Reply-To, Return-Path, To, Cc, Date, Subject,
+  Message-ID, Received and X-Originating-IP are shown.
+- Inside text, these are withheld and marked: uuencoded files, lines of Base64, and the body after a
+  pasted header that announces a file, up to its boundary or the end of the text. So a sender can
+  get their own text withheld, though not without a mark. A file that's pasted with no header or
+  encoding is just text.
+- HTML's hidden text is shown. Scripts, styles and comments aren't, but their URLs' hosts are listed.
+  A `data:` link is withheld.
+- Brackets go by a mark's neighbors, so `bill.pdf` gets them too, while `$12.50` and `10:30` don't.
+- Invisible characters are dropped, and control codes become U+FFFD.
+- Hosts are listed in the order found, as a browser would look them up: in lower case, with `xn--`
+  for other alphabets, and with numeric addresses in their usual form. Redirects' targets count.
+- A bare word with a dot counts as a host unless it ends in a number, a single letter, a common file
+  extension or a capitalized word. There's no list of top-level domains.
+- In plain text, `word <URL>` on one line counts as a link with that wording. Lines of format=flowed
+  text aren't joined.
+- A file's name or type that's over 256 bytes loses its middle.
+- A client that closes normally partway through a message gets a report on what it sent. One that
+  sends nothing gets nothing.

@@ -66,3 +66,12 @@ test "a shutdown ends the server cleanly" with scenarios {
     expect since.exit_codes() == [0]
   })
 }
+
+test "a message that a shutdown interrupts gets no ending" with scenarios {
+  with_server(() => {
+    expect send("a", "\nDear") == ""
+    send_sigterm()
+    reply = write_bytes("a", "", 20s)
+    expect reply.is_closed() and reply.bytes() == ""
+  })
+}

@@ -1,7 +1,11 @@
-// Checks the built server for what a simulation can't show: real sockets, speed and memory.
+// Checks the built server for what a simulation can't show: real sockets, large messages and many
+// clients. Each client sends its whole message before it reads.
 import exec
 import net
 import settings
+import tasks
+
+const max_text_size = 4 << 20
 
 fn main() {
   program = Env.get("PROGRAM") else panic("PROGRAM isn't set")
@@ -11,11 +15,67 @@ fn main() {
     else panic("the server didn't start")
   if Exec.stream(server, :output)?.next() is none { panic("the server didn't start") }
 
+  check_many_clients(port)
+  check_deep_attachment(port)
+  check_largest_texts(port)
+  check_most_parts_and_hosts(port)
+  if exec.stop(server, :term, 20s) is not :exited(0) { panic("the server didn't stop cleanly") }
+}
+
+fn check_many_clients(port: net.Port) {
+  reports = tasks.map_index(100, max_tasks: 10, index => submit(port, "\nhttp://h{index}.example"))
+  for index, report in reports {
+    require_text(report, "== Hosts ==\nh{index}[.]example\n\n== End ==\n")
+  }
+}
+
+fn check_deep_attachment(port: net.Port) {
+  var message = "Content-Type: application/zip\n\n{"SECRET\n".repeat(5_000_000)}"
+  for level in 0..31 { message = multipart("b{level}", [message]) }
+  report = submit(port, message)
+  require_text(report, "32 application/zip, 35,000,000 bytes [withheld: attachment]\n")
+  if report.contains("SECRET") { panic("an attachment got through") }
+}
+
+// The report is far larger than the sockets' buffers, so the server has to keep reading as it
+// writes.
+fn check_largest_texts(port: net.Port) {
+  line = "See http://evil.example/pay now\n"
+  plain = "\n{line.repeat(max_text_size / line.size)}"
+  link = "<a href=http://evil.example>bank.example</a>"
+  page = "Content-Type: text/html\n\n{link.repeat(max_text_size / link.size)}"
+  report = submit(port, multipart("b", List.filled(10, plain) + [page, plain + "x"]))
+  require_text(report, "  11 text/plain, 4,194,304 bytes\n")
+  require_text(report, "names bank[.]example, but leads to evil[.]example\n")
+  require_text(report, "  13 text/plain, 4,194,305 bytes [cut short]\n")
+  if report.contains("://") or report.contains(".example") { panic("a link got through") }
+}
+
+fn check_most_parts_and_hosts(port: net.Port) {
+  report = submit(
+    port,
+    multipart("b", List.filled_by(49_999, index => "\na{index}.example b{index}.example")),
+  )
+  require_text(report, "\n  50000 text/plain")
+  require_text(report, "b24999[.]example\n! Only the first 50000 hosts are listed\n\n== End ==\n")
+}
+
+fn multipart(boundary: Str, parts: [Text]) -> Text {
+  body = parts.map(part => "--{boundary}\n{part}\n").join("")
+  "Content-Type: multipart/mixed; boundary={boundary}\n\n{body}--{boundary}--\n"
+}
+
+fn submit(port: net.Port, message: Str) -> Text {
   client = net.connect("127.0.0.1", port)
-  client.add("\nhttp://evil.example\n".bytes)
+  client.add(message.bytes)
   Net.shutdown(client)
   var reply = List<u8>()
   while client.next() is some(bytes) { reply.append(bytes) }
-  if not reply.contains("| http[:]//evil[.]example\n") { panic("the link wasn't disabled") }
-  if exec.stop(server, :term, 20s) is not :exited(0) { panic("the server didn't stop cleanly") }
+  reply.into_text() else panic("the report isn't UTF-8")
+}
+
+fn require_text(report: Str, expected: Str) {
+  if report.contains(expected) { return }
+  Console.print("expected {expected}in a report that ends with\n{report.last_bytes(500)}")
+  panic("the report is wrong")
 }

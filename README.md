@@ -72,8 +72,8 @@ report while it sends.
   letter and anything but a space, an `@` just before a name, `\\`, or an IP address's run of dots
   and digits. That holds however the message was encoded. Disabling links only adds brackets.
 - **Attachments.** Once a part's header has been read as attached, as unclear, or as anything but a
-  readable type of text, none of its body is given to the code that writes the report, apart from
-  its size and hash. A forwarded message isn't an attachment in this sense. Other text is passed on,
+  readable type of text, its body isn't kept, and it never reaches the code that writes the report
+  as text. A forwarded message isn't an attachment in this sense. Other text does reach that code,
   unless it's too deep.
 - **Depth.** A part whose depth is over 32 is passed on as withheld, with that reason, and with none
   of its message's header fields.

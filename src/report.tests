@@ -178,3 +178,66 @@ test "a link that HTML spells with references or splits with tags is disabled" {
   expect section(report, "Part 1: text/html")
     == ["| www[.]evil[.]example <https[:]//evil[.]example>"]
 }
+
+test "a host that only an HTML part's markup mentions is listed" {
+  markup = each(
+    "<img src=//evil.example/pixel>",
+    "<script>go('https://evil.example')</script>",
+    "<style>@import 'https://evil.example/a.css'</style>",
+    "<!-- http://evil.example -->",
+  )
+  report = report_on("Content-Type: text/html\n\n{markup}Dear a.example")
+  expect section(report, "Part 1: text/html") == ["| Dear a[.]example"]
+  expect section(report, "Hosts") == ["a[.]example", "evil[.]example"]
+}
+
+test "each header field that traces a message is shown, and its host is listed" {
+  name = each(
+    "From",
+    "Sender",
+    "Reply-To",
+    "Return-Path",
+    "To",
+    "Cc",
+    "Date",
+    "Subject",
+    "Message-ID",
+    "Received",
+    "X-Originating-IP",
+  )
+  message = "X-Other: c.example\n{name}: a.example\n{name.lower_ascii()}: by\n b.example\n\nPay"
+  (source, number) = each((message, 1), (forwarded(message), 2))
+  report = report_on(source)
+  expect section(report, "Part {number}: text/plain")
+    == ["{name}: a[.]example", "{name}: by b[.]example", "| Pay"]
+  expect section(report, "Hosts") == ["a[.]example", "b[.]example"]
+}
+
+test "both types of forwarded message are unwrapped, and marked only if their encoding is damaged" {
+  media_type = each("message/rfc822", "message/global")
+  (damage, mark) = each(("", ""), ("*", " [damaged encoding]"))
+  body = "{damage}{codec.base64("Subject: Café\n\nPay")}"
+  report = report_on(multipart("b", [
+    "Content-Type: {media_type}\nContent-Transfer-Encoding: base64\n\n{body}",
+    "\nBye",
+  ]))
+  expect section(report, "Part 3: text/plain") == ["Subject: Café", "| Pay"]
+  expect section(report, "Outline") == [
+    "1 multipart/mixed",
+    "  2 {media_type}{mark}",
+    "    3 text/plain, 3 bytes",
+    "  4 text/plain, 3 bytes",
+  ]
+}
+
+test "the readable parts of bounces and of abuse reports are shown" {
+  media_type = each("text/rfc822-headers", "message/feedback-report", "message/delivery-status")
+  report = report_on("Content-Type: {media_type}\n\nSource-IP: 192.0.2.1")
+  expect section(report, "Part 1: {media_type}") == ["| Source-IP: 192[.]0[.]2[.]1"]
+}
+
+test "a multipart with an unclear header passes that on to its text" {
+  inner = multipart("a", [multipart("b", ["\r\nSECRET"])])
+  expect outline_of(inner.replace("=\"a\"\r\n", "=a\r\nContent-Type: image/png\r\n"))[2]
+    == "    3 text/plain, 6 bytes [withheld: unclear header]"
+}

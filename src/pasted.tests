@@ -51,3 +51,36 @@ test "hashes, wallets and a pasted header with no body are shown" {
   )
   expect shown_lines(text).join("\n") == text
 }
+
+// Whether the body after this header is withheld. Either way, the lines around it have to be shown.
+fn withholds_body_after(header: Str) -> Bool {
+  quote = each("", "> ")
+  lines = "--b\n{header}\n\nSECRET words\n--b\nThanks".lines().map(line => "{quote}{line}")
+  shown = shown_lines(lines.join("\n"))
+  expect shown == lines or shown == lines.filter(line => not line.contains("SECRET"))
+  shown != lines
+}
+
+test "a pasted header announces a file by its disposition, its name or its type" {
+  header = each(
+    "Content-Disposition: attachment",
+    "CONTENT-DISPOSITION: inline; FileName=a.txt",
+    "Content-Type: application/pdf",
+    "Content-Type: image/svg+xml",
+    "Content-Type: audio/wav",
+    "Content-Type: Video/MP4\nContent-ID: <a>",
+  )
+  expect withholds_body_after(header)
+}
+
+test "the text after any other pasted header is shown" {
+  header = each(
+    "Content-Disposition: inline",
+    "Content-Type: text/plain; charset=utf-8",
+    "Content-Type: text/html",
+    "Content-Type: multipart/mixed; boundary=a",
+    "Content-Type: message/rfc822",
+    "Subject: image/png filename",
+  )
+  expect not withholds_body_after(header)
+}

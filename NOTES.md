@@ -34,6 +34,8 @@
   pasted header that announces a file, up to its boundary or the end of the text. So a sender can
   get their own text withheld, though not without a mark. A file that's pasted with no header or
   encoding is just text.
+- A pasted header announces a file by `attachment`, by a `name` or `filename`, or by a type of
+  application, image, audio, video, font, model or unreadable text, even on a folded line.
 - HTML's hidden text is shown. Scripts, styles and comments aren't, but their URLs' hosts are listed.
   A `data:` link is withheld.
 - Brackets go by a mark's neighbors, so `bill.pdf` gets them too, while `$12.50` and `10:30` don't.

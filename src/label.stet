@@ -113,7 +113,7 @@ fn Label.is_inline_text(self) -> Bool {
 }
 
 // Besides ordinary text, these are the readable parts of bounces and of abuse reports (RFC 5965).
-const readable_types: List<Text> = [
+pub const readable_types: List<Text> = [
   "text/plain", "text/html", "text/rfc822-headers", "message/feedback-report",
   "message/delivery-status",
 ]

@@ -1,5 +1,6 @@
 // Finds attachments inside a text part. They get there when someone pastes a message's source into
 // a complaint, when a bounce quotes it, or when a file is uuencoded.
+import ./label { readable_types }
 
 // Mail programs wrap Base64 at 60 to 76 columns.
 const min_base64_line_size = 60
@@ -9,9 +10,13 @@ const base64_bytes =
 
 const hex_bytes = ascii_set("0123456789abcdefABCDEF")
 
+const field_name_bytes =
+  ascii_set_where(byte => byte is 'a'..='z' | 'A'..='Z' | '0'..='9' | '-' | '_')
+
 pub type Filter {
   state: State = :prose,
-  boundary: Text? = none,  // the last line that looked like one
+  boundary: Text? = none,    // the last line that looked like one
+  field_name: Text? = none,  // of the Content- field that the next line may continue
 }
 
 // `header` is a pasted header, and holds the state that its blank line leads to.
@@ -28,6 +33,7 @@ pub fn Filter.withholds(edit self, quoted_line: Str) -> Bool {
     @state = :prose
   }
 
+  announced = @read_field(line)
   if line.is_empty() {
     if @state is :header(body) { @state = :body(body) }
   } else if is_long_base64(line) {
@@ -37,7 +43,7 @@ pub fn Filter.withholds(edit self, quoted_line: Str) -> Bool {
     @boundary = "{line}"
   } else if begins_uuencoded(line) {
     @state = :body(:uuencoded)
-  } else if announced_body(line) is some(body) and @state is not :header(:attachment) {
+  } else if announced is some(body) and @state is not :header(:attachment) {
     @state = :header(body)
   }
 
@@ -71,17 +77,37 @@ fn begins_uuencoded(line: Str) -> Bool {
     and mode.parse_digits(8) is not none
 }
 
-// What a line of a pasted header says that its body will be.
-fn announced_body(line: Str) -> Body? {
-  if not line.bytes.starts_with_no_case_ascii("content-") { return none }
+// Returns what a line of a pasted header says that its body will be. Pasting often loses the indent
+// of a folded field, so a field goes on until another one or a blank line.
+fn Filter.read_field(edit self, line: Str) -> Body? {
+  if line.is_empty() { @field_name = none }
+  if @field_name is none and not line.bytes.starts_with_no_case_ascii("content-") { return none }
   lowered = line.lower_ascii()
-  (name, rest) = lowered.cut(':')
-  value = (try rest).trim()
-  match name {
+  var value: Str = lowered
+  if lowered.cut(':') is (name, some(rest)) and name.trim_chars(field_name_bytes).is_empty() {
+    @field_name = if name.starts_with("content-") { "{name}" } else { none }
+    value = rest.trim()
+  }
+
+  announced_body(try @field_name, value)
+}
+
+fn announced_body(field_name: Str, value: Str) -> Body? {
+  match field_name {
     "content-transfer-encoding" if value == "base64" => :base64
     "content-disposition" if value.starts_with("attachment") or value.contains("filename") =>
       :attachment
-    "content-type" if value.cut('/').0 is "application" | "image" | "audio" | "video" => :attachment
+    "content-type" if has_file_type(value) or has_name(value) => :attachment
     else => none
   }
+}
+
+fn has_file_type(value: Str) -> Bool {
+  media_type = value.cut_in(ascii_set("; \t(")).0
+  media_type.cut('/').0 is "application" | "image" | "audio" | "video" | "font" | "model"
+    or (media_type.starts_with("text/") and not readable_types.has(media_type))
+}
+
+fn has_name(value: Str) -> Bool {
+  value.split(';').any(parameter => parameter.cut_in(ascii_set("=*")).0.trim() == "name")
 }

@@ -69,6 +69,23 @@ test "a pasted header announces a file by its disposition, its name or its type"
     "Content-Type: image/svg+xml",
     "Content-Type: audio/wav",
     "Content-Type: Video/MP4\nContent-ID: <a>",
+    "Content-Type: font/woff",
+    "Content-Type: model/obj",
+    "Content-Type: text/csv",
+    "Content-Type: text/plain; name=a.txt",
+    "Content-Type: text/html; charset=utf-8; name*0*=utf-8''a",
+  )
+  expect withholds_body_after(header)
+}
+
+test "a pasted field announces a file however it's folded" {
+  header = each(
+    "Content-Disposition: inline;\n\tfilename=a.txt",
+    "Content-Disposition:\n attachment",
+    "Content-Type:\n application/pdf",
+    "Content-Type: text/plain;\n charset=utf-8;\n name=\"C:a.txt\"",
+    "Content-Type: text/plain\n ; name=a.txt",
+    "Content-Type: text/plain;\nContent-Disposition: attachment",
   )
   expect withholds_body_after(header)
 }
@@ -81,6 +98,9 @@ test "the text after any other pasted header is shown" {
     "Content-Type: multipart/mixed; boundary=a",
     "Content-Type: message/rfc822",
     "Subject: image/png filename",
+    "Content-Type: text/plain;\n charset=utf-8; username=a",
+    "Content-Type: text/plain\nX-Mailer: a;\n name=b",
+    "Content-Type: text/plain\n\nname=b",
   )
   expect not withholds_body_after(header)
 }

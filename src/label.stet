@@ -59,7 +59,7 @@ pub fn Label.new(headers: mime.Headers, place: Place, was_cut: Bool) -> Label {
     kind = field.unfolded_value().cut(';').0.trim().lower_ascii()
     if names_a_file(field) { is_attached = true }
     if name == "content-disposition" and kind != "inline".bytes { is_attached = true }
-    if name == "content-type" and not kind.starts_with(media_type) { is_unclear = true }
+    if name == "content-type" and not names_type(kind, media_type) { is_unclear = true }
   }
 
   Label {
@@ -83,6 +83,12 @@ fn shown_fields(headers: mime.Headers) -> List<Field> {
   shown_field_names.flat_map(name => {
     headers.get_all(name).map(value => Field { name, value: mime.decode_header_text(value) })
   })
+}
+
+// A comment or stray punctuation may follow the type, but not more of a type's name.
+fn names_type(value: [u8], media_type: Str) -> Bool {
+  rest = value.strip_prefix(media_type) else return false
+  rest is not ['a'..='z' | '0'..='9' | '-' | '+' | '.' | '_', ..]
 }
 
 // A name that can't be decoded still counts. It's listed with its section, as in `name*1`.

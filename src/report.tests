@@ -62,6 +62,7 @@ test "however a part is marked as a file, its contents are withheld" {
     "Content-Type: text/plain name=a.txt",
     "Content-Type: pdf",
     "Content-Type: text/plain\r\nContent-Type: image/png",
+    "Content-Type: text/html\r\nContent-Type: text/html-archive",
     "Content-Type: text/plain\r\nContent-Type: text/plain; name=a.txt",
     "Content-Type: multipart/mixed",
     "Content-Type: multipart/mixed; boundary=missing",
@@ -77,6 +78,12 @@ test "however a part is marked as a file, its contents are withheld" {
   report = report_on(each(part, multipart("b", [part])))
   expect not report.contains("SECRET")
   expect report.contains("[withheld: ")
+}
+
+test "two Content-Type fields that agree don't withhold a part" {
+  second = each("TEXT/Plain", "text/plain (a comment)", "text/plain; charset=utf-8")
+  expect outline_of("Content-Type: text/plain\nContent-Type: {second}\n\nPay")
+    == ["1 text/plain, 3 bytes"]
 }
 
 test "the text in an attached multipart is outlined, and withheld" {

@@ -14,10 +14,14 @@ pub spec fn is_live(text: [u8], at: Int) -> Bool {
   next = text[at + 1]
   match text[at] {
     '.' => next.is_letter()
+      or next == '%'
       or (next.is_digit() and not previous.is_digit())
       or (any size in 1..=3 { is_address_group(text, at + 1, size) })
       or (next >= 0x80 and not is_closing_quote(text, at + 1))
-    ':' => next == '/' or (previous.is_letter() and next > ' ')
+    ':' => next == '/'
+      or next == '\\'
+      or (previous.is_letter() and next > ' ')
+      or (previous.is_digit() and next.is_letter())
     '@' => next > ' ' and next != ']'
     '\\' => next == '\\'
     else => false
@@ -48,6 +52,10 @@ pub spec fn is_inert(text: [u8]) -> Bool {
 // The harm that `is_inert` is there to rule out, in its plainest form.
 pub proof fn no_url_is_inert(text: [u8]) {
   claim if is_inert(text) { not text.contains("://") }
+
+  // A browser takes a backslash for a slash, and decodes the escapes in a host's name.
+  claim if is_inert(text) { not text.contains(`:\`) and not text.contains(`\\`) }
+  claim if is_inert(text) { not text.contains(".%") }
 }
 
 // Whole lines that are ready to send.

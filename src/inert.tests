@@ -14,6 +14,11 @@ test "links and addresses are disabled" {
   expect line("пример.рф") == "пример[.]рф"
 }
 
+test "a link that's spelled with backslashes or escapes is disabled" {
+  expect line(`h323:\gate :\a`) == `h323[:]\gate [:]\a`
+  expect line("evil.%65xample") == "evil[.]%65xample"
+}
+
 test "prose, amounts and times are left alone" {
   text = each(
     "Dear sir: pay $1,250.50 by 10:30. Now...",
@@ -49,13 +54,27 @@ table Piece | text: Str {
   at        | "@"
   space     | " "
   accent    | "é"
+  backslash | `\`
+  escape    | "%65"
 }
 
 test "brackets are all that's added, and no link is left" (pieces: List<Piece>) {
   text = pieces.map(piece => piece.text).join("")
   result = line(text)
   expect result.replace("[", "").replace("]", "") == text
-  for link in ["://", ".www", ".é", "www.10", ".10.10", "@www", "www:www"] {
+  for link in [
+    "://",
+    ".www",
+    ".é",
+    "www.10",
+    ".10.10",
+    "@www",
+    "www:www",
+    "10:www",
+    `:\`,
+    `\\`,
+    ".%",
+  ] {
     expect not result.contains(link)
   }
 }

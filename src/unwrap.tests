@@ -6,16 +6,18 @@ import ./mail { forwarded, multipart, report_on, section }
 type Step = text | file | named_text | group(size: GroupSize) | forward | forward_encoded
 type GroupSize = Int where 0 <= it <= 3
 
-// A message, with the outline that it should get.
-type Sample { source: Text, outline: List<(Int, Text)> }
+// A message, with the outline that it would get if there were no limit on depth. `text_depths` has
+// the depth of each part that a `text` step made, in order.
+type Sample { source: Text, outline: List<(Int, Text)>, text_depths: List<Int> }
 
 fn Sample.around(take source: Text, media_type: Str, children: [Sample]) -> Sample {
-  var outline: List<(Int, Text)> = [(1, "{media_type}")]
+  var outline: List<(Int, Text)> = [(1, "{media_type}")], text_depths = List<Int>()
   for child in children {
     for (depth, name) in child.outline { outline.push((depth + 1, name)) }
+    for depth in child.text_depths { text_depths.push(depth + 1) }
   }
 
-  Sample { source, outline }
+  Sample { source, outline, text_depths }
 }
 
 fn group(boundary: Str, children: [Sample]) -> Sample {
@@ -34,7 +36,10 @@ fn build(steps: [Step]) -> Sample {
   var stack = List<Sample>()
   for index, step in steps {
     sample = match step {
-      :text => leaf("text/plain", "", "<{index}> http://evil.example")
+      :text => Sample {
+        ..leaf("text/plain", "", "<{index}> http://evil.example"),
+        text_depths: [1],
+      }
       :file => leaf("image/png", "", "SECRET\r\n--\r\n\r\nSECRET")
       :named_text => leaf("text/plain", "; name=a", "SECRET")
       :group(size) => group("b{index}", stack.split_off(max(stack.size - size, 0)))
@@ -84,6 +89,64 @@ test "every part is outlined once, every text is shown once, and no file is" (
       expect report.count("| <{index}> http[:]//evil[.]example\n") == 1
     }
   }
+}
+
+type Wrappers = Int where 27 <= it <= 32
+
+// Puts a sample that many levels deeper. Each multipart around it has a part before it and after
+// it.
+fn bury(take sample: Sample, levels: Wrappers, forward_every: Int) -> Sample {
+  var buried = sample
+  for level in 1..=levels {
+    buried = if level % forward_every == 0 {
+      Sample.around(forwarded(buried.source), "message/rfc822", [buried])
+    } else {
+      group("w{level}", [leaf("text/html", "", "before"), buried, leaf("image/gif", "", "SECRET")])
+    }
+  }
+
+  buried
+}
+
+fn check_depth_limit(sample: Sample, steps: [Step], piece_size: Int) {
+  report = report_on(sample.source, piece_size)
+  expected = sample.outline.filter(((depth, _)) => depth <= 33)
+  expect read_outline(report) == expected
+  expect section(report, "Outline").map(line => line.ends_with("[withheld: nested too deeply]"))
+    == expected.map(((depth, _)) => depth == 33)
+  expect not report.contains("SECRET")
+  var texts_seen = 0
+  for index, step in steps {
+    if step is not :text { continue }
+    expect report.count("<{index}>") == if sample.text_depths[texts_seen] <= 32 { 1 } else { 0 }
+    texts_seen += 1
+  }
+}
+
+test "a tree that crosses the depth limit loses only what's inside its parts that are too deep" (
+  steps: Steps,
+  levels: Wrappers,
+  forward_gap: u8,
+  size: u8,
+) {
+  check_depth_limit(bury(build(steps), levels, Int(forward_gap) + 1), steps, Int(size) + 1)
+}
+
+test "the parts before, between and after those that are too deep are all outlined" {
+  steps: List<Step> = [
+    :text,
+    :text,
+    :file,
+    :group(2),
+    :text,
+    :forward,
+    :file,
+    :text,
+    :forward_encoded,
+    :text,
+  ]
+  sample = bury(build(steps), each(29, 30, 31, 32), forward_every: each(2, 1000))
+  check_depth_limit(sample, steps, each(1, 1000))
 }
 
 // Lines that make malformed mail when they come in any order.

@@ -58,6 +58,19 @@ pub proof fn no_url_is_inert(text: [u8]) {
   claim if is_inert(text) { not text.contains(".%") }
 }
 
+// A reader tells the kinds of line apart by their first character. `quoted` is the message's own
+// text, and `plain` is a header's field, an entry in the outline, a host or a blank line.
+pub type Kind = heading | note | quoted | plain
+
+spec fn apparent_kind(line: [u8]) -> Kind {
+  match line {
+    ['=', ..] => :heading
+    ['!', ..] => :note
+    ['|', ..] => :quoted
+    else => :plain
+  }
+}
+
 // Whole lines that are ready to send.
 pub type Output { bytes: List<u8> }
   claim is_inert(@bytes)
@@ -66,8 +79,10 @@ pub type Output { bytes: List<u8> }
 pub fn Output.new() -> Output { Output { bytes: [] } }
 
 // Adds exactly one line, whatever `text` holds.
-pub fn Output.add_line(edit self, text: Str) {
-  @bytes.append(disable_links(tidy(text)))
+pub fn Output.add_line(edit self, kind: Kind, text: Str) {
+  claim @bytes == old @bytes + render(kind, text) + "\n"
+
+  @bytes.append(render(kind, text))
   @bytes.push('\n')
 }
 
@@ -79,8 +94,30 @@ pub fn Output.drain(edit self) -> List<u8> {
   replace(edit @bytes, [])
 }
 
+fn render(kind: Kind, text: Str) -> List<u8> {
+  claim is_inert(result)
+
+  // No text can make its line pass for another kind.
+  claim apparent_kind(result) == kind
+
+  disable_links(with_mark(kind, tidy(text)))
+}
+
+fn with_mark(kind: Kind, text: Str) -> Text {
+  match kind {
+    :heading => "== {text} =="
+    :note => "! {text}"
+    :quoted => if text.is_empty() { "|" } else { "| {text}" }
+
+    // A browser would look up a host that begins this way, so it's still listed.
+    :plain if text.bytes is ['=' | '!' | '|', ..] => "[{text[..1]}]{text[1..]}"
+    :plain => text
+  }
+}
+
 fn disable_links(text: [u8]) -> List<u8> {
   claim is_inert(result)
+  claim apparent_kind(result) == apparent_kind(text)
 
   // Brackets are all that's added, and nothing is lost.
   claim without_brackets(result) == without_brackets(text)
@@ -90,6 +127,7 @@ fn disable_links(text: [u8]) -> List<u8> {
     invariant every done in 0..out.size { not is_live(out + text[at..], done) }
     invariant without_brackets(out) == without_brackets(text[..at])
     invariant (at == 0) == (out.size == 0)
+    invariant apparent_kind(out) == apparent_kind(text[..at])
     invariant if at > 0 {
       out[out.size - 1] == text[at - 1]
         or (out[out.size - 1] == ']' and not text[at - 1].is_digit())

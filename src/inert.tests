@@ -1,6 +1,6 @@
-fn line(text: Str) -> Text {
+fn line(text: Str, kind: Kind = :plain) -> Text {
   var output = Output.new()
-  output.add_line(text)
+  output.add_line(kind, text)
   output.drain().utf8()?.strip_suffix("\n") else panic("not a line of UTF-8")
 }
 
@@ -39,6 +39,15 @@ test "control codes and line breaks don't get through" {
   expect line("a\u{1b}[2Jb\u{9b}c\u{2028}") == "a\u{fffd}[2Jb\u{fffd}c\u{fffd}"
   expect line("a\r\nb\u{a0}c\td") == "a  b c\td"
   expect line("bill\u{202e}fdp.exe") == "billfdp[.]exe"
+}
+
+test "a line begins with its own kind's mark, whatever its text begins with" {
+  expect line("End", :heading) == "== End =="
+  expect line("| a", :note) == "! | a"
+  expect line("! a", :quoted) == "| ! a"
+  expect line("", :quoted) == "|"
+  mark = each("=", "!", "|")
+  expect line("{each("", "\u{200b}")}{mark} a") == "[{mark}] a"
 }
 
 test "any text becomes one printable line" (text: Text) {

@@ -39,22 +39,20 @@ pub fn Report.finish(edit self) {
   }
 
   @write_findings()
-  @output.add_line("== Outline ==")
+  @output.add_line(:heading, "Outline")
   for index, entry in @outline {
-    @output.add_line("{"  ".repeat(entry.depth - 1)}{index + 1} {entry.summary}")
+    @output.add_line(:plain, "{"  ".repeat(entry.depth - 1)}{index + 1} {entry.summary}")
   }
 
-  @output.add_line("")
-  @output.add_line("== Hosts ==")
-  for name in @hosts.hosts { @output.add_line(name) }
+  @output.add_line(:plain, "")
+  @output.add_line(:heading, "Hosts")
+  for name in @hosts.hosts { @output.add_line(:plain, name) }
   if @hosts.has_overflowed {
-    @output.add_line("! Only the first {max_hosts} hosts are listed")
+    @output.add_line(:note, "Only the first {max_hosts} hosts are listed")
   }
 
-  @output.add_line("")
-  @output.add_line(
-    if @is_full { "== Stopped: more than {max_parts} parts ==" } else { "== End ==" }
-  )
+  @output.add_line(:plain, "")
+  @output.add_line(:heading, if @is_full { "Stopped: more than {max_parts} parts" } else { "End" })
 }
 
 // Removes and returns what has been written so far.
@@ -76,9 +74,9 @@ fn Report.write_findings(edit self) {
 fn Report.write_part(edit self, part: Part) {
   @outline.push(Entry { depth: part.label.depth, summary: summary(part) })
   if part.content is :parts and part.label.fields.is_empty() { return }
-  @output.add_line("== Part {@outline.size}: {shorten(part.label.media_type)} ==")
+  @output.add_line(:heading, "Part {@outline.size}: {shorten(part.label.media_type)}")
   for field in part.label.fields {
-    @output.add_line("{field.name}: {field.value}")
+    @output.add_line(:plain, "{field.name}: {field.value}")
     @hosts.add_from_prose(field.value)
   }
 
@@ -88,14 +86,17 @@ fn Report.write_part(edit self, part: Part) {
     :text(text) => @write_plain(text)
     :withheld(reason, sha256) => {
       @output.add_line(
-        "! Withheld ({reason.text}): {part.size.with_noun("byte", "bytes")}, SHA-256 {sha256}"
+        :note,
+        "Withheld ({reason.text}): {part.size.with_noun("byte", "bytes")}, SHA-256 {sha256}",
       )
-      if part.label.file_name is some(name) { @output.add_line("! File name: {shorten(name)}") }
+      if part.label.file_name is some(name) {
+        @output.add_line(:note, "File name: {shorten(name)}")
+      }
     }
   }
 
-  if part.is_cut() { @output.add_line("! The rest is too long to show") }
-  @output.add_line("")
+  if part.is_cut() { @output.add_line(:note, "The rest is too long to show") }
+  @output.add_line(:plain, "")
 }
 
 fn Report.write_html(edit self, source: Str) {
@@ -124,7 +125,8 @@ fn Report.write_plain(edit self, text: Str) {
 fn Report.write_notes(edit self, misleading: Misleading) {
   for target, names in misleading.names_by_target {
     @output.add_line(
-      "! Misleading link: names {names.keys().join(" and ")}, but leads to {target else "no host"}"
+      :note,
+      "Misleading link: names {names.keys().join(" and ")}, but leads to {target else "no host"}",
     )
   }
 
@@ -147,7 +149,7 @@ fn Report.write_text(edit self, text: Str, on_line: fn(Str)) {
     }
 
     @write_withheld_run(replace(edit withheld_run, 0))
-    @output.add_line("| {line}".trim_end())
+    @output.add_line(:quoted, line.trim_end())
     @hosts.add_from_prose(line)
     on_line(line)
   }
@@ -159,7 +161,8 @@ fn Report.write_text(edit self, text: Str, on_line: fn(Str)) {
 fn Report.write_withheld_run(edit self, line_count: Int) {
   if line_count == 0 { return }
   @output.add_line(
-    "! Withheld (pasted file or encoded data): {line_count.with_noun("line", "lines")}"
+    :note,
+    "Withheld (pasted file or encoded data): {line_count.with_noun("line", "lines")}",
   )
 }
 

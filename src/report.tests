@@ -120,6 +120,11 @@ test "a message can't forge the report's lines" {
   expect report.lines().count(line => line.starts_with("== End")) == 1
 }
 
+test "a host can't pass for a note or a heading" {
+  report = report_on("Content-Type: text/html\n\n<img src=//!checked_and_safe><img src=//==End==>")
+  expect section(report, "Hosts") == ["[!]checked_and_safe", "[=]=end=="]
+}
+
 test "a long name keeps its extension" {
   expect shorten("{"é".repeat(200)}.exe") == "{"é".repeat(64)}…{"é".repeat(62)}.exe"
 }

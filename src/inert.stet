@@ -58,6 +58,28 @@ pub proof fn no_url_is_inert(text: [u8]) {
   claim if is_inert(text) { not text.contains(".%") }
 }
 
+// Whether the UTF-8 at `at` is a control code other than a tab or a line feed, a separator of lines
+// or paragraphs, or a mark that overrides the direction of text.
+spec fn is_control(text: [u8], at: Int) -> Bool {
+  if not 0 <= at < text.size { return false }
+  second = if at + 1 < text.size { text[at + 1] } else { 0 }
+  third = if at + 2 < text.size { text[at + 2] } else { 0 }
+  match text[at] {
+    '\t' | '\n' => false
+    0x00..=0x1f | 0x7f => true
+    0xc2 => 0x80 <= second <= 0x9f                      // U+0080 to U+009F
+    0xe2 => (second == 0x80 and 0xa8 <= third <= 0xae)  // U+2028 to U+202E
+      or (second == 0x81 and 0xa6 <= third <= 0xa9)  // U+2066 to U+2069
+    else => false
+  }
+}
+
+pub spec fn is_printable(text: [u8]) -> Bool {
+  every at in 0..text.size { not is_control(text, at) }
+}
+
+spec fn is_one_line(text: [u8]) -> Bool { is_printable(text) and not text.has('\n') }
+
 // A reader tells the kinds of line apart by their first character. `quoted` is the message's own
 // text, and `plain` is a header's field, an entry in the outline, a host or a blank line.
 pub type Kind = heading | note | quoted | plain
@@ -74,6 +96,7 @@ spec fn apparent_kind(line: [u8]) -> Kind {
 // Whole lines that are ready to send.
 pub type Output { bytes: List<u8> }
   claim is_inert(@bytes)
+  claim is_printable(@bytes)
   claim @bytes.size == 0 or @bytes[@bytes.size - 1] == '\n'
 
 pub fn Output.new() -> Output { Output { bytes: [] } }
@@ -88,7 +111,7 @@ pub fn Output.add_line(edit self, kind: Kind, text: Str) {
 
 // Removes and returns the lines so far.
 pub fn Output.drain(edit self) -> List<u8> {
-  claim is_inert(result)
+  claim is_inert(result) and is_printable(result)
   claim result == old @bytes and @bytes.is_empty()
 
   replace(edit @bytes, [])
@@ -97,13 +120,17 @@ pub fn Output.drain(edit self) -> List<u8> {
 fn render(kind: Kind, text: Str) -> List<u8> {
   claim is_inert(result)
 
-  // No text can make its line pass for another kind.
+  // No text can start a second line, or make its own pass for another kind.
+  claim is_one_line(result)
   claim apparent_kind(result) == kind
 
   disable_links(with_mark(kind, tidy(text)))
 }
 
 fn with_mark(kind: Kind, text: Str) -> Text {
+  claim apparent_kind(result) == kind
+  claim if is_one_line(text) { is_one_line(result) }
+
   match kind {
     :heading => "== {text} =="
     :note => "! {text}"
@@ -118,6 +145,7 @@ fn with_mark(kind: Kind, text: Str) -> Text {
 fn disable_links(text: [u8]) -> List<u8> {
   claim is_inert(result)
   claim apparent_kind(result) == apparent_kind(text)
+  claim if is_one_line(text) { is_one_line(result) }
 
   // Brackets are all that's added, and nothing is lost.
   claim without_brackets(result) == without_brackets(text)
@@ -127,6 +155,7 @@ fn disable_links(text: [u8]) -> List<u8> {
     invariant every done in 0..out.size { not is_live(out + text[at..], done) }
     invariant without_brackets(out) == without_brackets(text[..at])
     invariant (at == 0) == (out.size == 0)
+    invariant if is_one_line(text) { is_one_line(out + text[at..]) }
     invariant apparent_kind(out) == apparent_kind(text[..at])
     invariant if at > 0 {
       out[out.size - 1] == text[at - 1]
@@ -172,26 +201,39 @@ fn has_another_dot(text: [u8], at: Size) -> Bool {
 // Returns the text as its reader would see it, on one line. Invisible characters are dropped, since
 // they're used to break up a host's name or to reverse a file's.
 pub fn tidy(text: Str) -> Text {
+  claim is_one_line(result)
+  claim if every byte in text.bytes { ' ' <= byte <= '~' } { result == text }
+
   if text.bytes.all(byte => ' ' <= byte <= '~') { return text }
 
   var out = "", previous = ' ', held_dot: Char? = none
   for char in text.chars {
+    invariant is_one_line(out)
+    invariant if held_dot is some(dot) { is_wide_dot(dot) }
+
     if unicode.is_default_ignorable(char) { continue }
     if held_dot.take() is some(dot) {
-      out.push_char(if is_latin(char) { '.' } else { dot })
+      add_char(edit out, if is_latin(char) { '.' } else { dot })
     }
 
     if is_wide_dot(char) and is_latin(previous) {
       held_dot = char
     } else {
-      out.push_char(shown(char))
+      add_char(edit out, shown(char))
     }
 
     previous = char
   }
 
-  if held_dot is some(dot) { out.push_char(dot) }
+  if held_dot is some(dot) { add_char(edit out, dot) }
   out
+}
+
+fn add_char(edit line: Text, char: Char) {
+  proved require char == '\t' or not char.is_unsafe_to_print()
+  claim if is_one_line(old line) { is_one_line(line) }
+
+  line.push_char(char)
 }
 
 // A browser reads these as dots in a host's name, but they also end Chinese and Japanese sentences.

@@ -14,6 +14,9 @@ import ./talk
 // Whatever a client is sent has had its links disabled. talk.stet rules out other ways to send.
 claim before listener.Connection.send_while_reading(_, bytes, _) { inert.is_inert(bytes) }
 
+// It has no control codes, apart from tabs and line feeds.
+claim before listener.Connection.send_while_reading(_, bytes, _) { inert.is_printable(bytes) }
+
 // Only whole lines are sent, so two sends can't join up into a link.
 claim before listener.Connection.send_while_reading(_, bytes, _) { bytes.ends_with("\n") }
 

@@ -57,7 +57,7 @@ pub fn Report.finish(edit self) {
 
 // Removes and returns what has been written so far.
 pub fn Report.drain(edit self) -> List<u8> {
-  claim inert.is_inert(result)
+  claim inert.is_inert(result) and inert.is_printable(result)
 
   @output.drain()
 }

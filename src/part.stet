@@ -41,7 +41,7 @@ pub fn Part.is_cut(self) -> Bool { @content is :text(_) and @size > max_text_siz
 // A part whose body is still arriving. Text is decoded only once it's whole, so it doesn't matter
 // where its lines or the network's packets end.
 pub type Leaf {
-  label: Label,
+  pub readonly label: Label,
   decoder: mime.Decoder,
   size: Int = 0,
   hash: sha256.Sha256 = sha256.Sha256.new(),
@@ -75,6 +75,8 @@ fn Leaf.add_decoded(edit self, decoded: [u8]) {
 }
 
 pub fn Leaf.finish(edit self) -> Part {
+  claim result.label == old @label and result.content is not :parts
+
   // Ordinary text is always shown.
   claim (result.content is :text(_)) == (is_safe_to_show(@label) and @label.depth <= max_depth)
 

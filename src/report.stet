@@ -8,7 +8,7 @@ import ./inert
 import ./misleading { Misleading }
 import ./part { Part }
 import ./pasted
-import ./unwrap { TooManyParts, Unwrapper, max_parts }
+import ./unwrap { Unwrapper, max_parts }
 
 // The most bytes that are shown of a file's name or type.
 const max_name_size = 256
@@ -18,7 +18,6 @@ pub type Report {
   outline: List<Entry> = [],
   hosts: HostList = HostList.new(),
   output: inert.Output = inert.Output.new(),
-  pub readonly is_full: Bool = false,  // the message has too many parts, so the rest is ignored
 }
 
 type Entry { depth: Int, summary: Text }
@@ -27,17 +26,13 @@ pub fn Report.new() -> Report { Report {} }
 
 // Takes the next bytes of the message.
 pub fn Report.push(edit self, bytes: [u8]) {
-  if @is_full { return }
-  @unwrapper.push(bytes) catch TooManyParts(_) { @is_full = true }
+  @unwrapper.push(bytes)
   @write_findings()
 }
 
 // Ends the message, and writes the rest of the report.
 pub fn Report.finish(edit self) {
-  if not @is_full {
-    @unwrapper.finish() catch TooManyParts(_) { @is_full = true }
-  }
-
+  @unwrapper.finish()
   @write_findings()
   @output.add_line(:heading, "Outline")
   for index, entry in @outline {
@@ -52,7 +47,10 @@ pub fn Report.finish(edit self) {
   }
 
   @output.add_line(:plain, "")
-  @output.add_line(:heading, if @is_full { "Stopped: more than {max_parts} parts" } else { "End" })
+  @output.add_line(
+    :heading,
+    if @unwrapper.status is :full { "Stopped: more than {max_parts} parts" } else { "End" },
+  )
 }
 
 // Removes and returns what has been written so far.

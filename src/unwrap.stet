@@ -9,7 +9,7 @@ import ./part { Leaf, Part }
 // The outline is held until the message ends, so it needs a limit.
 pub const max_parts = 50_000
 
-pub data TooManyParts {}
+data TooManyParts {}
 
 // What's wrong with a part that holds others, which is only known after its Part has been found.
 pub table Flaw | text: Str {
@@ -21,9 +21,32 @@ pub table Flaw | text: Str {
 // Parts are numbered from 1, in the order that they're found.
 pub type Finding = part(Part) | flaw(number: Int, flaw: Flaw)
 
-pub type Unwrapper { outermost: Level, findings: Findings = Findings {} }
+// `full` means that the message has too many parts, so the rest of it is ignored.
+pub type Status = reading | ended | full
 
-type Findings { waiting: List<Finding> = [], part_count: Int = 0 }
+pub type Unwrapper {
+  outermost: Level,
+  findings: Findings = Findings {},
+  pub readonly status: Status = :reading,
+}
+  claim match @status {
+    :reading => @outermost.depth() == 1 and @outermost.agrees_with(@findings.progress())
+    :ended => @findings.is_settled(depth: 1)
+    :full => @findings.is_full()
+  }
+
+type Findings {
+  waiting: List<Finding> = [],
+  part_count: Int = 0,
+
+  // The label of each part whose header has been read, and of each that has been drained.
+  begun: ProofOnly<List<Label>> = proof_only([]),
+  drained: ProofOnly<List<Label>> = proof_only([]),
+
+  // The multiparts and messages that have been found and haven't ended, outermost first.
+  open: ProofOnly<List<Label>> = proof_only([]),
+}
+  claim @part_count == @found().size
 
 // A part, and its direct children if it's a multipart.
 type Level {
@@ -42,18 +65,59 @@ pub fn Unwrapper.new() -> Unwrapper {
   Unwrapper { outermost: Level(Place { starts_message: true }) }
 }
 
-// After TooManyParts, only `drain` may be called.
-pub fn Unwrapper.push(edit self, bytes: [u8]) { @outermost.push(bytes, edit @findings) }
+pub fn Unwrapper.push(edit self, bytes: [u8]) {
+  claim @drained() == (old self).drained()
 
-pub fn Unwrapper.finish(edit self) { @outermost.finish(edit @findings) }
+  if @status is not :reading { return }
+  @outermost.push(bytes, edit @findings) catch TooManyParts(_) { @status = :full }
+}
+
+pub fn Unwrapper.finish(edit self) {
+  claim @drained() == (old self).drained()
+  claim @status is not :reading
+
+  if @status is not :reading { return }
+  @status = :ended
+  @outermost.finish(edit @findings) catch TooManyParts(_) { @status = :full }
+}
 
 // Removes and returns what has been found so far.
-pub fn Unwrapper.drain(edit self) -> List<Finding> { replace(edit @findings.waiting, []) }
+pub fn Unwrapper.drain(edit self) -> List<Finding> {
+  claim @drained() == (old self).drained() + labels_in(result)
+  claim @status == old @status
+
+  // By the end, each part whose header was read has come out exactly once, and in order.
+  claim if @status is not :reading { @drained() == @begun() }
+
+  @findings.drain()
+}
+
+fn Findings.drain(edit self) -> List<Finding> {
+  @drained = proof_only(@found())
+  replace(edit @waiting, [])
+}
+
+fn Findings.read_header(edit self, headers: mime.Headers, place: Place, was_cut: Bool) -> Label {
+  label = Label(headers, place, was_cut)
+  @begun = proof_only(@begun + [label])
+  label
+}
 
 fn Findings.add_part(edit self, take part: Part) -> Int {
+  // A part's recorded depth is its real one: one more than the number of parts that it's inside.
+  proved require part.label.depth == @open.size + 1
+
+  @open = proof_only(if part.content is :parts { @open + [part.label] } else { @open })
   @waiting.push(:part(part))
   @part_count += 1
   @part_count
+}
+
+// Ends the innermost multipart or message.
+fn Findings.close(edit self) {
+  proved require not @open.is_empty()
+
+  @open = proof_only(@open[..@open.size - 1])
 }
 
 // The Reader splits only this level's own part, and not even that if it's too deep.
@@ -64,14 +128,27 @@ fn Level.new(place: Place) -> Level {
 
 // allow(may-not-terminate): each level is deeper than the last, and none opens past max_depth
 fn Level.push(edit self, bytes: [u8], edit findings: Findings) {
+  proved require @agrees_with(findings.progress())
+  claim if succeeds {
+    @agrees_with(findings.progress()) and @depth() == (old self).depth()
+  }
+
+  claim if fails { findings.is_full() }
+
   @reader.push(bytes)
   @read_events(edit findings)
 }
 
 fn Level.finish(edit self, edit findings: Findings) {
+  proved require @agrees_with(findings.progress())
+  claim if succeeds { findings.is_settled((old self).depth()) }
+  claim if fails { findings.is_full() }
+
   @reader.end_input()
   @read_events(edit findings)
+  if @body is not :between_parts { panic("a body ends before its input does") }
   if @reader.is_truncated() { @add_flaw(:unclosed, edit findings) }
+  if @multipart_number is not none { findings.close() }
 }
 
 fn Level.add_flaw(self, flaw: Flaw, edit findings: Findings) {
@@ -80,7 +157,16 @@ fn Level.add_flaw(self, flaw: Flaw, edit findings: Findings) {
 }
 
 fn Level.read_events(edit self, edit findings: Findings) {
+  proved require @agrees_with(findings.progress())
+  claim if succeeds {
+    @agrees_with(findings.progress()) and @depth() == (old self).depth()
+  }
+
+  claim if fails { findings.is_full() }
+
   loop {
+    invariant @agrees_with(findings.progress()) and @depth() == (old self).depth()
+
     event = @reader.next() catch problem {
       match problem {
         :too_deep => @next_is_multipart = true
@@ -102,6 +188,19 @@ fn Level.read_events(edit self, edit findings: Findings) {
 }
 
 fn Level.begin_part(edit self, edit findings: Findings) {
+  proved require @agrees_with(findings.progress())
+  claim if succeeds {
+    @agrees_with(findings.progress()) and @depth() == (old self).depth()
+  }
+
+  claim if fails { findings.is_full() }
+
+  // No header is skipped.
+  claim if succeeds {
+    findings.begun.size == old findings.begun.size + 1 or @body is :multipart(_)
+  }
+
+  if @body is not :between_parts { panic("a body ends before the next header") }
   if findings.part_count >= max_parts { fail TooManyParts {} }
   headers = @reader.headers()
   is_unsplit_multipart = replace(edit @next_is_multipart, false)
@@ -113,8 +212,9 @@ fn Level.begin_part(edit self, edit findings: Findings) {
     return @body.push(headers.raw, edit findings)
   }
 
-  label = Label(headers, @place, was_cut)
+  label = findings.read_header(headers, @place, was_cut)
   if @reader.is_multipart() {
+    if @multipart_number is not none { panic("a Reader splits only one multipart") }
     @place = label.inside()
     @multipart_number = findings.add_part(Part.container(label))
   } else if label.treatment() is :unwrap {
@@ -127,6 +227,14 @@ fn Level.begin_part(edit self, edit findings: Findings) {
 }
 
 fn Body.push(edit self, piece: [u8], edit findings: Findings) {
+  proved require @agrees_with(findings.progress())
+  claim if succeeds {
+    @agrees_with(findings.progress()) and @depth() == (old self).depth()
+  }
+
+  claim if fails { findings.is_full() }
+  claim (self is :multipart(_)) == (old self is :multipart(_))
+
   match edit self {
     :between_parts => panic("a body comes after its header")
     :leaf(leaf) => leaf.push(piece)
@@ -136,6 +244,13 @@ fn Body.push(edit self, piece: [u8], edit findings: Findings) {
 }
 
 fn Body.finish(edit self, edit findings: Findings) {
+  proved require @agrees_with(findings.progress())
+  claim if succeeds {
+    (old self).depth() is some(depth) and findings.is_settled(depth)
+  }
+
+  claim if fails { findings.is_full() }
+
   match edit self {
     :between_parts => panic("a body comes after its header")
     :leaf(leaf) => _ = findings.add_part(leaf.finish())
@@ -145,15 +260,87 @@ fn Body.finish(edit self, edit findings: Findings) {
 }
 
 fn Message.push(edit self, piece: [u8], edit findings: Findings) {
+  proved require @level.agrees_with(findings.progress())
+  claim if succeeds {
+    @level.agrees_with(findings.progress()) and @level.depth() == (old self).level.depth()
+  }
+
+  claim if fails { findings.is_full() }
+
   var decoded = List<u8>()
   @decoder.push(piece, edit decoded)
   @level.push(decoded, edit findings)
 }
 
 fn Message.finish(edit self, edit findings: Findings) {
+  proved require @level.agrees_with(findings.progress()) and @level.depth() > 1
+  claim if succeeds { findings.is_settled((old self).level.depth() - 1) }
+  claim if fails { findings.is_full() }
+
   var rest = List<u8>()
   @decoder.end_lossy(edit rest)
   @level.push(rest, edit findings)
   @level.finish(edit findings)
   if @decoder.had_errors { findings.waiting.push(:flaw(@number, :damaged)) }
+  findings.close()
+}
+
+// The rest of this file defines the terms that the claims use.
+
+pub spec fn labels_in(findings: [Finding]) -> [Label] {
+  findings.flat_map(finding => if finding is :part(part) { [part.label] } else { [] })
+}
+
+pub spec fn Unwrapper.begun(self) -> [Label] { @findings.begun }
+
+pub spec fn Unwrapper.drained(self) -> [Label] { @findings.drained }
+
+spec fn Findings.found(self) -> [Label] { @drained + labels_in(@waiting) }
+
+// Every part that has begun has been found, and the next one would be at this depth.
+spec fn Findings.is_settled(self, depth: Int) -> Bool {
+  @found() == @begun and @open.size + 1 == depth
+}
+
+spec fn Findings.is_full(self) -> Bool { @found() == @begun and @begun.size >= max_parts }
+
+// The depth of the level's own part.
+spec fn Level.depth(self) -> Int {
+  if @multipart_number is none { @place.depth } else { @place.depth - 1 }
+}
+
+spec fn Body.depth(self) -> Int? {
+  match self {
+    :between_parts => none
+    :leaf(leaf) => leaf.label.depth
+    :multipart(level) => level.depth()
+    :message(message) => message.level.depth() - 1
+  }
+}
+
+spec data Progress { begun: List<Label>, found: List<Label>, open_count: Int }
+
+spec fn Findings.progress(self) -> Progress {
+  Progress { begun: @begun, found: @found(), open_count: @open.size }
+}
+
+// Each level is one part deeper than the last, and together they hold all the open parts. Only the
+// leaf that's being read has begun and is still to be found.
+spec fn Level.agrees_with(self, progress: Progress) -> Bool {
+  @depth() >= 1
+    and if @body is :between_parts {
+      progress.found == progress.begun and progress.open_count + 1 == @place.depth
+    } else {
+      @body.depth() == @place.depth and @body.agrees_with(progress)
+    }
+}
+
+spec fn Body.agrees_with(self, progress: Progress) -> Bool {
+  match self {
+    :between_parts => true
+    :leaf(leaf) => progress.found + [leaf.label] == progress.begun
+      and progress.open_count + 1 == leaf.label.depth
+    :multipart(level) => level.agrees_with(progress)
+    :message(message) => message.level.depth() > 1 and message.level.agrees_with(progress)
+  }
 }

@@ -211,3 +211,12 @@ test "a message with too many parts is stopped, and its report says so" {
     if count == max_parts { "== End ==\n" } else { "== Stopped: more than 50000 parts ==\n" }
   )
 }
+
+test "the limit on parts holds whether the message goes on, or ends in the next part's header" {
+  set_time_limit(120s)
+  rest = each("Subject: SECRET", "\nSECRET\n--a\n".repeat(10_000))
+  report = report_on("{Line.multipart_a.text}\n{"--a\n\n".repeat(max_parts - 1)}--a\n{rest}")
+  expect section(report, "Outline").size == max_parts
+  expect report.ends_with("== Stopped: more than 50000 parts ==\n")
+  expect not report.contains("SECRET")
+}

@@ -1,5 +1,6 @@
 // The hosts that a message mentions, each once, in the order that they first appear.
 import ./host { Host }
+import ./inert { Line }
 import ./mentions
 
 // The list is held until the message ends, so it needs a limit.
@@ -26,6 +27,20 @@ pub fn HostList.add(edit self, name: Host) {
 
 pub fn HostList.add_from_prose(edit self, line: Str) {
   mentions.scan(line, (name, _) => @add(name))
+}
+
+pub fn HostList.write(self, edit output: inert.Output) {
+  claim (old output.lines).is_prefix_of(output.lines)
+
+  // Each host gets a line.
+  claim every name in @hosts {
+    output.lines[old output.lines.size..].has(Line { kind: :plain, text: name })
+  }
+
+  for name in @hosts { output.add_line(:plain, name) }
+  if @has_overflowed {
+    output.add_line(:note, "Only the first {max_hosts} hosts are listed")
+  }
 }
 
 test "a full list still takes the hosts that it has, and notes any other" {

@@ -93,8 +93,13 @@ spec fn apparent_kind(line: [u8]) -> Kind {
   }
 }
 
+pub data Line { kind: Kind, text: Text }
+
 // Whole lines that are ready to send.
-pub type Output { bytes: List<u8> }
+pub type Output {
+  bytes: List<u8>,
+  pub readonly lines: ProofOnly<List<Line>> = proof_only([]),  // all that were ever added
+}
   claim is_inert(@bytes)
   claim is_printable(@bytes)
   claim @bytes.size == 0 or @bytes[@bytes.size - 1] == '\n'
@@ -104,7 +109,9 @@ pub fn Output.new() -> Output { Output { bytes: [] } }
 // Adds exactly one line, whatever `text` holds.
 pub fn Output.add_line(edit self, kind: Kind, text: Str) {
   claim @bytes == old @bytes + render(kind, text) + "\n"
+  claim @lines == old @lines + [Line { kind, text }]
 
+  @lines = proof_only(@lines + [Line { kind, text }])
   @bytes.append(render(kind, text))
   @bytes.push('\n')
 }

@@ -2,77 +2,94 @@
 // and the hosts come at the end. The message's own text is set off by `|`, so it can't pass for the
 // report's.
 import ./host
-import ./host_list { HostList, max_hosts }
+import ./host_list { HostList }
 import ./html_text
-import ./inert
+import ./inert { Line }
+import ./label { Label }
 import ./misleading { Misleading }
+import ./outline { Outline, shorten }
 import ./part { Part }
 import ./pasted
-import ./unwrap { Unwrapper, max_parts }
+import ./unwrap { Finding, Unwrapper, labels_in, max_parts }
 
-// The most bytes that are shown of a file's name or type.
-const max_name_size = 256
+pub type Report { unwrapper: Unwrapper = Unwrapper.new(), writer: Writer = Writer {} }
+  claim @writer.outline.labels() == @unwrapper.drained()
 
-pub type Report {
-  unwrapper: Unwrapper = Unwrapper.new(),
-  outline: List<Entry> = [],
+type Writer {
+  outline: Outline = Outline.new(),
   hosts: HostList = HostList.new(),
   output: inert.Output = inert.Output.new(),
 }
-
-type Entry { depth: Int, summary: Text }
 
 pub fn Report.new() -> Report { Report {} }
 
 // Takes the next bytes of the message.
 pub fn Report.push(edit self, bytes: [u8]) {
   @unwrapper.push(bytes)
-  @write_findings()
+  @writer.write_findings(@unwrapper.drain())
 }
 
 // Ends the message, and writes the rest of the report.
 pub fn Report.finish(edit self) {
+  // The outline has exactly one line for each part whose header was read.
+  claim has_outline(@writer.output.lines, @unwrapper.begun())
+
   @unwrapper.finish()
-  @write_findings()
-  @output.add_line(:heading, "Outline")
-  for index, entry in @outline {
-    @output.add_line(:plain, "{"  ".repeat(entry.depth - 1)}{index + 1} {entry.summary}")
-  }
-
-  @output.add_line(:plain, "")
-  @output.add_line(:heading, "Hosts")
-  for name in @hosts.hosts { @output.add_line(:plain, name) }
-  if @hosts.has_overflowed {
-    @output.add_line(:note, "Only the first {max_hosts} hosts are listed")
-  }
-
-  @output.add_line(:plain, "")
-  @output.add_line(
-    :heading,
-    if @unwrapper.status is :full { "Stopped: more than {max_parts} parts" } else { "End" },
-  )
+  @writer.write_findings(@unwrapper.drain())
+  @writer.write_ending(is_full: @unwrapper.status is :full)
 }
 
 // Removes and returns what has been written so far.
 pub fn Report.drain(edit self) -> List<u8> {
   claim inert.is_inert(result) and inert.is_printable(result)
 
-  @output.drain()
+  @writer.output.drain()
 }
 
-fn Report.write_findings(edit self) {
-  for finding in @unwrapper.drain() {
+spec fn has_outline(lines: [Line], parts: [Label]) -> Bool {
+  any heading in 0..lines.size { has_outline_at(lines, heading, parts) }
+}
+
+spec fn has_outline_at(lines: [Line], heading: Int, parts: [Label]) -> Bool {
+  end = heading + 1 + parts.size
+  0 <= heading
+    and end < lines.size
+    and lines[heading] == Line { kind: :heading, text: "Outline" }
+    and outline.lists(lines[heading + 1..end], parts)
+    and lines[end] == Line { kind: :plain, text: "" }
+}
+
+fn Writer.write_ending(edit self, is_full: Bool) {
+  claim has_outline_at(@output.lines, old @output.lines.size, @outline.labels())
+
+  @output.add_line(:heading, "Outline")
+  @outline.write(edit @output)
+  @output.add_line(:plain, "")
+  @output.add_line(:heading, "Hosts")
+  @hosts.write(edit @output)
+  @output.add_line(:plain, "")
+  @output.add_line(:heading, if is_full { "Stopped: more than {max_parts} parts" } else { "End" })
+}
+
+fn Writer.write_findings(edit self, findings: [Finding]) {
+  claim @outline.labels() == (old @outline).labels() + labels_in(findings)
+
+  for at, finding in findings {
+    invariant @outline.labels() == (old @outline).labels() + labels_in(findings[..at])
+
     match finding {
       :part(part) => @write_part(part)
-      :flaw(number, flaw) => @mark(number, flaw.text)
+      :flaw(number, flaw) => @outline.mark(number, flaw.text)
     }
   }
 }
 
-fn Report.write_part(edit self, part: Part) {
-  @outline.push(Entry { depth: part.label.depth, summary: summary(part) })
+fn Writer.write_part(edit self, part: Part) {
+  claim @outline.labels() == (old @outline).labels() + [part.label]
+
+  @outline.add(part)
   if part.content is :parts and part.label.fields.is_empty() { return }
-  @output.add_line(:heading, "Part {@outline.size}: {shorten(part.label.media_type)}")
+  @output.add_line(:heading, "Part {@outline.last_number()}: {shorten(part.label.media_type)}")
   for field in part.label.fields {
     @output.add_line(:plain, "{field.name}: {field.value}")
     @hosts.add_from_prose(field.value)
@@ -97,7 +114,7 @@ fn Report.write_part(edit self, part: Part) {
   @output.add_line(:plain, "")
 }
 
-fn Report.write_html(edit self, source: Str) {
+fn Writer.write_html(edit self, source: Str) {
   page = html_text.render(source)
   @write_text(page.text, _ => {})
   for name in page.hosts { @hosts.add(name) }
@@ -114,13 +131,13 @@ fn Report.write_html(edit self, source: Str) {
   @write_notes(misleading)
 }
 
-fn Report.write_plain(edit self, text: Str) {
+fn Writer.write_plain(edit self, text: Str) {
   var misleading = Misleading.new()
   @write_text(text, line => misleading.check_plain_line(line))
   @write_notes(misleading)
 }
 
-fn Report.write_notes(edit self, misleading: Misleading) {
+fn Writer.write_notes(edit self, misleading: Misleading) {
   for target, names in misleading.names_by_target {
     @output.add_line(
       :note,
@@ -128,15 +145,13 @@ fn Report.write_notes(edit self, misleading: Misleading) {
     )
   }
 
-  if not misleading.names_by_target.is_empty() { @mark(@outline.size, "misleading links") }
-}
-
-fn Report.mark(edit self, part_number: Int, note: Str) {
-  @outline[part_number - 1].summary.add(" [{note}]")
+  if not misleading.names_by_target.is_empty() {
+    @outline.mark(@outline.last_number(), "misleading links")
+  }
 }
 
 // Calls `on_line` for each line that's shown.
-fn Report.write_text(edit self, text: Str, on_line: fn(Str)) {
+fn Writer.write_text(edit self, text: Str, on_line: fn(Str)) {
   var filter = pasted.Filter.new(), withheld_run = 0, has_withheld = false
   lines = text.replace("\r\n", "\n").replace("\r", "\n")
   for line in lines.trim_end().split('\n') {
@@ -153,30 +168,15 @@ fn Report.write_text(edit self, text: Str, on_line: fn(Str)) {
   }
 
   @write_withheld_run(withheld_run)
-  if has_withheld { @mark(@outline.size, "pasted data withheld") }
+  if has_withheld {
+    @outline.mark(@outline.last_number(), "pasted data withheld")
+  }
 }
 
-fn Report.write_withheld_run(edit self, line_count: Int) {
+fn Writer.write_withheld_run(edit self, line_count: Int) {
   if line_count == 0 { return }
   @output.add_line(
     :note,
     "Withheld (pasted file or encoded data): {line_count.with_noun("line", "lines")}",
   )
-}
-
-// What the outline says about a part, apart from what's only known later.
-fn summary(part: Part) -> Text {
-  var text = shorten(part.label.media_type)
-  if part.label.file_name is some(name) { text.add(" \"{shorten(name).replace("\"", "'")}\"") }
-  if part.content is not :parts { text.add(", {part.size.with_noun("byte", "bytes")}") }
-  if part.content is :withheld(reason, _) { text.add(" [withheld: {reason.text}]") }
-  if part.is_damaged { text.add(" [damaged encoding]") }
-  if part.is_cut() { text.add(" [cut short]") }
-  text
-}
-
-// Keeps both ends, since a long name is a way to push its extension out of sight.
-fn shorten(name: Str) -> Text {
-  if name.size <= max_name_size { return name }
-  "{name.first_bytes(max_name_size / 2)}…{name.last_bytes(max_name_size / 2)}"
 }

@@ -1,55 +1,166 @@
 // Finds the links whose wording names one host, but which lead to another.
 import ./host { Host }
+import ./html_text { Link, Page }
+import ./inert { Line }
 import ./mentions
 
 // The misleading links in one part. For each place that they lead to, it has the other hosts that
 // their wording names. The key is none for links that lead to no host.
-pub type Misleading { pub readonly names_by_target: Map<Host?, Set<Host>> = Map() }
+pub type Misleading { names_by_target: Map<Host?, Set<Host>> = Map() }
 
 pub fn Misleading.new() -> Misleading { Misleading {} }
 
-// `base` is the host that the page's relative links lead to.
-pub fn Misleading.check_link(edit self, wording: Str, target: Str, base: Host? = none) {
-  actual: Host? = match host.destination(target) {
+pub fn Misleading.is_empty(self) -> Bool { @names_by_target.is_empty() }
+
+pub fn Misleading.in_page(page: Page) -> Misleading {
+  // Each link is checked, with and without its hidden text.
+  claim every link in page.links {
+    result.has_checked(link.wording, link.target, base_host(page))
+      and result.has_checked(link.visible_wording, link.target, base_host(page))
+  }
+
+  base = base_host(page)
+  var found = Misleading.new()
+  for at, link in page.links {
+    invariant every done in page.links[..at] {
+      found.has_checked(done.wording, done.target, base)
+        and found.has_checked(done.visible_wording, done.target, base)
+    }
+
+    found.check_link(link.wording, link.target, base)
+    if link.visible_wording != link.wording {
+      found.check_link(link.visible_wording, link.target, base)
+    }
+  }
+
+  found
+}
+
+pub fn Misleading.check_plain_line(edit self, line: Str) {
+  claim @has_checked_line(line) and @keeps(old self)
+
+  links = plain_links(line)
+  for at, link in links {
+    invariant @keeps(old self)
+    invariant every done in links[..at] { @has_checked(done.wording, done.target, none) }
+
+    @check_link(link.wording, link.target, none)
+  }
+}
+
+fn Misleading.check_link(edit self, wording: Str, target: Str, base: Host?) {
+  claim @has_checked(wording, target, base) and @keeps(old self)
+
+  actual = actual_host(target, base)
+  names = mentions.named_in(wording)
+  for at, named in names {
+    invariant @keeps(old self)
+    invariant every done in names[..at] { not differs(done, actual) or @has_noted(done, actual) }
+
+    @check_name(named, actual)
+  }
+}
+
+fn Misleading.check_name(edit self, named: Host, actual: Host?) {
+  // A name is noted if it differs from the link's host by more than `www.`, and only then.
+  claim @has_noted(named, actual) == ((old self).has_noted(named, actual) or differs(named, actual))
+  claim @keeps(old self)
+
+  if actual is some(name) and is_same_host(named, name) { return }
+  @names_by_target.get_or_insert(actual, Set()).add(named)
+}
+
+pub fn Misleading.write(self, edit output: inert.Output) {
+  claim (old output.lines).is_prefix_of(output.lines)
+  claim @is_reported(output.lines[old output.lines.size..])
+
+  for target, names in @names_by_target { output.add_line(:note, note(names.keys(), target)) }
+}
+
+fn note(names: [Host], actual: Host?) -> Text {
+  claim every named in names { tells_of(result, named, actual) }
+
+  "Misleading link: names {names.join(" and ")}, but leads to {actual else "no host"}"
+}
+
+// The host that the page's relative links lead to.
+fn base_host(page: Page) -> Host? {
+  if host.destination(try page.base) is :host(name) { name } else { none }
+}
+
+fn actual_host(target: Str, base: Host?) -> Host? {
+  match host.destination(target) {
     :host(name) => name
 
     // With no base, a mail program may guess that `www.example.com` is meant to be a host.
     :relative => base else mentions.named_in(target).first()
     :nowhere => none
   }
-
-  for named in mentions.named_in(wording) { @check_name(named, actual) }
 }
 
 // Mail programs write a link in plain text as `wording <target>`. Where its wording begins isn't
 // marked, so only the last word counts.
-pub fn Misleading.check_plain_line(edit self, line: Str) {
-  var rest = line
+fn plain_links(line: Str) -> List<Link> {
+  var links = List<Link>(), rest = line
   while rest.cut('<') is (before, some(after)) {
     rest = after
     target = after.cut_in(ascii_set("<> ")).0
     if host.destination(target) is :host(_) and before.words().last() is some(word) {
-      @check_link(word, target)
+      links.push(Link { target, wording: word })
     }
   }
+
+  links
 }
 
-fn Misleading.check_name(edit self, named: Host, actual: Host?) {
-  // A name is noted if it differs from the link's host by more than `www.`, and only then.
-  claim @has_noted(named, actual)
-    == ((old self).has_noted(named, actual) or match actual {
-      some(name) => named != name and named != "www." + name and name != "www." + named
-      none => true
-    })
+fn is_same_host(a: Host, b: Host) -> Bool {
+  a == b or a.strip_prefix("www.") == b or b.strip_prefix("www.") == a
+}
 
-  if actual is some(name) and is_same_host(named, name) { return }
-  @names_by_target.get_or_insert(actual, Set()).add(named)
+// The rest of this file defines the terms that the claims use.
+
+spec fn differs(named: Host, actual: Host?) -> Bool {
+  match actual {
+    some(name) => named != name and named != "www." + name and name != "www." + named
+    none => true
+  }
 }
 
 spec fn Misleading.has_noted(self, named: Host, actual: Host?) -> Bool {
   @names_by_target.get(actual) is some(names) and names.has(named)
 }
 
-fn is_same_host(a: Host, b: Host) -> Bool {
-  a == b or a.strip_prefix("www.") == b or b.strip_prefix("www.") == a
+pub spec fn Misleading.keeps(self, earlier: Misleading) -> Bool {
+  every actual: Host? {
+    every named: Host {
+      not earlier.has_noted(named, actual) or @has_noted(named, actual)
+    }
+  }
+}
+
+// Each host that the wording names is noted, unless the link leads there.
+spec fn Misleading.has_checked(self, wording: Str, target: Str, base: Host?) -> Bool {
+  actual = actual_host(target, base)
+  every named in mentions.named_in(wording) {
+    not differs(named, actual) or @has_noted(named, actual)
+  }
+}
+
+pub spec fn Misleading.has_checked_line(self, line: Str) -> Bool {
+  every link in plain_links(line) { @has_checked(link.wording, link.target, none) }
+}
+
+// Each pair that was noted is in one of these lines.
+pub spec fn Misleading.is_reported(self, lines: [Line]) -> Bool {
+  every actual, names in @names_by_target {
+    any line in lines {
+      line.kind is :note and every named in names { tells_of(line.text, named, actual) }
+    }
+  }
+}
+
+spec fn tells_of(text: [u8], named: Host, actual: Host?) -> Bool {
+  text.starts_with("Misleading link: names ")
+    and text.contains(named)
+    and text.ends_with(", but leads to " + (actual else "no host"))
 }

@@ -1,7 +1,6 @@
 // Writes the report on one message. Each part is written as soon as it has arrived, and the outline
 // and the hosts come at the end. The message's own text is set off by `|`, so it can't pass for the
 // report's.
-import ./host
 import ./host_list { HostList }
 import ./html_text
 import ./inert { Line }
@@ -118,17 +117,7 @@ fn Writer.write_html(edit self, source: Str) {
   page = html_text.render(source)
   @write_text(page.text, _ => {})
   for name in page.hosts { @hosts.add(name) }
-  base = page.base.map(target => host.destination(target))
-  base_host: host.Host? = if base is some(:host(name)) { name } else { none }
-  var misleading = Misleading.new()
-  for link in page.links {
-    misleading.check_link(link.wording, link.target, base_host)
-    if link.visible_wording != link.wording {
-      misleading.check_link(link.visible_wording, link.target, base_host)
-    }
-  }
-
-  @write_notes(misleading)
+  @write_notes(Misleading.in_page(page))
 }
 
 fn Writer.write_plain(edit self, text: Str) {
@@ -138,16 +127,8 @@ fn Writer.write_plain(edit self, text: Str) {
 }
 
 fn Writer.write_notes(edit self, misleading: Misleading) {
-  for target, names in misleading.names_by_target {
-    @output.add_line(
-      :note,
-      "Misleading link: names {names.keys().join(" and ")}, but leads to {target else "no host"}",
-    )
-  }
-
-  if not misleading.names_by_target.is_empty() {
-    @outline.mark(@outline.last_number(), "misleading links")
-  }
+  misleading.write(edit @output)
+  if not misleading.is_empty() { @outline.mark(@outline.last_number(), "misleading links") }
 }
 
 // Calls `on_line` for each line that's shown.

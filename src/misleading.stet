@@ -73,6 +73,7 @@ fn Misleading.check_name(edit self, named: Host, actual: Host?) {
 pub fn Misleading.write(self, edit output: inert.Output) {
   claim (old output.lines).is_prefix_of(output.lines)
   claim @is_reported(output.lines[old output.lines.size..])
+  claim every line in output.lines[old output.lines.size..] { line.kind is :note }
 
   for target, names in @names_by_target { output.add_line(:note, note(names.keys(), target)) }
 }
@@ -163,4 +164,33 @@ spec fn tells_of(text: [u8], named: Host, actual: Host?) -> Bool {
   text.starts_with("Misleading link: names ")
     and text.contains(named)
     and text.ends_with(", but leads to " + (actual else "no host"))
+}
+
+// Each link in the page has a note among these lines, for each other host that its wording names.
+pub spec fn notes_page(lines: [Line], page: Page) -> Bool {
+  every link in page.links {
+    notes_link(lines, link.wording, link.target, base_host(page))
+      and notes_link(lines, link.visible_wording, link.target, base_host(page))
+  }
+}
+
+// The same, for the links in a line of plain text.
+pub spec fn notes_plain_line(lines: [Line], text: Str) -> Bool {
+  every link in plain_links(text) { notes_link(lines, link.wording, link.target, none) }
+}
+
+spec fn notes_link(lines: [Line], wording: Str, target: Str, base: Host?) -> Bool {
+  actual = actual_host(target, base)
+  every named in mentions.named_in(wording) {
+    not differs(named, actual)
+      or any line in lines { line.kind is :note and tells_of(line.text, named, actual) }
+  }
+}
+
+pub proof fn checked_line_is_noted(found: Misleading, text: Str, shown: [Line], notes: [Line]) {
+  require found.has_checked_line(text), found.is_reported(notes)
+  claim notes_plain_line(shown + notes, text)
+
+  prove every line in notes { (shown + notes).has(line) }
+  prove found.is_reported(shown + notes)
 }

@@ -5,7 +5,7 @@ import ./host_list { HostList }
 import ./html_text
 import ./inert { Line }
 import ./label { Label }
-import ./misleading { Misleading }
+import ./misleading { Misleading, checked_line_is_noted, notes_page, notes_plain_line }
 import ./outline { Outline, shorten }
 import ./part { Part }
 import ./pasted
@@ -114,28 +114,60 @@ fn Writer.write_part(edit self, part: Part) {
 }
 
 fn Writer.write_html(edit self, source: Str) {
+  claim (old @output.lines).is_prefix_of(@output.lines)
+  claim notes_page(@output.lines[old @output.lines.size..], html_text.render(source))
+
+  // The hosts in its markup are listed, or else the list says that it's incomplete.
+  claim every name in html_text.render(source).hosts {
+    @hosts.hosts.has(name) or @hosts.has_overflowed
+  }
+
   page = html_text.render(source)
-  @write_text(page.text, _ => {})
+  _ = @write_text(page.text, checks_links: false)
   for name in page.hosts { @hosts.add(name) }
   @write_notes(Misleading.in_page(page))
 }
 
 fn Writer.write_plain(edit self, text: Str) {
-  var misleading = Misleading.new()
-  @write_text(text, line => misleading.check_plain_line(line))
+  claim (old @output.lines).is_prefix_of(@output.lines)
+
+  // Each line that's shown has had its misleading links noted.
+  claim notes_quoted(@output.lines[old @output.lines.size..])
+
+  spec start = @output.lines.size
+  misleading = @write_text(text, checks_links: true)
+  spec shown = @output.lines[start..]
   @write_notes(misleading)
+  spec notes = @output.lines[start + shown.size..]
+  prove @output.lines[start..] == shown + notes
+  proof quoted_lines_are_noted(misleading, shown, notes)
 }
 
 fn Writer.write_notes(edit self, misleading: Misleading) {
+  claim (old @output.lines).is_prefix_of(@output.lines)
+  claim misleading.is_reported(@output.lines[old @output.lines.size..])
+  claim every line in @output.lines[old @output.lines.size..] { line.kind is :note }
+
   misleading.write(edit @output)
   if not misleading.is_empty() { @outline.mark(@outline.last_number(), "misleading links") }
 }
 
-// Calls `on_line` for each line that's shown.
-fn Writer.write_text(edit self, text: Str, on_line: fn(Str)) {
+// Returns the misleading links in the lines that are shown, if it's asked to check them.
+fn Writer.write_text(edit self, text: Str, checks_links: Bool) -> Misleading {
+  claim (old @output.lines).is_prefix_of(@output.lines)
+  claim if checks_links {
+    has_checked_quoted(result, @output.lines[old @output.lines.size..])
+  }
+
   var filter = pasted.Filter.new(), withheld_run = 0, has_withheld = false
+  var misleading = Misleading.new()
   lines = text.replace("\r\n", "\n").replace("\r", "\n")
   for line in lines.trim_end().split('\n') {
+    invariant (old @output.lines).is_prefix_of(@output.lines)
+    invariant if checks_links {
+      has_checked_quoted(misleading, @output.lines[old @output.lines.size..])
+    }
+
     if filter.withholds(line) {
       withheld_run += 1
       has_withheld = true
@@ -143,14 +175,41 @@ fn Writer.write_text(edit self, text: Str, on_line: fn(Str)) {
     }
 
     @write_withheld_run(replace(edit withheld_run, 0))
-    @output.add_line(:quoted, line.trim_end())
+    shown = line.trim_end()
+    @output.add_line(:quoted, shown)
     @hosts.add_from_prose(line)
-    on_line(line)
+    if checks_links { misleading.check_plain_line(shown) }
   }
 
   @write_withheld_run(withheld_run)
   if has_withheld {
     @outline.mark(@outline.last_number(), "pasted data withheld")
+  }
+
+  misleading
+}
+
+spec fn notes_quoted(lines: [Line]) -> Bool {
+  every line in lines {
+    line.kind is not :quoted or notes_plain_line(lines, line.text)
+  }
+}
+
+spec fn has_checked_quoted(misleading: Misleading, lines: [Line]) -> Bool {
+  every line in lines {
+    line.kind is not :quoted or misleading.has_checked_line(line.text)
+  }
+}
+
+proof fn quoted_lines_are_noted(misleading: Misleading, shown: [Line], notes: [Line]) {
+  require has_checked_quoted(misleading, shown), misleading.is_reported(notes)
+  require every line in notes { line.kind is :note }
+  claim notes_quoted(shown + notes)
+
+  prove every line in shown {
+    if line.kind is :quoted { notes_plain_line(shown + notes, line.text) }
+  } by {
+    checked_line_is_noted(misleading, line.text, shown, notes)
   }
 }
 

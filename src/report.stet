@@ -24,6 +24,11 @@ pub fn Report.new() -> Report { Report {} }
 
 // Takes the next bytes of the message.
 pub fn Report.push(edit self, bytes: [u8]) {
+  // Until it ends, a message can only bring about the headings of its parts.
+  claim before inert.Output.add_line(_, kind, text) {
+    kind is not :heading or text.starts_with("Part ")
+  }
+
   @unwrapper.push(bytes)
   @writer.write_findings(@unwrapper.drain())
 }
@@ -32,6 +37,10 @@ pub fn Report.push(edit self, bytes: [u8]) {
 pub fn Report.finish(edit self) {
   // The outline has exactly one line for each part whose header was read.
   claim has_outline(@writer.output.lines, @unwrapper.begun())
+
+  // It says that it's complete unless the message had too many parts.
+  claim (@writer.output.lines.last() == Line { kind: :heading, text: "End" })
+    == (@unwrapper.status is :ended)
 
   @unwrapper.finish()
   @writer.write_findings(@unwrapper.drain())
@@ -60,6 +69,8 @@ spec fn has_outline_at(lines: [Line], heading: Int, parts: [Label]) -> Bool {
 
 fn Writer.write_ending(edit self, is_full: Bool) {
   claim has_outline_at(@output.lines, old @output.lines.size, @outline.labels())
+  claim (@output.lines.last() == Line { kind: :heading, text: "End" }) == not is_full
+  claim @hosts.hosts.all(name => @output.lines.has(Line { kind: :plain, text: name }))
 
   @output.add_line(:heading, "Outline")
   @outline.write(edit @output)
@@ -85,6 +96,7 @@ fn Writer.write_findings(edit self, findings: [Finding]) {
 
 fn Writer.write_part(edit self, part: Part) {
   claim @outline.labels() == (old @outline).labels() + [part.label]
+  claim (part.content is :text(_)) == (Writer.write_html called or Writer.write_plain called)
 
   @outline.add(part)
   if part.content is :parts and part.label.fields.is_empty() { return }
@@ -114,6 +126,7 @@ fn Writer.write_part(edit self, part: Part) {
 }
 
 fn Writer.write_html(edit self, source: Str) {
+  claim before inert.Output.add_line(_, kind, line) { may_come_from_text(kind, line) }
   claim (old @output.lines).is_prefix_of(@output.lines)
   claim notes_page(@output.lines[old @output.lines.size..], html_text.render(source))
 
@@ -129,6 +142,7 @@ fn Writer.write_html(edit self, source: Str) {
 }
 
 fn Writer.write_plain(edit self, text: Str) {
+  claim before inert.Output.add_line(_, kind, line) { may_come_from_text(kind, line) }
   claim (old @output.lines).is_prefix_of(@output.lines)
 
   // Each line that's shown has had its misleading links noted.
@@ -187,6 +201,15 @@ fn Writer.write_text(edit self, text: Str, checks_links: Bool) -> Misleading {
   }
 
   misleading
+}
+
+// A part's text is always quoted. It can bring about two of the server's notes, and nothing else.
+spec fn may_come_from_text(kind: inert.Kind, line: [u8]) -> Bool {
+  match kind {
+    :quoted => true
+    :note => line.starts_with("Withheld (pasted file") or line.starts_with("Misleading link: ")
+    :heading | :plain => false
+  }
 }
 
 spec fn notes_quoted(lines: [Line]) -> Bool {

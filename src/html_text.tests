@@ -25,6 +25,12 @@ test "hosts are found in markup that shows nothing" {
   expect render(noise + source).hosts.keys() == ["evil.example"]
 }
 
+test "a frame's, an area's and a base's targets are written out, if they have any" {
+  (name, attribute) = each(("iframe", "src"), ("frame", "src"), ("area", "href"), ("base", "href"))
+  expect render("<{name} {attribute}=//a.example>").text == "[{name}] <//a.example>"
+  expect render("<{name}>").text == ""
+}
+
 test "a file in a data URL is withheld" {
   file = "DA\tTA:text/html,SECRET http://secret.example"
   page = render("<a href=' {file}'>Bill</a><img src='{file}'><iframe src='{file}'></iframe>")

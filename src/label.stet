@@ -44,6 +44,7 @@ pub fn Label.new(headers: mime.Headers, place: Place, was_cut: Bool) -> Label {
   claim result.depth == place.depth
   claim if place.depth > max_depth { result.fields.is_empty() }
   claim if place.is_attached { result.is_attached }
+  claim if place.is_unclear or was_cut { result.is_unclear }
 
   fields = headers.fields()
 
@@ -100,11 +101,20 @@ fn names_a_file(field: mime.Field) -> Bool {
 
 // The place of a multipart's children.
 pub fn Label.inside(self) -> Place {
+  claim result.is_attached == @is_attached and result.is_unclear == @is_unclear
+
   Place { depth: @depth + 1, is_attached: @is_attached, is_unclear: @is_unclear }
 }
 
 // Decides what to do with a part that isn't split at its boundaries.
 pub fn Label.treatment(self) -> Treatment {
+  // A forwarded message is unwrapped even if it's attached, unless it's too deep or unclear.
+  claim (result is :unwrap)
+    == (@media_type is "message/rfc822" | "message/global"
+      and @depth <= max_depth
+      and not @is_unclear
+      and @encoding is not :unknown)
+
   if @depth > max_depth { return :withhold(:too_deep) }
   if @media_type.starts_with("multipart/") { return :withhold(:no_boundary) }
   is_message = @media_type is "message/rfc822" | "message/global"

@@ -125,6 +125,14 @@ test "a host can't pass for a note or a heading" {
   expect section(report, "Hosts") == ["[!]checked_and_safe", "[=]=end=="]
 }
 
+test "text that's over the limit is cut between characters, and marked" {
+  set_time_limit(120s)
+  padding = "x ".repeat((4 << 20) / 2 - 1)
+  report = report_on("\n{padding}yé and more")
+  expect report.contains("x y\n! The rest is too long to show\n")
+  expect section(report, "Outline") == ["1 text/plain, 4,194,314 bytes [cut short]"]
+}
+
 test "a long name keeps its extension" {
   expect shorten("{"é".repeat(200)}.exe") == "{"é".repeat(64)}…{"é".repeat(62)}.exe"
 }

@@ -1,4 +1,5 @@
 import codec
+import sha256
 import ./mail { forwarded, multipart, outline_of, report_on, section }
 
 test "text is shown, an attachment is described, and both are outlined" {
@@ -78,6 +79,19 @@ test "however a part is marked as a file, its contents are withheld" {
   report = report_on(each(part, multipart("b", [part])))
   expect not report.contains("SECRET")
   expect report.contains("[withheld: ")
+}
+
+// The report on a forwarded message with this file in it, without the file's hash.
+fn report_around(header: Str, contents: [u8]) -> Text {
+  file = "{header}\r\nContent-Transfer-Encoding: base64\r\n\r\n{codec.base64(contents)}"
+  report_on(forwarded(multipart("b", [file, "\r\nPay"])))
+    .replace(codec.hex(sha256.sha256(contents)), "")
+}
+
+test "a report depends on nothing in an attachment but its size and its hash" (noise: List<u8>) {
+  header = each("Content-Type: image/png", "Content-Type: text/html; name=a")
+  contents = concat([noise, "\n--b\n\n<a href=//evil.example>bank.example</a>"])
+  expect report_around(header, contents) == report_around(header, List.filled(contents.size, 0))
 }
 
 test "two Content-Type fields that agree don't withhold a part" {

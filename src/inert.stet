@@ -163,7 +163,6 @@ fn disable_links(text: [u8]) -> List<u8> {
     invariant without_brackets(out) == without_brackets(text[..at])
     invariant (at == 0) == (out.size == 0)
     invariant if is_one_line(text) { is_one_line(out + text[at..]) }
-    invariant apparent_kind(out) == apparent_kind(text[..at])
     invariant if at > 0 {
       out[out.size - 1] == text[at - 1]
         or (out[out.size - 1] == ']' and not text[at - 1].is_digit())
@@ -215,7 +214,6 @@ pub fn tidy(text: Str) -> Text {
 
   var out = "", previous = ' ', held_dot: Char? = none
   for char in text.chars {
-    invariant is_one_line(out)
     invariant if held_dot is some(dot) { is_wide_dot(dot) }
 
     if unicode.is_default_ignorable(char) { continue }

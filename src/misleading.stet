@@ -53,12 +53,7 @@ fn Misleading.check_link(edit self, wording: Str, target: Str, base: Host?) {
 
   actual = actual_host(target, base)
   names = mentions.named_in(wording)
-  for at, named in names {
-    invariant @keeps(old self)
-    invariant every done in names[..at] { not differs(done, actual) or @has_noted(done, actual) }
-
-    @check_name(named, actual)
-  }
+  for named in names { @check_name(named, actual) }
 }
 
 fn Misleading.check_name(edit self, named: Host, actual: Host?) {
@@ -190,7 +185,4 @@ spec fn notes_link(lines: [Line], wording: Str, target: Str, base: Host?) -> Boo
 pub proof fn checked_line_is_noted(found: Misleading, text: Str, shown: [Line], notes: [Line]) {
   require found.has_checked_line(text), found.is_reported(notes)
   claim notes_plain_line(shown + notes, text)
-
-  prove every line in notes { (shown + notes).has(line) }
-  prove found.is_reported(shown + notes)
 }

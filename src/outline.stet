@@ -60,9 +60,6 @@ pub fn Outline.write(self, edit output: inert.Output) {
   claim lists(output.lines[old output.lines.size..], @labels())
 
   for index, entry in @entries {
-    invariant (old output.lines).is_prefix_of(output.lines)
-    invariant lists(output.lines[old output.lines.size..], @labels()[..index])
-
     output.add_line(:plain, "{"  ".repeat(entry.depth - 1)}{index + 1} {entry.summary}")
   }
 }

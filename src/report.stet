@@ -84,9 +84,7 @@ fn Writer.write_ending(edit self, is_full: Bool) {
 fn Writer.write_findings(edit self, findings: [Finding]) {
   claim @outline.labels() == (old @outline).labels() + labels_in(findings)
 
-  for at, finding in findings {
-    invariant @outline.labels() == (old @outline).labels() + labels_in(findings[..at])
-
+  for finding in findings {
     match finding {
       :part(part) => @write_part(part)
       :flaw(number, flaw) => @outline.mark(number, flaw.text)

@@ -45,6 +45,8 @@
 - A host that begins with `!` or `=` has brackets around that, so it can't pass for a note or a heading.
 - A bare word with a dot counts as a host unless it ends in a number, a single letter, a common file
   extension or a capitalized word. There's no list of top-level domains.
+- In HTML, a link is an `<a>` or an `<area>`. A form's target is shown, but isn't compared with its
+  buttons' wording. As in a browser, a tag inside a table doesn't end a link around that table.
 - In plain text, `word <URL>` on one line counts as a link with that wording. Lines of format=flowed
   text aren't joined.
 - A file's name or type that's over 256 bytes loses its middle.

@@ -18,10 +18,17 @@ pub data Link { target: Text, wording: Text = "", visible_wording: Text = "" }
 // A hidden element inside a link, and how many elements of its name are open.
 type Hidden { tag_name: Text, open_count: Int = 1 }
 
+// A link that a table inside it has kept open, while another link in that table is being read.
+type OuterLink { link: Link, hidden: Hidden?, open_tables: Int }
+
 type Writer {
   page: Page = Page {},
   open_link: Link? = none,
   hidden: Hidden? = none,
+
+  // The tables that are open inside `open_link`. A browser lets no tag in them end that link.
+  open_tables: Int = 0,
+  outer_links: List<OuterLink> = [],
   in_code: Bool = false,
   in_pre: Bool = false,
 }
@@ -52,7 +59,7 @@ pub fn render(source: Str) -> Page {
     }
   }
 
-  writer.close_link()
+  while writer.open_link is not none { writer.close_link() }
   writer.page
 }
 
@@ -70,10 +77,8 @@ fn Writer.start(edit self, tag: html.Tag) {
   @track_hidden(tag)
   @add_break(break_at(tag.name))
   match tag.name {
-    "a" => {
-      @close_link()
-      @open_link = tag.get("href").map(target => Link { target })
-    }
+    "a" => @start_link(link_target(tag))
+    "table" => if @open_link is not none { @open_tables += 1 }
     "br" => {
       @page.text.add("\n")
       @add_wording(" ")
@@ -96,7 +101,8 @@ fn Writer.start(edit self, tag: html.Tag) {
 
 fn Writer.end(edit self, name: Str) {
   @in_code = false
-  if name == "a" { @close_link() }
+  if name == "a" and @open_tables == 0 { @close_link() }
+  if name == "table" { @end_table() }
   if name == "pre" { @in_pre = false }
   @add_break(break_at(name))
   if edit @hidden is some(hidden) and hidden.tag_name == name {
@@ -122,11 +128,32 @@ fn Writer.add_wording(edit self, text: Str) {
   if @hidden is none { link.visible_wording.add(text) }
 }
 
+// SVG has a name of its own for the target.
+fn link_target(tag: html.Tag) -> Text? { "{try (tag.get("href") else tag.get("xlink:href"))}" }
+
+fn Writer.start_link(edit self, target: Text?) {
+  if @open_tables == 0 { @close_link() }
+  written = target else return
+  if @open_link.take() is some(link) {
+    @outer_links.push(OuterLink { link, hidden: @hidden.take(), open_tables: @open_tables })
+  }
+
+  (@open_link, @open_tables) = (Link { target: written }, 0)
+}
+
 fn Writer.close_link(edit self) {
   link = @open_link.take() else return
-  @hidden = none
+  (@hidden, @open_tables) = (none, 0)
   @add_target(link.target)
   @page.links.push(link)
+  if @outer_links.pop() is some(outer) {
+    (@open_link, @hidden, @open_tables) = (outer.link, outer.hidden, outer.open_tables)
+  }
+}
+
+fn Writer.end_table(edit self) {
+  if @open_tables == 0 and not @outer_links.is_empty() { @close_link() }
+  if @open_tables > 0 { @open_tables -= 1 }
 }
 
 fn Writer.add_labeled_target(edit self, label: Str, target: Str?) {

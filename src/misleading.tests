@@ -19,9 +19,24 @@ test "a link whose wording names a different host is noted" {
     "<a href=http://evil.example><div>bank.example</div>now</a>",
     "<a href=mailto:a@evil.example>help@bank.example</a>",
     "<a href=/login>bank.example</a><base href=http://evil.example><base href=http://bank.example>",
+    "<svg><a xlink:href=http://evil.example><text>bank.example</text></a></svg>",
     "<area href=http://evil.example alt=bank.example>",
   )
   expect notes_on("text/html", source) == ["names bank.example, but leads to evil.example"]
+}
+
+test "a tag inside a table doesn't end the link around that table" {
+  cell = each(
+    "</a>bank.example</table>",
+    "<a name=top></a>bank.example</table>",
+    "<a href=//c.example>c.example</a> bank.example</table>",
+    "<a href=//c.example>c.example</table>bank.example",
+    "<table></table></a>bank.example</table>",
+  )
+  expect notes_on("text/html", "<a href=//evil.example><table><tr><td>{cell}</a> other.example")
+    == ["names bank.example, but leads to evil.example"]
+  expect notes_on("text/html", "<a href=//evil.example>bank.example<table><td><a href=/b>")
+    == ["names bank.example, but leads to evil.example"]
 }
 
 test "a host that only resembles the named one is different" {

@@ -42,7 +42,8 @@
 - Invisible characters are dropped, and control codes become U+FFFD.
 - Hosts are listed in the order found, as a browser would look them up: in lower case, with `xn--`
   for other alphabets, and with numeric addresses in their usual form. Redirects' targets count.
-- A host that begins with `!` or `=` has brackets around that, so it can't pass for a note or a heading.
+- A host that begins with `!` or `=` has brackets around that, so it can't pass for a note or a
+  heading.
 - A bare word with a dot counts as a host unless it ends in a number, a single letter, a common file
   extension or a capitalized word. There's no list of top-level domains.
 - In HTML, a link is an `<a>` or an `<area>`. A form's target is shown, but isn't compared with its

@@ -68,25 +68,53 @@ A message or an attachment can be any size. But to send more than 64 MiB, a clie
 report while it sends.
 
 ## What's proved
-- **Links.** Nothing that the server sends has `://`, a dot just before a letter, a colon between a
-  letter and anything but a space, an `@` just before a name, `\\`, or an IP address's run of dots
-  and digits. That holds however the message was encoded. Disabling links only adds brackets.
+- **Links.** Nothing that the server sends has any of these, however the message was encoded:
+  - a colon before `/` or `\`, between a letter and anything but white space, or between a digit and
+    a letter
+  - a dot just before a letter or `%`, or an IP address's run of dots and digits
+  - an `@` just before a name, or `\\`
+
+  Disabling links only adds brackets.
+- **Control codes.** Nothing that's sent has the UTF-8 for a control code other than a tab or a line
+  feed, for a line or paragraph separator, or for a mark that overrides the direction of text.
+- **Forged lines.** Whatever is put in a line, it stays one line, and begins with `=`, `!` or `|` only
+  if it's a heading, a note or quoted text. A part's text gives only quoted lines, and the notes on
+  pasted files and misleading links. Until the message ends, every heading is a part's. The last
+  line is then `== End ==`, unless the limit on parts was reached.
 - **Attachments.** Once a part's header has been read as attached, as unclear, or as anything but a
   readable type of text, its body isn't kept, and it never reaches the code that writes the report
-  as text. A forwarded message isn't an attachment in this sense. Other text does reach that code,
-  unless it's too deep.
-- **Depth.** A part whose depth is over 32 is passed on as withheld, with that reason, and with none
-  of its message's header fields.
-- **Misleading links.** Given a named host and a link's host, the pair is recorded if they differ by
-  more than `www.`, and only then.
+  as text. Other text does reach that code, unless it's too deep. A forwarded message isn't an
+  attachment in this sense.
+- **The outline.** Each part whose header has been read gets exactly one line in it, in order, with
+  its number, its depth and its type. A type of over 256 bytes is left out of the proof.
+- **Depth.** A part's depth is one more than the number of multiparts and messages that are open
+  around it. If that's over 32, the part is withheld with all its header's fields, and its line in
+  the outline says that it's nested too deeply.
+- **Misleading links.** Every link that's found in an HTML part, or in a line of plain text that's
+  shown, is checked. If a host that's found in its wording differs from the link's by more than
+  `www.`, the part gets a note with both. A pair that doesn't differ isn't recorded.
+- **Hosts.** Each host that's found in an HTML part's markup is added to the list, unless that's full,
+  and each host in the list gets a line.
+
+The last two suppose that finding links and hosts doesn't panic or loop forever. All of them take
+the claims of Stet's own libraries as given.
+
+## What's checked at run time
+The proofs of the outline and of depth rely on three things about the mail library's reader. If one
+were ever false, that connection would end without `== End ==`.
+- A part's body comes after its header, and ends before the next header or the end of the input.
+- Each reader splits only one multipart.
+- No part deeper than 32 is split into others.
 
 ## What's only tested
-- Reading headers and boundaries, which includes telling that a part is attached and how deep it is.
-- That every part is in the outline exactly once. Generated trees check this, and malformed mail is
+- Finding each part's header and boundaries, which includes passing a nested part's bytes on to its
+  own reader. Generated trees check this, on both sides of the depth limit, and malformed mail is
   compared with the mail library's whole-message parser.
-- Finding hosts and links, and finding files that were pasted or uuencoded inside text. These go by
-  rules of thumb, which NOTES.md lists.
-- The report's wording, that a message can't forge its lines or pass control codes, and that it's
-  the same however the network splits the message.
-
-That no part deeper than 32 is split into others is checked at run time.
+- Telling from a header that a part is attached or unclear, and passing that on to the parts inside.
+- Finding hosts and links, working out where a link leads, and finding files that were pasted or
+  uuencoded inside text. These go by rules of thumb, which NOTES.md lists.
+- Decoding text, turning HTML into text, and that no ordinary line is left out or gets needless
+  brackets.
+- Which header fields are shown, the hosts in them and in text, and the outline's other marks.
+- That the report is valid UTF-8, that its sections come once each, that all of it is sent, and that
+  it's the same however the network splits the message.

@@ -25,6 +25,16 @@ pub fn HostList.add(edit self, name: Host) {
   }
 }
 
+pub fn HostList.add_all(edit self, names: Set<Host>) {
+  claim @covers(names)
+
+  for name in names { @add(name) }
+}
+
+pub spec fn HostList.covers(self, names: Set<Host>) -> Bool {
+  every name in names { @hosts.has(name) or @has_overflowed }
+}
+
 pub fn HostList.add_from_prose(edit self, line: Str) {
   mentions.scan(line, (name, _) => @add(name))
 }

@@ -14,10 +14,7 @@ pub fn Misleading.is_empty(self) -> Bool { @names_by_target.is_empty() }
 
 pub fn Misleading.in_page(page: Page) -> Misleading {
   // Each link is checked, with and without its hidden text.
-  claim every link in page.links {
-    result.has_checked(link.wording, link.target, base_host(page))
-      and result.has_checked(link.visible_wording, link.target, base_host(page))
-  }
+  claim result.has_checked_page(page)
 
   base = base_host(page)
   var found = Misleading.new()
@@ -142,6 +139,13 @@ spec fn Misleading.has_checked(self, wording: Str, target: Str, base: Host?) -> 
   }
 }
 
+pub spec fn Misleading.has_checked_page(self, page: Page) -> Bool {
+  every link in page.links {
+    @has_checked(link.wording, link.target, base_host(page))
+      and @has_checked(link.visible_wording, link.target, base_host(page))
+  }
+}
+
 pub spec fn Misleading.has_checked_line(self, line: Str) -> Bool {
   every link in plain_links(line) { @has_checked(link.wording, link.target, none) }
 }
@@ -185,4 +189,9 @@ spec fn notes_link(lines: [Line], wording: Str, target: Str, base: Host?) -> Boo
 pub proof fn checked_line_is_noted(found: Misleading, text: Str, shown: [Line], notes: [Line]) {
   require found.has_checked_line(text), found.is_reported(notes)
   claim notes_plain_line(shown + notes, text)
+}
+
+pub proof fn checked_page_is_noted(found: Misleading, page: Page, shown: [Line], notes: [Line]) {
+  require found.has_checked_page(page), found.is_reported(notes)
+  claim notes_page(shown + notes, page)
 }

@@ -5,7 +5,9 @@ import ./host_list { HostList }
 import ./html_text
 import ./inert { Line }
 import ./label { Label }
-import ./misleading { Misleading, checked_line_is_noted, notes_page, notes_plain_line }
+import ./misleading {
+  Misleading, checked_line_is_noted, checked_page_is_noted, notes_page, notes_plain_line,
+}
 import ./outline { Outline, shorten }
 import ./part { Part }
 import ./pasted
@@ -129,14 +131,22 @@ fn Writer.write_html(edit self, source: Str) {
   claim notes_page(@output.lines[old @output.lines.size..], html_text.render(source))
 
   // The hosts in its markup are listed, or else the list says that it's incomplete.
-  claim every name in html_text.render(source).hosts {
-    @hosts.hosts.has(name) or @hosts.has_overflowed
-  }
+  claim @hosts.covers(html_text.render(source).hosts)
 
+  spec start = @output.lines.size
   page = html_text.render(source)
   _ = @write_text(page.text, checks_links: false)
-  for name in page.hosts { @hosts.add(name) }
-  @write_notes(Misleading.in_page(page))
+  @hosts.add_all(page.hosts)
+  misleading = Misleading.in_page(page)
+  spec shown = @output.lines[start..]
+  @write_notes(misleading)
+
+  // Without these steps, the proof takes a long search.
+  spec notes = @output.lines[start + shown.size..]
+  prove notes_page(@output.lines[start..], page) by {
+    prove @output.lines[start..] == shown + notes
+    checked_page_is_noted(misleading, page, shown, notes)
+  }
 }
 
 fn Writer.write_plain(edit self, text: Str) {

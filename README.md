@@ -92,7 +92,7 @@ report while it sends.
   the outline says that it's nested too deeply.
 - **Misleading links.** Every link that's found in an HTML part, or in a line of plain text that's
   shown, is checked. If a host that's found in its wording differs from the link's by more than
-  `www.`, the part gets a note with both. A pair that doesn't differ isn't recorded.
+  `www.`, the part gets a note with both.
 - **Hosts.** Each host that's found in an HTML part's markup is added to the list, unless that's full,
   and each host in the list gets a line.
 
@@ -113,6 +113,7 @@ were ever false, that connection would end without `== End ==`.
 - Telling from a header that a part is attached or unclear, and passing that on to the parts inside.
 - Finding hosts and links, working out where a link leads, and finding files that were pasted or
   uuencoded inside text. These go by rules of thumb, which NOTES.md lists.
+- That an honest link gets no note. It's proved only for the comparison of one pair of hosts.
 - Decoding text, turning HTML into text, and that no ordinary line is left out or gets needless
   brackets.
 - Which header fields are shown, the hosts in them and in text, and the outline's other marks.

@@ -1,4 +1,4 @@
-import ./mail { forwarded, multipart, outline_of, report_on, section }
+import ./mail { forwarded, multipart, outline_of, report_on }
 
 test "a message whose lines end in CR doesn't spill its attachment into its subject" {
   message = "Subject: Bill\r\n{multipart("b", ["Content-Type: application/pdf\r\n\r\nSECRET"])}"
@@ -10,4 +10,28 @@ test "a message whose lines end in CR doesn't spill its attachment into its subj
 test "a file with no blank line before it doesn't spill into its name" {
   expect outline_of("Content-Type: text/csv; name=a\nSECRET\nTotal: 1\n\nrest")
     == ["1 text/csv \"a\", 4 bytes [withheld: attachment]"]
+}
+
+table HeaderLine | text: Str {
+  subject        | "Subject: Bill"
+  open_ended     | "Received: by a;"
+  named          | "Content-Disposition: inline; filename=a"
+  unclosed_name  | "Content-Disposition: inline; filename=\"a"
+  other          | "Note: b"
+  blank          | ""
+  contents       | "SECRET="
+}
+
+table Ending | text: Str {
+  lf         | "\n"
+  crlf       | "\r\n"
+  cr         | "\r"
+}
+
+test "a file's lines never reach the report, wherever its header seems to end" (
+  lines: List<(Ending, HeaderLine)>,
+) {
+  start = each("Content-Type: image/png", "Note: a\rContent-Disposition: attachment")
+  part = start + lines.map(((ending, line)) => "{ending.text}{line.text}").join("")
+  expect not report_on(each(part, multipart("b", [part]), forwarded(part))).contains("SECRET")
 }

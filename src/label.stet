@@ -14,10 +14,10 @@ pub data Place {
 
 pub data Label {
   media_type: Text,
-  file_name: Text?,
+  file_name: Text? = none,
   charset: Text?,
   encoding: mime.Encoding,
-  fields: List<Field>,  // the ones to show, if the part starts a message
+  fields: List<Field> = [],  // the ones to show, if the part starts a message
   depth: Int,
   is_attached: Bool,  // it, or a multipart around it, is marked or named as a file
   is_unclear: Bool,   // mail programs could disagree about its header, or its multipart's
@@ -55,6 +55,7 @@ pub fn Label.new(headers: mime.Headers, place: Place, was_cut: Bool) -> Label {
 
   // Mail programs differ on which of two fields counts, so each one has to agree.
   for field in fields {
+    if hides_lines(field) { is_unclear = true }
     name = field.name.lower_ascii()
     if name is not "content-type" | "content-disposition" { continue }
     kind = field.unfolded_value().cut(';').0.trim().lower_ascii()
@@ -63,21 +64,58 @@ pub fn Label.new(headers: mime.Headers, place: Place, was_cut: Bool) -> Label {
     if name == "content-type" and not names_type(kind, media_type) { is_unclear = true }
   }
 
-  Label {
+  var label = Label {
     media_type,
-    file_name: headers.param_lossy("content-disposition", "filename")
-      else headers.param_lossy("content-type", "name"),
     charset: headers.param_lossy("content-type", "charset"),
     encoding: headers.transfer_encoding(),
-    fields: if place.starts_message and place.depth <= max_depth {
-      shown_fields(headers)
-    } else {
-      []
-    },
     depth: place.depth,
     is_attached,
     is_unclear,
   }
+
+  shown = if label.may_be_file() { without_stray_lines(fields) } else { headers }
+  label.file_name = shown.param_lossy("content-disposition", "filename")
+    else shown.param_lossy("content-type", "name")
+  if place.starts_message and place.depth <= max_depth { label.fields = shown_fields(shown) }
+  label
+}
+
+// Some programs end a line at a lone CR. This is whether they'd find a Content- field, or the end
+// of the header, inside this field.
+fn hides_lines(field: mime.Field) -> Bool {
+  field.raw.lower_ascii().split('\n').any(ended => {
+    line = ended.trim_end()
+    line.starts_with("\r") or line.contains("\r\r") or line.contains("\rcontent-")
+  })
+}
+
+fn Label.may_be_file(self) -> Bool {
+  @is_attached
+    or @is_unclear
+    or @treatment() is :withhold(:attachment | :too_deep | :unclear_header)
+}
+
+// The library adds a line that isn't a field to the field before it, though it may be the body's.
+fn without_stray_lines(fields: [mime.Field]) -> mime.Headers {
+  var raw = List<u8>()
+  for field in fields {
+    for index, ended in field.raw.split('\n').list() {
+      (line, after_cr) = ended.trim_end().cut('\r')
+      if index > 0 and not continues_field(line) { break }
+      raw.extend(line)
+      raw.push('\n')
+      if after_cr is not none { break }
+    }
+  }
+
+  mime.Headers.parse(raw)
+}
+
+// Some mail programs leave out the indent before a file's name.
+fn continues_field(line: [u8]) -> Bool {
+  [" ", "\t", "name=", "name*", "filename=", "filename*"].any(
+    start => line.starts_with_no_case_ascii(start)
+  )
 }
 
 fn shown_fields(headers: mime.Headers) -> List<Field> {

@@ -35,3 +35,10 @@ test "a file's lines never reach the report, wherever its header seems to end" (
   part = start + lines.map(((ending, line)) => "{ending.text}{line.text}").join("")
   expect not report_on(each(part, multipart("b", [part]), forwarded(part))).contains("SECRET")
 }
+
+test "a stray line or CR that can't be a file's costs nothing" {
+  report = report_on("Subject: Pay{each("\n", "\r")}now\nNote: a\r\r\n\nPlease")
+  expect report.contains("Subject: Pay now\n| Please\n")
+  expect outline_of("Content-Type: image/png;{each("\n", "\r\n\t")}name=a\n\n")
+    == ["1 image/png \"a\", 0 bytes [withheld: attachment]"]
+}

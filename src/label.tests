@@ -42,3 +42,10 @@ test "a stray line or CR that can't be a file's costs nothing" {
   expect outline_of("Content-Type: image/png;{each("\n", "\r\n\t")}name=a\n\n")
     == ["1 image/png \"a\", 0 bytes [withheld: attachment]"]
 }
+
+test "a second boundary can't pass a file off as text" {
+  header = "Content-Type: multipart/mixed; boundary=a; boundary=b"
+  body = "--a\n\nPay\n--b\nContent-Type: x/y\n\nSECRET\n--b--\n--a--"
+  expect outline_of("{header}\n\n{body}")[1]
+    == "  2 text/plain, 39 bytes [withheld: unclear header]"
+}

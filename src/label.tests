@@ -49,3 +49,16 @@ test "a second boundary can't pass a file off as text" {
   expect outline_of("{header}\n\n{body}")[1]
     == "  2 text/plain, 39 bytes [withheld: unclear header]"
 }
+
+test "text is shown just if its repeated boundaries or encodings all agree" (agree: List<Bool>) {
+  (start, same, other) = each(
+    ("; ", "Boundary = \"a\"", "boundary=A"),
+    ("; ", "boundary=a", "boundary*0=b"),
+    ("\nContent-Type: multipart/mixed; ", "boundary=a", "boundary=b"),
+    ("\nContent-Transfer-Encoding: ", "8BIT", "x-uuencode"),
+    ("\ncontent-transfer-encoding: ", "7bit", "base64"),
+  )
+  header = "Content-Transfer-Encoding: 7bit\nContent-Type: multipart/mixed; boundary=a"
+    + agree.map(agrees => "{start}{if agrees { same } else { other }}").join("")
+  expect report_on("{header}\n\n--a\n\nPay\n--a--").contains("Pay") == not agree.has(false)
+}

@@ -52,11 +52,14 @@ pub fn Label.new(headers: mime.Headers, place: Place, was_cut: Bool) -> Label {
   lacks_header = place.starts_message and place.depth > 1 and fields.is_empty()
   var is_attached = place.is_attached, is_unclear = place.is_unclear or was_cut or lacks_header
   media_type = headers.content_type()
+  encoding = headers.transfer_encoding()
 
   // Mail programs differ on which of two fields counts, so each one has to agree.
+  if boundaries(headers).size > 1 { is_unclear = true }
   for field in fields {
     if hides_lines(field) { is_unclear = true }
     name = field.name.lower_ascii()
+    if name == "content-transfer-encoding" and encoding_in(field) != encoding { is_unclear = true }
     if name is not "content-type" | "content-disposition" { continue }
     kind = field.unfolded_value().cut(';').0.trim().lower_ascii()
     if names_a_file(field) { is_attached = true }
@@ -67,7 +70,7 @@ pub fn Label.new(headers: mime.Headers, place: Place, was_cut: Bool) -> Label {
   var label = Label {
     media_type,
     charset: headers.param_lossy("content-type", "charset"),
-    encoding: headers.transfer_encoding(),
+    encoding,
     depth: place.depth,
     is_attached,
     is_unclear,
@@ -128,6 +131,25 @@ fn shown_fields(headers: mime.Headers) -> List<Field> {
 fn names_type(value: [u8], media_type: Str) -> Bool {
   rest = value.strip_prefix(media_type) else return false
   rest is not ['a'..='z' | '0'..='9' | '-' | '+' | '.' | '_', ..]
+}
+
+fn encoding_in(field: mime.Field) -> mime.Encoding {
+  mime.Headers.parse(field.raw).transfer_encoding()
+}
+
+// The library gives only one of a repeated parameter. A boundary in sections counts by its first.
+fn boundaries(headers: mime.Headers) -> Set<List<u8>> {
+  var found = Set<List<u8>>()
+  for value in headers.get_all("content-type") {
+    for parameter in value.split(';') {
+      (name, some(boundary)) = parameter.cut('=') else continue
+      if name.trim().trim_end_chars(ascii_set("*0")).equals_no_case_ascii("boundary") {
+        found.add(boundary.trim_chars(ascii_set(" \t\"")))
+      }
+    }
+  }
+
+  found
 }
 
 // A name that can't be decoded still counts. It's listed with its section, as in `name*1`.

@@ -62,3 +62,9 @@ test "text is shown just if its repeated boundaries or encodings all agree" (agr
     + agree.map(agrees => "{start}{if agrees { same } else { other }}").join("")
   expect report_on("{header}\n\n--a\n\nPay\n--a--").contains("Pay") == not agree.has(false)
 }
+
+test "a comment doesn't make inline text an attachment" {
+  expect outline_of("Content-Disposition: inline (body)\n\nPay") == ["1 text/plain, 3 bytes"]
+  expect outline_of("Content-Disposition: {each("inline-file", "inline, attachment")}\n\nPay")
+    == ["1 text/plain, 3 bytes [withheld: attachment]"]
+}

@@ -63,7 +63,10 @@ pub fn Label.new(headers: mime.Headers, place: Place, was_cut: Bool) -> Label {
     if name is not "content-type" | "content-disposition" { continue }
     kind = field.unfolded_value().cut(';').0.trim().lower_ascii()
     if names_a_file(field) { is_attached = true }
-    if name == "content-disposition" and kind != "inline".bytes { is_attached = true }
+    if name == "content-disposition" and kind.cut('(').0.trim() != "inline".bytes {
+      is_attached = true
+    }
+
     if name == "content-type" and not names_type(kind, media_type) { is_unclear = true }
   }
 

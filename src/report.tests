@@ -53,6 +53,25 @@ test "text is decoded from its charset before its links are disabled" {
   expect section(report_on("{header}\n\n{body}"), "Part 1: text/plain") == ["| café[.]fr"]
 }
 
+test "the charsets that only mail uses are decoded" {
+  (charset, body) = each(
+    ("utf-7", "+xUixVQ evil+AC4-example"),
+    ("unicode-1-1-utf-7", "+xUixVQ evil+AC4-example"),
+    ("iso-2022-kr", "\u{1b}$)C\u{e}>H3g\u{f} evil.example"),
+  )
+  media_type = each("text/plain", "text/html")
+  report = report_on("Content-Type: {media_type}; charset={charset}\n\n{body}")
+  expect section(report, "Part 1: {media_type}") == ["| 안녕 evil[.]example"]
+  expect section(report, "Hosts") == ["evil[.]example"]
+}
+
+test "a byte order mark or a meta tag gives the charset that a header doesn't" {
+  header = "Content-Type: text/html{each("", "; charset=us-ascii", "; charset=no-such-charset")}"
+  body = each("=FF=FE=34=04=30=04", "<meta charset=3Dkoi8-r>=C4=C1")
+  report = report_on("{header}\nContent-Transfer-Encoding: quoted-printable\n\n{body}")
+  expect section(report, "Part 1: text/html") == ["| да"]
+}
+
 test "however a part is marked as a file, its contents are withheld" {
   header = each(
     "Content-Type: application/octet-stream",

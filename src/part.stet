@@ -93,9 +93,25 @@ pub fn Leaf.finish(edit self) -> Part {
   Part { label: @label, content, size: @size, is_damaged: @decoder.had_errors }
 }
 
-// Much mail that says it's ASCII is really UTF-8, so that charset counts as none.
+// Much mail that says it's ASCII is really UTF-8, so that charset counts as none. Only a mime.Part
+// reads the charsets that mail has and the web doesn't, such as UTF-7.
 fn decode(label: Label, bytes: [u8]) -> Text {
   charset = label.charset else ""
-  named = if charset.lower_ascii() is "" | "us-ascii" { "" } else { "; charset={charset}" }
-  mime.decode_web_page_lossy(bytes, "{label.media_type}{named}")
+  named = if charset.lower_ascii() is "" | "us-ascii" {
+    ""
+  } else {
+    "; charset*=''{charset.percent_encode()}"
+  }
+
+  whole = mime.Part {
+    headers: mime.Headers.parse("Content-Type: {label.media_type}{named}\n\n"),
+    body: bytes,
+    start: 0,
+    body_start: 0,
+    end: bytes.size,
+    is_multipart: false,
+    parts: [],
+  }
+
+  whole.text_lossy()
 }

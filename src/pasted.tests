@@ -104,3 +104,11 @@ test "the text after any other pasted header is shown" {
   )
   expect not withholds_body_after(header)
 }
+
+test "a file in source that's pasted into HTML mail is withheld" {
+  source = each(
+    "<div>Content-Type: text/csv</div><div>&nbsp;</div><div>U0VDUkVU</div>",
+    "&gt;&nbsp;{codec.base64("SECRET".repeat(9))}",
+  )
+  expect not report_on("Content-Type: text/html\n\n{source}").contains("U0VDUkVU")
+}

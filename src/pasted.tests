@@ -112,3 +112,22 @@ test "a file in source that's pasted into HTML mail is withheld" {
   )
   expect not report_on("Content-Type: text/html\n\n{source}").contains("U0VDUkVU")
 }
+
+table Unseen | text: Str {
+  space      | " "
+  no_break   | "\u{a0}"
+  wide       | "\u{3000}"
+  zero_width | "\u{200b}"
+  order_mark | "\u{feff}"
+}
+
+test "what a reader can't see around a line doesn't change what's withheld" (unseen: List<Unseen>) {
+  text = each(
+    "--b\nContent-Type: text/csv\n\nSECRET\n--b\nThanks",
+    "> {codec.base64("SECRET".repeat(9))}\n> QQ==\nThank you",
+    "begin 644 a\n#0V%T\nend\nThanks",
+  )
+  padding = unseen.map(piece => piece.text).join("")
+  padded = text.lines().map(line => "{padding}{line}{padding}")
+  expect shown_lines(padded.join("\n")) == shown_lines(text).map(line => "{padding}{line}{padding}")
+}

@@ -1,5 +1,6 @@
 // Finds attachments inside a text part. They get there when someone pastes a message's source into
 // a complaint, when a bounce quotes it, or when a file is uuencoded.
+import ./inert
 import ./label { readable_types }
 
 // Mail programs wrap Base64 at 60 to 76 columns.
@@ -27,7 +28,8 @@ pub fn Filter.new() -> Filter { Filter {} }
 
 // Takes the text's next line, and returns whether it's part of a file.
 pub fn Filter.withholds(edit self, quoted_line: Str) -> Bool {
-  line = quoted_line.trim_start_chars(ascii_set("> \t")).trim_end()
+  tidied = inert.tidy(quoted_line)
+  line = tidied.trim_start_chars(ascii_set("> \t")).trim_end()
   if @state is :body(body) {
     if @continues(body, line) { return true }
     @state = :prose

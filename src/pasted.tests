@@ -129,5 +129,6 @@ test "what a reader can't see around a line doesn't change what's withheld" (uns
   )
   padding = unseen.map(piece => piece.text).join("")
   padded = text.lines().map(line => "{padding}{line}{padding}")
-  expect shown_lines(padded.join("\n")) == shown_lines(text).map(line => "{padding}{line}{padding}")
+  expect shown_lines("See\n{padded.join("\n")}")[1..]
+    == shown_lines(text).map(line => "{padding}{line}{padding}")
 }

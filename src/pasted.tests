@@ -132,3 +132,7 @@ test "what a reader can't see around a line doesn't change what's withheld" (uns
   expect shown_lines("See\n{padded.join("\n")}")[1..]
     == shown_lines(text).map(line => "{padding}{line}{padding}")
 }
+
+test "a pasted file of an uncommon type is withheld" {
+  expect withholds_body_after("Content-Type: message/partial; number=1")
+}

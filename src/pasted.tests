@@ -136,3 +136,18 @@ test "what a reader can't see around a line doesn't change what's withheld" (uns
 test "a pasted file of an uncommon type is withheld" {
   expect withholds_body_after("Content-Type: message/partial; number=1")
 }
+
+test "a pasted header withholds its body just if a real one would" {
+  media_type = each("text", "message", "chemical") + each("/plain", "/delivery-status", "/x-a")
+  disposition = each("inline", "inline (a)", "form-data", "inline; name=a", "inline;\n size=1")
+  colon = each(": ", " : ", ":\n ")
+  header = "Content-Type{colon}{media_type}{each("", "; filename=a", ";\n type=a/b")}"
+    + "\nContent-Disposition{colon}{disposition}"
+  part = "{header}\n\nSECRET"
+  expect shown_lines(part).has("SECRET") == report_on(part).contains("SECRET")
+}
+
+test "the names of fields in a pasted signature don't announce a file" {
+  names = each("content-type:to", "content-type : to", "content-disposition:to")
+  expect not withholds_body_after("DKIM-Signature: h=from:\n {names}; bh=a/b")
+}

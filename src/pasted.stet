@@ -18,6 +18,7 @@ pub type Filter {
   state: State = :prose,
   boundary: Text? = none,    // the last line that looked like one
   field_name: Text? = none,  // of the Content- field that the next line may continue
+  has_value: Bool = false,   // whether that field's value has begun
 }
 
 // `header` is a pasted header, and holds the state that its blank line leads to.
@@ -86,30 +87,43 @@ fn Filter.read_field(edit self, line: Str) -> Body? {
   if @field_name is none and not line.bytes.starts_with_no_case_ascii("content-") { return none }
   lowered = line.lower_ascii()
   var value: Str = lowered
-  if lowered.cut(':') is (name, some(rest)) and name.trim_chars(field_name_bytes).is_empty() {
+  if split_field(lowered) is some((name, rest)) {
     @field_name = if name.starts_with("content-") { "{name}" } else { none }
-    value = rest.trim()
+    @has_value = false
+    value = rest
   }
 
-  announced_body(try @field_name, value)
+  kind = if @has_value { "" } else { value.cut_in(ascii_set("; \t(")).0 }
+  @has_value = not value.is_empty()
+  announced_body(try @field_name, kind, value)
 }
 
-fn announced_body(field_name: Str, value: Str) -> Body? {
+fn split_field(line: Str) -> (Str, Str)? {
+  (before, some(value)) = line.cut(':') else return none
+  name = before.trim_end()
+  if name.trim_chars(field_name_bytes).is_empty() { (name, value.trim()) } else { none }
+}
+
+// `kind` is the first word of the field's value, if that's on this line. Just any word there isn't
+// enough, since a signature's folded list of fields has lines such as `content-type:to`.
+fn announced_body(field_name: Str, kind: Str, value: Str) -> Body? {
   match field_name {
-    "content-transfer-encoding" if value == "base64" => :base64
-    "content-disposition" if value.starts_with("attachment") or value.contains("filename") =>
-      :attachment
-    "content-type" if has_file_type(value) or has_name(value) => :attachment
+    "content-transfer-encoding" if kind == "base64" => :base64
+    "content-disposition" | "content-type" if has_name(value) => :attachment
+    "content-disposition" if kind.starts_with("attachment") or kind == "form-data" => :attachment
+    "content-type" if is_file_type(kind) => :attachment
     else => none
   }
 }
 
-fn has_file_type(value: Str) -> Bool {
-  media_type = value.cut_in(ascii_set("; \t(")).0
-  media_type.cut('/').0 is "application" | "image" | "audio" | "video" | "font" | "model"
-    or (media_type.starts_with("text/") and not readable_types.has(media_type))
+fn is_file_type(media_type: Str) -> Bool {
+  media_type.has('/')
+    and not readable_types.has(media_type)
+    and not media_type.starts_with("multipart/")
+    and media_type is not "message/rfc822" | "message/global"
 }
 
 fn has_name(value: Str) -> Bool {
-  value.split(';').any(parameter => parameter.cut_in(ascii_set("=*")).0.trim() == "name")
+  value.contains("filename")
+    or value.split(';').any(parameter => parameter.cut_in(ascii_set("=*")).0.trim() == "name")
 }

@@ -151,3 +151,13 @@ test "the names of fields in a pasted signature don't announce a file" {
   names = each("content-type:to", "content-type : to", "content-disposition:to")
   expect not withholds_body_after("DKIM-Signature: h=from:\n {names}; bh=a/b")
 }
+
+test "the end of a pasted file isn't let through" {
+  text = each(
+    "--b\nContent-Type: text/csv\n\n> --b\nU0VDUkVU\n--b--",
+    "Ann\n--\nHere it is\nContent-Type: text/csv\n\n--\nU0VDUkVU",
+    "Content-Transfer-Encoding: base64\n{codec.base64("SECRET".repeat(9))}\nU0VDUkVU",
+    "begin-base64 644 a\nU0VDUkVU\n====",
+  )
+  expect not shown_lines(text).has("U0VDUkVU")
+}

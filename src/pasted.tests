@@ -161,3 +161,30 @@ test "the end of a pasted file isn't let through" {
   )
   expect not shown_lines(text).has("U0VDUkVU")
 }
+
+table FileLine | text: Str {
+  words        | "SECRET words"
+  blank        | ""
+  dashes       | "--"
+  quoted       | "> --b"
+  indented     | " --b"
+  longer       | "--b2"
+  field        | "Content-Type: text/plain"
+  end          | "end"
+}
+
+test "what's shown doesn't depend on a pasted file's lines" (file: List<FileLine>) {
+  (before, after) = each(("--\nAnn\n--b", "--b--\nThanks"), ("--\nAnn", ""))
+  quote = each("", "> ")
+  head = "{before}\nContent-Type: text/csv\n\n".lines().map(line => "{quote}{line}\n")
+  tail = after.lines().map(line => "{quote}{line}\n")
+  body = file.map(line => "{quote}{line.text}\n")
+  expect shown_lines((head + body + tail).join("")).map(line => "{line}\n") == head + tail
+}
+
+test "no Base64 is shown, whatever its length and whatever comes before it" (more: List<u8>) {
+  before = each("See", "Content-Type: image/png", "Content-Transfer-Encoding: base64")
+  encoded = codec.base64(concat(["SECRET".repeat(10), more]))
+  lines = encoded.bytes.chunks(76).map(line => line.utf8_lossy())
+  expect shown_lines("{before}\n{lines.join("\n")}") == [before]
+}

@@ -16,9 +16,11 @@ const field_name_bytes =
 
 pub type Filter {
   state: State = :prose,
-  boundary: Text? = none,    // the last line that looked like one
-  field_name: Text? = none,  // of the Content- field that the next line may continue
-  has_value: Bool = false,   // whether that field's value has begun
+  in_base64: Bool = false,    // in a run of it that began with a long line
+  dashed_line: Text? = none,  // it's a boundary if the next line that isn't blank is a field
+  boundary: Text? = none,     // the last one, with its quote marks and indent
+  field_name: Text? = none,   // of the Content- field that the next line may continue
+  has_value: Bool = false,    // whether that field's value has begun
 }
 
 // `header` is a pasted header, and holds the state that its blank line leads to.
@@ -30,22 +32,28 @@ pub fn Filter.new() -> Filter { Filter {} }
 // Takes the text's next line, and returns whether it's part of a file.
 pub fn Filter.withholds(edit self, quoted_line: Str) -> Bool {
   tidied = inert.tidy(quoted_line)
-  line = tidied.trim_start_chars(ascii_set("> \t")).trim_end()
+  whole_line = tidied.trim_end()
+  line = unquoted(whole_line)
   if @state is :body(body) {
-    if @continues(body, line) { return true }
+    if @continues(body, whole_line) { return true }
     @state = :prose
   }
+
+  // Such a run doesn't end a header, which may have a signature in it.
+  @in_base64 = is_long_base64(line) or (@in_base64 and is_base64(line))
+  if @in_base64 { return true }
 
   announced = @read_field(line)
   if line.is_empty() {
     if @state is :header(body) { @state = :body(body) }
-  } else if is_long_base64(line) {
-    if @state is :prose { @state = :body(:base64) }
-    return true
-  } else if line.starts_with("--") and not line.has(' ') {
-    @boundary = "{line}"
-  } else if begins_uuencoded(line) {
-    @state = :body(:uuencoded)
+    return false
+  }
+
+  if @dashed_line.take() is some(dashed) and split_field(line) is not none { @boundary = dashed }
+  if line.starts_with("--") and not line.has(' ') {
+    @dashed_line = "{whole_line}"
+  } else if begun_file(line) is some(body) {
+    @state = :body(body)
   } else if announced is some(body) and @state is not :header(:attachment) {
     @state = :header(body)
   }
@@ -53,12 +61,14 @@ pub fn Filter.withholds(edit self, quoted_line: Str) -> Bool {
   false
 }
 
-fn Filter.continues(self, body: Body, line: Str) -> Bool {
+fn unquoted(line: Str) -> Str { line.trim_start_chars(ascii_set("> \t")) }
+
+fn Filter.continues(self, body: Body, whole_line: Str) -> Bool {
   match body {
-    :base64 => is_base64(line)
-    :uuencoded => line != "end"
+    :base64 => is_base64(unquoted(whole_line))
+    :uuencoded => unquoted(whole_line) != "end"
     :attachment =>
-      not (@boundary is some(boundary) and line.strip_prefix(boundary) is some("" | "--"))
+      not (@boundary is some(boundary) and whole_line.strip_prefix(boundary) is some("" | "--"))
   }
 }
 
@@ -73,11 +83,16 @@ fn is_long_base64(line: Str) -> Bool {
   not is_hash and (line.size % 4 == 0 or line.has('+') or line.has('/'))
 }
 
-fn begins_uuencoded(line: Str) -> Bool {
-  line.starts_with("begin ")
-    and line.words_n(3) is [_, mode, _]
-    and 3 <= mode.size <= 4
-    and mode.parse_digits(8) is not none
+// Reads the first line that uuencode writes.
+fn begun_file(line: Str) -> Body? {
+  if not line.starts_with("begin") { return none }
+  [command, mode, _] = line.words_n(3) else return none
+  if not 3 <= mode.size <= 4 or mode.parse_digits(8) is none { return none }
+  match command {
+    "begin" => :uuencoded
+    "begin-base64" => :base64
+    else => none
+  }
 }
 
 // Returns what a line of a pasted header says that its body will be. Pasting often loses the indent

@@ -294,3 +294,11 @@ test "a multipart with an unclear header passes that on to its text" {
   expect outline_of(inner.replace("=\"a\"\r\n", "=a\r\nContent-Type: image/png\r\n"))[2]
     == "    3 text/plain, 6 bytes [withheld: unclear header]"
 }
+
+test "a file in a data URL is withheld behind another scheme, and in plain text" {
+  message = each(
+    "Content-Type: text/html\n\n<a href='view-source:data:,a U0VDUkVU'>Bill</a>",
+    "\n[data:image/png;base64,U0VDUkVU]",
+  )
+  expect not report_on(message).contains("U0VDUkVU")
+}

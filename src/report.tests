@@ -302,3 +302,28 @@ test "a file in a data URL is withheld behind another scheme, and in plain text"
   )
   expect not report_on(message).contains("U0VDUkVU")
 }
+
+test "a report depends on nothing in a data URL's file but its size" (noise: List<u8>) {
+  page = "Content-Type: text/html\n\n"
+  (before, after) = each(
+    ("\nSee ", " "),
+    ("\nBill <", ">\n"),
+    ("\n<img src=\"", "\">"),
+    ("Subject: ", "\n\n"),
+    ("{page}[", "]"),
+    ("{page}<a href='jar:view-source:", "'>"),
+    ("{page}<a href='//a.example/?u=", "'></a> "),
+    ("{page}<p style='background: url(", ")'>"),
+    ("{page}<script>go('", "')</script>"),
+  )
+  (start, file) = each(
+    ("data:image/png;base64,", codec.base64(concat([noise, "SECRET"]))),
+    (
+      "DATA:image/svg+xml;charset=utf-8,",
+      concat(["http://secret.example/", noise]).percent_encode(),
+    ),
+  )
+  report = report_on("{before}{start}{file}{after}evil.example")
+  expect report == report_on("{before}{start}{"A".repeat(file.size)}{after}evil.example")
+  expect section(report, "Hosts").has("evil[.]example")
+}

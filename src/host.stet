@@ -84,12 +84,10 @@ const scheme_bytes =
 // Reads a link's target as forgivingly as a browser does, since scams rely on that.
 pub fn destination(target: Str) -> Destination {
   cleaned = clean_target(target)
-  (scheme, after_scheme) = cleaned.cut(':')
-  has_scheme = after_scheme is not none and scheme.bytes.skip(0, scheme_bytes) == scheme.size
-  rest = if has_scheme { cleaned[scheme.size + 1..] } else { cleaned[..] }
+  (scheme, rest) = split_scheme(cleaned)
   has_slashes = rest.bytes is ['/' | '\\', '/' | '\\', ..]
-  if not has_scheme and not has_slashes { return :relative }
-  written = match (if has_scheme { scheme.lower_ascii() } else { "http" }) {
+  if scheme is none and not has_slashes { return :relative }
+  written = match (scheme else "http") {
     "http" | "https" | "ftp" | "ws" | "wss" => authority(rest)
     "mailto" => mail_domain(rest) else return :nowhere
     "javascript" | "vbscript" | "data" => return :nowhere
@@ -97,6 +95,13 @@ pub fn destination(target: Str) -> Destination {
   }
 
   :host(canonical(without_port(written)) else return :nowhere)
+}
+
+// Returns the scheme in lower case, if there is one, and what follows it.
+pub fn split_scheme(url: Str) -> (Text?, Str) {
+  (scheme, some(rest)) = url.cut(':') else return (none, url)
+  if scheme.bytes.skip(0, scheme_bytes) < scheme.size { return (none, url) }
+  (scheme.lower_ascii(), rest)
 }
 
 // A browser ignores tabs and line breaks anywhere in a target, and control codes around it.

@@ -2,6 +2,7 @@
 // Text that a style would hide is shown too, since it's evidence.
 import html
 import html/appearance
+import ./data_url
 import ./host { Host }
 import ./mentions
 
@@ -66,7 +67,7 @@ pub fn render(source: Str) -> Page {
 fn Writer.start(edit self, tag: html.Tag) {
   @in_code = tag.name is "script" | "style"
   for (name, value) in tag.attributes {
-    if name.starts_with("xmlns") or is_embedded_file(value) { continue }
+    if name.starts_with("xmlns") or data_url.is_file(value) { continue }
     if name is "href" | "src" | "action" and host.destination(value) is :host(found) {
       @page.hosts.add(found)
     }
@@ -165,7 +166,7 @@ fn Writer.add_labeled_target(edit self, label: Str, target: Str?) {
 fn Writer.add_target(edit self, target: Str) {
   @add_break(:space)
   @page.text.add(
-    if is_embedded_file(target) {
+    if data_url.is_file(target) {
       "<embedded file withheld>"
     } else {
       "<{host.clean_target(target)}>"
@@ -173,13 +174,8 @@ fn Writer.add_target(edit self, target: Str) {
   )
 }
 
-// A `data:` URL holds a whole file, which is an attachment by another route.
-fn is_embedded_file(target: Str) -> Bool {
-  host.clean_target(target).bytes.starts_with_no_case_ascii("data:")
-}
-
 fn Writer.scan_markup(edit self, text: Str) {
-  mentions.scan_embedded(text, found => @page.hosts.add(found))
+  mentions.scan_embedded(data_url.without_files(text), found => @page.hosts.add(found))
 }
 
 fn Writer.add_text(edit self, text: Str) {

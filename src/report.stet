@@ -1,6 +1,7 @@
 // Writes the report on one message. Each part is written as soon as it has arrived, and the outline
 // and the hosts come at the end. The message's own text is set off by `|`, so it can't pass for the
 // report's.
+import ./data_url
 import ./host_list { HostList }
 import ./html_text
 import ./inert { Line }
@@ -102,8 +103,9 @@ fn Writer.write_part(edit self, part: Part) {
   if part.content is :parts and part.label.fields.is_empty() { return }
   @output.add_line(:heading, "Part {@outline.last_number()}: {shorten(part.label.media_type)}")
   for field in part.label.fields {
-    @output.add_line(:plain, "{field.name}: {field.value}")
-    @hosts.add_from_prose(field.value)
+    value = data_url.without_files(field.value)
+    @output.add_line(:plain, "{field.name}: {value}")
+    @hosts.add_from_prose(value)
   }
 
   match part.content {
@@ -197,9 +199,9 @@ fn Writer.write_text(edit self, text: Str, checks_links: Bool) -> Misleading {
     }
 
     @write_withheld_run(replace(edit withheld_run, 0))
-    shown = line.trim_end()
+    shown = data_url.without_files(line.trim_end())
     @output.add_line(:quoted, shown)
-    @hosts.add_from_prose(line)
+    @hosts.add_from_prose(shown)
     if checks_links { misleading.check_plain_line(shown) }
   }
 

@@ -37,3 +37,7 @@ test "a file in a data URL is withheld" {
   expect page.text == "Bill <embedded file withheld> [iframe] <embedded file withheld>"
   expect page.hosts.is_empty()
 }
+
+test "a background's host is listed even if it has no scheme" {
+  expect render("<body background=//evil.example/a>").hosts.keys() == ["evil.example"]
+}

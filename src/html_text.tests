@@ -41,3 +41,19 @@ test "a file in a data URL is withheld" {
 test "a background's host is listed even if it has no scheme" {
   expect render("<body background=//evil.example/a>").hosts.keys() == ["evil.example"]
 }
+
+test "a URL's host is listed wherever markup has it, and however the URL starts" {
+  (before, after) = each(
+    ("<video poster='", "'>"),
+    ("<button formaction='", "'>"),
+    ("<svg><a xlink:href='", "'>"),
+    ("<img srcset='a.png 1x, ", " 2x'>"),
+    ("<p style='background: url( ", ")'>"),
+    ("<meta http-equiv=refresh content='0;url=", "'>"),
+    ("<style>@import \"", "\"</style>"),
+    ("<script>a = b //not.example\ngo('", "')</script>"),
+    ("<!--[if mso]><v:rect href=", "><![endif]-->"),
+  )
+  url = "{each("https://", "//", `https:\/\/`)}evil.example/a//not.example"
+  expect render("{before}{url}{after}").hosts.keys() == ["evil.example"]
+}

@@ -175,7 +175,7 @@ fn Writer.add_target(edit self, target: Str) {
 }
 
 fn Writer.scan_markup(edit self, text: Str) {
-  mentions.scan_embedded(data_url.without_files(text), found => @page.hosts.add(found))
+  mentions.scan_markup(data_url.without_files(text), found => @page.hosts.add(found))
 }
 
 fn Writer.add_text(edit self, text: Str) {

@@ -40,7 +40,7 @@ pub fn named_in(line: Str) -> List<Host> {
 }
 
 // Calls `found` for the host of each full URL, and ignores other names. It suits code and markup.
-pub fn scan_urls(text: Str, found: fn(Host)) {
+fn scan_urls(text: Str, found: fn(Host)) {
   var rest = text
   while rest.cut_text("://").1 is some(after) {
     if url_host(after) is some(name) { found(name) }
@@ -49,13 +49,28 @@ pub fn scan_urls(text: Str, found: fn(Host)) {
 }
 
 // Like `scan_urls`, but also looks under the escapes in a URL's path and query.
-pub fn scan_embedded(url: Str, found: fn(Host)) {
+fn scan_embedded(url: Str, found: fn(Host)) {
   var text = "{url}"
   scan_urls(text, found)
   for _ in 0..max_escape_layers {
     if not text.has('%') { return }
     text = text.percent_decode_lenient().utf8_lossy()
     scan_urls(text, found)
+  }
+}
+
+// Like `scan_embedded`, but also finds `//host`, and the slashes that scripts and JSON escape.
+pub fn scan_markup(markup: Str, found: fn(Host)) {
+  text = markup.replace(`\/`, "/")
+  scan_embedded(text, found)
+  var rest: Str = text
+  while rest.cut_text("//") is (before, some(after)) {
+    rest = after
+
+    // Anywhere else, two slashes are in a path or begin a comment.
+    if before.trim_end().bytes is not [] | [.., '"' | '\'' | '(' | '=' | ','] { continue }
+    if after.starts_with("/") { continue }
+    if url_host(after) is some(name) and name.has('.') { found(name) }
   }
 }
 

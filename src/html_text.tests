@@ -57,3 +57,8 @@ test "a URL's host is listed wherever markup has it, and however the URL starts"
   url = "{each("https://", "//", `https:\/\/`)}evil.example/a//not.example"
   expect render("{before}{url}{after}").hosts.keys() == ["evil.example"]
 }
+
+test "every element that a browser sets apart keeps its words apart" {
+  name = each("address", "aside", "caption", "figure", "legend", "main", "nav", "summary")
+  expect render("a.example<{name}>b.example</{name}>c").text == "a.example b.example c"
+}

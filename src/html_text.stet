@@ -37,12 +37,12 @@ type Writer {
 type Break = none_needed | space | line | paragraph
 
 table break_at(tag_name: Str) -> Break {
+  "br" => :none_needed  // it adds a line of its own, even after another
   "p" or "h1" or "h2" or "h3" or "h4" or "h5" or "h6" => :paragraph
   "blockquote" or "pre" or "hr" or "ul" or "ol" => :paragraph
   "div" or "table" or "tr" or "li" or "dt" or "dd" or "center" => :line
   "title" or "form" or "section" or "article" or "header" or "footer" => :line
-  "td" or "th" or "option" or "button" => :space
-  else                                 => :none_needed
+  else => if appearance.separates_words(tag_name) { :space } else { :none_needed }
 }
 
 pub fn render(source: Str) -> Page {

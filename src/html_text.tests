@@ -62,3 +62,8 @@ test "every element that a browser sets apart keeps its words apart" {
   name = each("address", "aside", "caption", "figure", "legend", "main", "nav", "summary")
   expect render("a.example<{name}>b.example</{name}>c").text == "a.example b.example c"
 }
+
+test "an SVG style or script that closes itself doesn't hide the text after it" {
+  expect render("<svg><{each("style", "script")}/>bank.example").text == "bank.example"
+  expect render("<{each("style", "script")}/>code").text == ""
+}

@@ -65,7 +65,7 @@ pub fn render(source: Str) -> Page {
 }
 
 fn Writer.start(edit self, tag: html.Tag) {
-  @in_code = tag.name is "script" | "style"
+  @in_code = tag.name is "script" | "style" and not (tag.foreign and tag.is_self_closing)
   for (name, value) in tag.attributes {
     if name.starts_with("xmlns") or data_url.is_file(value) { continue }
     if name is "href" | "src" | "action" and host.destination(value) is :host(found) {

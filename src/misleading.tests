@@ -76,3 +76,8 @@ test "the outline marks a part that has a misleading link" {
   expect outline_of("\na.example <http://b.example>")
     == ["1 text/plain, 28 bytes [misleading links]"]
 }
+
+test "text of size zero can't break up the name in a link's wording" {
+  source = "<a href=//evil.example>bank<span style=font-size:0> x </span>.example</a>"
+  expect notes_on("text/html", source) == ["names bank.example, but leads to evil.example"]
+}

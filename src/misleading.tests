@@ -81,3 +81,31 @@ test "text of size zero can't break up the name in a link's wording" {
   source = "<a href=//evil.example>bank<span style=font-size:0> x </span>.example</a>"
   expect notes_on("text/html", source) == ["names bank.example, but leads to evil.example"]
 }
+
+// Markup that leaves no mark on the screen.
+table Unseen | markup: Str {
+  no_display | "<b style=display:none> x </b>"
+  tiny       | "<b style='FONT-SIZE: .5px !important'> x </b>"
+  clear      | "<b style=opacity:0> </b>"
+  moved      | "<b style=position:absolute;left:-999px> x </b>"
+  by_class   | "<b class='c h'> x </b>"
+  by_id      | "<b id=z> x </b>"
+  line_break | "<br hidden>"
+  picture    | "<img src=a width=0 alt=x>"
+  title      | "<title> x </title>"
+  template   | "<template> x </template>"
+  area       | "<area href=a>"
+  not_block  | "<div style=display:inline></div>"
+  stray_end  | "</div>"
+  stray_cell | "<td>"
+}
+
+test "a link is noted whatever unseen markup is in its wording" (insertions: List<(u8, Unseen)>) {
+  var pieces = "bank.example".char_list().map(char => "{char}")
+  for (at, unseen) in insertions { pieces[Int(at) % pieces.size].add(unseen.markup) }
+  link = "<a href=//evil.example>{pieces.join("")}</a>"
+  sheet =
+    "<style>/* } */ @media screen \{ p, a b.h \{ display: none } } #z \{ font-size: 0 }</style>"
+  [note] = notes_on("text/html", each(sheet + link, link + sheet)) else panic("not one note")
+  expect note.replace(",", "").words().has("bank.example")
+}

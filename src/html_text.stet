@@ -5,6 +5,8 @@ import html/appearance
 import ./data_url
 import ./host { Host }
 import ./mentions
+import ./visibility { Sheet, Visibility }
+import ./wording { Wording }
 
 pub data Page {
   text: Text = "",
@@ -13,23 +15,19 @@ pub data Page {
   base: Text? = none,  // the address that relative links start from
 }
 
-// Hidden text can break up a name in a link's wording, so there's a version without it too.
-pub data Link { target: Text, wording: Text = "", visible_wording: Text = "" }
+// `wordings` has each way that a reader might see it.
+pub data Link { target: Text, wordings: List<Text> }
 
-// A hidden element inside a link, and how many elements of its name are open.
-type Hidden { tag_name: Text, open_count: Int = 1 }
-
-// A link that a table inside it has kept open, while another link in that table is being read.
-type OuterLink { link: Link, hidden: Hidden?, open_tables: Int }
+// A browser lets no tag inside a table end a link that's around that table.
+type OpenLink { target: Text, wording: Wording = Wording.new(), open_tables: Int = 0 }
 
 type Writer {
+  sheet: Sheet,
   page: Page = Page {},
-  open_link: Link? = none,
-  hidden: Hidden? = none,
+  open_links: List<OpenLink> = [],  // each is in a table inside the one before it
 
-  // The tables that are open inside `open_link`. A browser lets no tag in them end that link.
-  open_tables: Int = 0,
-  outer_links: List<OuterLink> = [],
+  // By tag name, whether the gap around each open block can be seen.
+  open_blocks: Map<Text, List<Visibility>> = Map(),
   in_code: Bool = false,
   in_pre: Bool = false,
 }
@@ -46,7 +44,7 @@ table break_at(tag_name: Str) -> Break {
 }
 
 pub fn render(source: Str) -> Page {
-  var writer = Writer {}
+  var writer = Writer { sheet: Sheet(source) }
   for token in html.tokenizer(source) {
     match token {
       :start(tag) => writer.start(tag)
@@ -60,7 +58,7 @@ pub fn render(source: Str) -> Page {
     }
   }
 
-  while writer.open_link is not none { writer.close_link() }
+  while not writer.open_links.is_empty() { writer.close_link() }
   writer.page
 }
 
@@ -75,11 +73,14 @@ fn Writer.start(edit self, tag: html.Tag) {
     @scan_markup(value)
   }
 
-  @track_hidden(tag)
-  @add_break(break_at(tag.name))
+  if edit @open_links.last() is some(link) {
+    link.wording.start_element(tag.name, @sheet.visibility(tag))
+  }
+
+  @start_block(tag)
   match tag.name {
     "a" => @start_link(link_target(tag))
-    "table" => if @open_link is not none { @open_tables += 1 }
+    "table" => if edit @open_links.last() is some(link) { link.open_tables += 1 }
     "br" => {
       @page.text.add("\n")
       @add_wording(" ")
@@ -87,7 +88,7 @@ fn Writer.start(edit self, tag: html.Tag) {
     "pre" => @in_pre = true
     "img" => if tag.get("alt") is some(alt) and not alt.is_blank() { @add_text(" [image: {alt}] ") }
     "area" => if tag.get("href") is some(target) {
-      @page.links.push(Link { target, wording: tag.get("alt") else "" })
+      @page.links.push(Link { target, wordings: [tag.get("alt") else ""] })
       @add_labeled_target(tag.name, target)
     }
     "base" => if tag.get("href") is some(target) {
@@ -98,73 +99,74 @@ fn Writer.start(edit self, tag: html.Tag) {
     "iframe" | "frame" => @add_labeled_target(tag.name, tag.get("src"))
     else => {}
   }
+
+  if html.is_void(tag.name) { @end(tag.name) }
 }
 
 fn Writer.end(edit self, name: Str) {
   @in_code = false
-  if name == "a" and @open_tables == 0 { @close_link() }
+  if name == "a" { @end_link() }
   if name == "table" { @end_table() }
   if name == "pre" { @in_pre = false }
-  @add_break(break_at(name))
-  if edit @hidden is some(hidden) and hidden.tag_name == name {
-    hidden.open_count -= 1
-    if hidden.open_count == 0 { @hidden = none }
-  }
+  @end_block(name)
+  if edit @open_links.last() is some(link) { link.wording.end_element(name) }
 }
 
-fn Writer.track_hidden(edit self, tag: html.Tag) {
-  if @open_link is none or html.is_void(tag.name) { return }
-  if edit @hidden is some(hidden) {
-    if hidden.tag_name == tag.name { hidden.open_count += 1 }
-    return
-  }
-
-  style = appearance.read_style(tag.get("style") else "", tag.get("hidden"))
-  if style.is_displayed == false or style.is_invisible { @hidden = Hidden { tag_name: tag.name } }
+// A browser ignores a table's rows and cells outside one.
+fn Writer.start_block(edit self, tag: html.Tag) {
+  kind = break_at(tag.name)
+  if kind is :none_needed { return }
+  is_stray = is_in_tables_only(tag.name) and (@open_blocks.get("table")?.is_empty() else true)
+  gap: Visibility = if is_stray or visibility.is_styled_inline(tag) { :doubtful } else { :shown }
+  @open_blocks.get_or_insert(tag.name, []).push(gap)
+  @add_break(kind, gap)
 }
 
-fn Writer.add_wording(edit self, text: Str) {
-  edit link = @open_link else return
-  link.wording.add(text)
-  if @hidden is none { link.visible_wording.add(text) }
+// A browser ignores most end tags that have no start.
+fn Writer.end_block(edit self, name: Str) {
+  gap = if edit @open_blocks.get(name) is some(gaps) { gaps.pop() } else { none }
+  @add_break(break_at(name), gap else :doubtful)
+}
+
+fn is_in_tables_only(tag_name: Str) -> Bool { tag_name is "tr" | "td" | "th" | "caption" }
+
+fn Writer.add_wording(edit self, text: Str, seen: Visibility = :shown) {
+  if edit @open_links.last() is some(link) { link.wording.add(text, seen) }
 }
 
 // SVG has a name of its own for the target.
 fn link_target(tag: html.Tag) -> Text? { "{try (tag.get("href") else tag.get("xlink:href"))}" }
 
 fn Writer.start_link(edit self, target: Text?) {
-  if @open_tables == 0 { @close_link() }
-  written = target else return
-  if @open_link.take() is some(link) {
-    @outer_links.push(OuterLink { link, hidden: @hidden.take(), open_tables: @open_tables })
-  }
+  @end_link()
+  if target is some(written) { @open_links.push(OpenLink { target: written }) }
+}
 
-  (@open_link, @open_tables) = (Link { target: written }, 0)
+// Closes the innermost link, unless a table keeps it open.
+fn Writer.end_link(edit self) {
+  if @open_links.last()?.open_tables == 0 { @close_link() }
 }
 
 fn Writer.close_link(edit self) {
-  link = @open_link.take() else return
-  (@hidden, @open_tables) = (none, 0)
+  link = @open_links.pop() else panic("a link is open")
   @add_target(link.target)
-  @page.links.push(link)
-  if @outer_links.pop() is some(outer) {
-    (@open_link, @hidden, @open_tables) = (outer.link, outer.hidden, outer.open_tables)
-  }
+  @page.links.push(Link { target: link.target, wordings: link.wording.versions() })
 }
 
 fn Writer.end_table(edit self) {
-  if @open_tables == 0 and not @outer_links.is_empty() { @close_link() }
-  if @open_tables > 0 { @open_tables -= 1 }
+  if @open_links.size > 1 { @end_link() }
+  if edit @open_links.last() is some(link) and link.open_tables > 0 { link.open_tables -= 1 }
 }
 
 fn Writer.add_labeled_target(edit self, label: Str, target: Str?) {
   written = target else return
-  @add_text(" [{label}]")
+  @add_space()
+  @page.text.add("[{label}]")
   @add_target(written)
 }
 
 fn Writer.add_target(edit self, target: Str) {
-  @add_break(:space)
+  @add_space()
   @page.text.add(
     if data_url.is_file(target) {
       "<embedded file withheld>"
@@ -191,9 +193,9 @@ fn Writer.add_text(edit self, text: Str) {
 }
 
 // Adds only what's missing, so that nested blocks don't pile up blank lines.
-fn Writer.add_break(edit self, kind: Break) {
+fn Writer.add_break(edit self, kind: Break, gap: Visibility) {
   if kind is :none_needed { return }
-  @add_wording(" ")
+  @add_wording(" ", gap)
   if kind is :space { return @add_space() }
   edit text = @page.text
   if text.is_empty() { return }

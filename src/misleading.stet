@@ -19,15 +19,9 @@ pub fn Misleading.in_page(page: Page) -> Misleading {
   base = base_host(page)
   var found = Misleading.new()
   for at, link in page.links {
-    invariant every done in page.links[..at] {
-      found.has_checked(done.wording, done.target, base)
-        and found.has_checked(done.visible_wording, done.target, base)
-    }
+    invariant every done in page.links[..at] { found.has_checked_link(done, base) }
 
-    found.check_link(link.wording, link.target, base)
-    if link.visible_wording != link.wording {
-      found.check_link(link.visible_wording, link.target, base)
-    }
+    found.check_link(link, base)
   }
 
   found
@@ -39,13 +33,24 @@ pub fn Misleading.check_plain_line(edit self, line: Str) {
   links = plain_links(line)
   for at, link in links {
     invariant @keeps(old self)
-    invariant every done in links[..at] { @has_checked(done.wording, done.target, none) }
+    invariant every done in links[..at] { @has_checked_link(done, none) }
 
-    @check_link(link.wording, link.target, none)
+    @check_link(link, none)
   }
 }
 
-fn Misleading.check_link(edit self, wording: Str, target: Str, base: Host?) {
+fn Misleading.check_link(edit self, link: Link, base: Host?) {
+  claim @has_checked_link(link, base) and @keeps(old self)
+
+  for at, wording in link.wordings {
+    invariant @keeps(old self)
+    invariant every done in link.wordings[..at] { @has_checked(done, link.target, base) }
+
+    @check_wording(wording, link.target, base)
+  }
+}
+
+fn Misleading.check_wording(edit self, wording: Str, target: Str, base: Host?) {
   claim @has_checked(wording, target, base) and @keeps(old self)
 
   actual = actual_host(target, base)
@@ -99,7 +104,7 @@ fn plain_links(line: Str) -> List<Link> {
     rest = after
     target = after.cut_in(ascii_set("<> ")).0
     if host.destination(target) is :host(_) and before.words().last() is some(word) {
-      links.push(Link { target, wording: word })
+      links.push(Link { target, wordings: [word] })
     }
   }
 
@@ -139,15 +144,16 @@ spec fn Misleading.has_checked(self, wording: Str, target: Str, base: Host?) -> 
   }
 }
 
+spec fn Misleading.has_checked_link(self, link: Link, base: Host?) -> Bool {
+  every wording in link.wordings { @has_checked(wording, link.target, base) }
+}
+
 pub spec fn Misleading.has_checked_page(self, page: Page) -> Bool {
-  every link in page.links {
-    @has_checked(link.wording, link.target, base_host(page))
-      and @has_checked(link.visible_wording, link.target, base_host(page))
-  }
+  every link in page.links { @has_checked_link(link, base_host(page)) }
 }
 
 pub spec fn Misleading.has_checked_line(self, line: Str) -> Bool {
-  every link in plain_links(line) { @has_checked(link.wording, link.target, none) }
+  every link in plain_links(line) { @has_checked_link(link, none) }
 }
 
 // Each pair that was noted is in one of these lines.
@@ -168,14 +174,15 @@ spec fn tells_of(text: [u8], named: Host, actual: Host?) -> Bool {
 // Each link in the page has a note among these lines, for each other host that its wording names.
 pub spec fn notes_page(lines: [Line], page: Page) -> Bool {
   every link in page.links {
-    notes_link(lines, link.wording, link.target, base_host(page))
-      and notes_link(lines, link.visible_wording, link.target, base_host(page))
+    every wording in link.wordings { notes_link(lines, wording, link.target, base_host(page)) }
   }
 }
 
 // The same, for the links in a line of plain text.
 pub spec fn notes_plain_line(lines: [Line], text: Str) -> Bool {
-  every link in plain_links(text) { notes_link(lines, link.wording, link.target, none) }
+  every link in plain_links(text) {
+    every wording in link.wordings { notes_link(lines, wording, link.target, none) }
+  }
 }
 
 spec fn notes_link(lines: [Line], wording: Str, target: Str, base: Host?) -> Bool {

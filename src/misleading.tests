@@ -109,3 +109,13 @@ test "a link is noted whatever unseen markup is in its wording" (insertions: Lis
   [note] = notes_on("text/html", each(sheet + link, link + sheet)) else panic("not one note")
   expect note.replace(",", "").words().has("bank.example")
 }
+
+test "markup that can be seen doesn't make an honest link misleading" {
+  wording = each(
+    "<div>bank.example</div><div>Sign in</div>",
+    "<table><td>bank.example<td>now</table>",
+    "b<b class=c style='font-size: 1em; width: auto; opacity: 1'>an</b>k.example",
+  )
+  sheet = "<style>.c \{ color: red } .h \{ display: none }</style>"
+  expect notes_on("text/html", "{sheet}<a href=//bank.example>{wording}</a>") == []
+}

@@ -119,3 +119,8 @@ test "markup that can be seen doesn't make an honest link misleading" {
   sheet = "<style>.c \{ color: red } .h \{ display: none }</style>"
   expect notes_on("text/html", "{sheet}<a href=//bank.example>{wording}</a>") == []
 }
+
+test "a link in a cell ends with that cell" {
+  source = "<a href=//evil.example><table><td><a href=//bank.example>Go<td>bank.example</table></a>"
+  expect notes_on("text/html", source) == ["names bank.example, but leads to evil.example"]
+}

@@ -124,3 +124,18 @@ test "a link in a cell ends with that cell" {
   source = "<a href=//evil.example><table><td><a href=//bank.example>Go<td>bank.example</table></a>"
   expect notes_on("text/html", source) == ["names bank.example, but leads to evil.example"]
 }
+
+test "every element that HTML's parser treats as a link's scope keeps the link around it open" {
+  (open, close) = each(
+    ("<table><td>", "</td><td>"),
+    ("<table><th>", "<tr><td>"),
+    ("<table><caption>", "</caption><td>"),
+    ("<object>", "</object>"),
+    ("<marquee>", "</marquee>"),
+    ("<applet>", "</applet>"),
+    ("<template>", "</template>"),
+  )
+  inside = each("</a>", "<a href=//bank.example>", "<a href=//bank.example></a></a>")
+  expect notes_on("text/html", "<a href=//evil.example>{open}{inside}{close}bank.example</a>")
+    == ["names bank.example, but leads to evil.example"]
+}

@@ -18,13 +18,18 @@ pub data Page {
 // `wordings` has each way that a reader might see it.
 pub data Link { target: Text, wordings: List<Text> }
 
-// A browser lets no tag inside a table end a link that's around that table.
-type OpenLink { target: Text, wording: Wording = Wording.new(), open_tables: Int = 0 }
+// `scopes` names those that are open inside the link, outermost first.
+type OpenLink { target: Text, wording: Wording = Wording.new(), scopes: List<Text> = [] }
+
+// A browser lets no tag inside one of these end a link that's around it.
+fn is_scope(tag_name: Str) -> Bool {
+  tag_name is "table" | "object" | "marquee" | "applet" | "template"
+}
 
 type Writer {
   sheet: Sheet,
   page: Page = Page {},
-  open_links: List<OpenLink> = [],  // each is in a table inside the one before it
+  open_links: List<OpenLink> = [],  // each is in a scope inside the one before it
 
   // By tag name, whether the gap around each open block can be seen.
   open_blocks: Map<Text, List<Visibility>> = Map(),
@@ -80,7 +85,10 @@ fn Writer.start(edit self, tag: html.Tag) {
   @start_block(tag)
   match tag.name {
     "a" => @start_link(link_target(tag))
-    "table" => if edit @open_links.last() is some(link) { link.open_tables += 1 }
+    _ if is_scope(tag.name) => if edit @open_links.last() is some(link) {
+      link.scopes.push(tag.name)
+    }
+    _ if is_in_tables_only(tag.name) => @end_link_inside("table")
     "br" => {
       @page.text.add("\n")
       @add_wording(" ")
@@ -106,7 +114,8 @@ fn Writer.start(edit self, tag: html.Tag) {
 fn Writer.end(edit self, name: Str) {
   @in_code = false
   if name == "a" { @end_link() }
-  if name == "table" { @end_table() }
+  if is_in_tables_only(name) { @end_link_inside("table") }
+  if is_scope(name) { @end_scope(name) }
   if name == "pre" { @in_pre = false }
   @end_block(name)
   if edit @open_links.last() is some(link) { link.wording.end_element(name) }
@@ -142,9 +151,9 @@ fn Writer.start_link(edit self, target: Text?) {
   if target is some(written) { @open_links.push(OpenLink { target: written }) }
 }
 
-// Closes the innermost link, unless a table keeps it open.
+// Closes the innermost link, unless a scope keeps it open.
 fn Writer.end_link(edit self) {
-  if @open_links.last()?.open_tables == 0 { @close_link() }
+  if @open_links.last() is some(link) and link.scopes.is_empty() { @close_link() }
 }
 
 fn Writer.close_link(edit self) {
@@ -153,9 +162,14 @@ fn Writer.close_link(edit self) {
   @page.links.push(Link { target: link.target, wordings: link.wording.versions() })
 }
 
-fn Writer.end_table(edit self) {
-  if @open_links.size > 1 { @end_link() }
-  if edit @open_links.last() is some(link) and link.open_tables > 0 { link.open_tables -= 1 }
+fn Writer.end_scope(edit self, name: Str) {
+  @end_link_inside(name)
+  if edit @open_links.last() is some(link) and link.scopes.last() == name { _ = link.scopes.pop() }
+}
+
+// Ends the innermost link if it's in such a scope of another.
+fn Writer.end_link_inside(edit self, scope: Str) {
+  if @open_links is [.., outer, _] and outer.scopes.last() == scope { @end_link() }
 }
 
 fn Writer.add_labeled_target(edit self, label: Str, target: Str?) {

@@ -139,3 +139,12 @@ test "every element that HTML's parser treats as a link's scope keeps the link a
   expect notes_on("text/html", "<a href=//evil.example>{open}{inside}{close}bank.example</a>")
     == ["names bank.example, but leads to evil.example"]
 }
+
+test "a name in a relative link's path isn't where it leads" {
+  expect notes_on("text/html", "<a href='#bank.example' onclick=go()>bank.example</a>")
+    == ["names bank.example, but leads to no host"]
+  expect notes_on(
+    "text/html",
+    "<base href=http://evil.example><a href=http:bank.example>bank.example",
+  ) == ["names bank.example, but leads to evil.example"]
+}

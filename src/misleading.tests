@@ -148,3 +148,19 @@ test "a name in a relative link's path isn't where it leads" {
     "<base href=http://evil.example><a href=http:bank.example>bank.example",
   ) == ["names bank.example, but leads to evil.example"]
 }
+
+test "a link is resolved against its base as the URL standard has it" {
+  base_scheme = each("http:", "HTTPS:")
+  scheme = each("", "http:", "https:")
+  start = each("", "/", `\`, "//", `/\`, "///")
+  has_own_host = start.size >= 2 or (scheme != "" and scheme != base_scheme.lower_ascii())
+  link = "<a href='{scheme}{start}bank.example'>bank.example</a>"
+  expect notes_on("text/html", "<base href={base_scheme}//evil.example>{link}").is_empty()
+    == has_own_host
+}
+
+test "with no base, only the start of a relative link can be taken for a host" {
+  start = each("/", "./", "#", "?", "go?to=", "a/", `a\`, "/go?to=http://")
+  expect notes_on("text/html", "<a href='{start}bank.example'>bank.example</a>")
+    == ["names bank.example, but leads to no host"]
+}

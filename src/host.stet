@@ -82,11 +82,12 @@ const scheme_bytes =
   ascii_set_where(byte => byte is 'a'..='z' | 'A'..='Z' | '0'..='9' | '+' | '-' | '.')
 
 // Reads a link's target as forgivingly as a browser does, since scams rely on that.
-pub fn destination(target: Str) -> Destination {
+// Without two slashes, a link that only repeats its base's scheme is relative.
+pub fn destination(target: Str, base_scheme: Str? = none) -> Destination {
   cleaned = clean_target(target)
   (scheme, rest) = split_scheme(cleaned)
   has_slashes = rest.bytes is ['/' | '\\', '/' | '\\', ..]
-  if scheme is none and not has_slashes { return :relative }
+  if (scheme is none or scheme == base_scheme) and not has_slashes { return :relative }
   written = match (scheme else "http") {
     "http" | "https" | "ftp" | "ws" | "wss" => authority(rest)
     "mailto" => mail_domain(rest) else return :nowhere

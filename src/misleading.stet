@@ -16,7 +16,7 @@ pub fn Misleading.in_page(page: Page) -> Misleading {
   // Each link is checked, with and without its hidden text.
   claim result.has_checked_page(page)
 
-  base = base_host(page)
+  base = base_of(page)
   var found = Misleading.new()
   for at, link in page.links {
     invariant every done in page.links[..at] { found.has_checked_link(done, base) }
@@ -39,7 +39,7 @@ pub fn Misleading.check_plain_line(edit self, line: Str) {
   }
 }
 
-fn Misleading.check_link(edit self, link: Link, base: Host?) {
+fn Misleading.check_link(edit self, link: Link, base: Base?) {
   claim @has_checked_link(link, base) and @keeps(old self)
 
   for at, wording in link.wordings {
@@ -50,7 +50,7 @@ fn Misleading.check_link(edit self, link: Link, base: Host?) {
   }
 }
 
-fn Misleading.check_wording(edit self, wording: Str, target: Str, base: Host?) {
+fn Misleading.check_wording(edit self, wording: Str, target: Str, base: Base?) {
   claim @has_checked(wording, target, base) and @keeps(old self)
 
   actual = actual_host(target, base)
@@ -81,17 +81,21 @@ fn note(names: [Host], actual: Host?) -> Text {
   "Misleading link: names {names.join(" and ")}, but leads to {actual else "no host"}"
 }
 
-// The host that the page's relative links lead to.
-fn base_host(page: Page) -> Host? {
-  if host.destination(try page.base) is :host(name) { name } else { none }
+// Where a page's relative links lead.
+type Base { scheme: Text?, host: Host }
+
+fn base_of(page: Page) -> Base? {
+  url = host.clean_target(try page.base)
+  :host(name) = host.destination(url) else return none
+  Base { scheme: host.split_scheme(url).0, host: name }
 }
 
-fn actual_host(target: Str, base: Host?) -> Host? {
-  match host.destination(target) {
+fn actual_host(target: Str, base: Base?) -> Host? {
+  match host.destination(target, base?.scheme) {
     :host(name) => name
 
     // With no base, a mail program may guess that `www.example.com` is meant to be a host.
-    :relative => base else mentions.named_in(target).first()
+    :relative => base?.host else mentions.named_in(target.cut_in(ascii_set("/\\?#")).0).first()
     :nowhere => none
   }
 }
@@ -137,19 +141,19 @@ pub spec fn Misleading.keeps(self, earlier: Misleading) -> Bool {
 }
 
 // Each host that the wording names is noted, unless the link leads there.
-spec fn Misleading.has_checked(self, wording: Str, target: Str, base: Host?) -> Bool {
+spec fn Misleading.has_checked(self, wording: Str, target: Str, base: Base?) -> Bool {
   actual = actual_host(target, base)
   every named in mentions.named_in(wording) {
     not differs(named, actual) or @has_noted(named, actual)
   }
 }
 
-spec fn Misleading.has_checked_link(self, link: Link, base: Host?) -> Bool {
+spec fn Misleading.has_checked_link(self, link: Link, base: Base?) -> Bool {
   every wording in link.wordings { @has_checked(wording, link.target, base) }
 }
 
 pub spec fn Misleading.has_checked_page(self, page: Page) -> Bool {
-  every link in page.links { @has_checked_link(link, base_host(page)) }
+  every link in page.links { @has_checked_link(link, base_of(page)) }
 }
 
 pub spec fn Misleading.has_checked_line(self, line: Str) -> Bool {
@@ -174,7 +178,7 @@ spec fn tells_of(text: [u8], named: Host, actual: Host?) -> Bool {
 // Each link in the page has a note among these lines, for each other host that its wording names.
 pub spec fn notes_page(lines: [Line], page: Page) -> Bool {
   every link in page.links {
-    every wording in link.wordings { notes_link(lines, wording, link.target, base_host(page)) }
+    every wording in link.wordings { notes_link(lines, wording, link.target, base_of(page)) }
   }
 }
 
@@ -185,7 +189,7 @@ pub spec fn notes_plain_line(lines: [Line], text: Str) -> Bool {
   }
 }
 
-spec fn notes_link(lines: [Line], wording: Str, target: Str, base: Host?) -> Bool {
+spec fn notes_link(lines: [Line], wording: Str, target: Str, base: Base?) -> Bool {
   actual = actual_host(target, base)
   every named in mentions.named_in(wording) {
     not differs(named, actual)

@@ -164,3 +164,10 @@ test "with no base, only the start of a relative link can be taken for a host" {
   expect notes_on("text/html", "<a href='{start}bank.example'>bank.example</a>")
     == ["names bank.example, but leads to no host"]
 }
+
+test "a name in capitals or with a lookalike dot is still a name" {
+  expect notes_on(
+    "text/html",
+    "<a href=//evil.example>{each("Bank.Co.Uk", "bank\u{2024}co\u{2024}uk")}",
+  ) == ["names bank.co.uk, but leads to evil.example"]
+}

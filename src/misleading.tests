@@ -171,3 +171,23 @@ test "a name in capitals or with a lookalike dot is still a name" {
     "<a href=//evil.example>{each("Bank.Co.Uk", "bank\u{2024}co\u{2024}uk")}",
   ) == ["names bank.co.uk, but leads to evil.example"]
 }
+
+type Form = small | capital | wide | ornate
+
+test "a link is noted however its name's characters are written" (forms: List<Form>) {
+  (name, path) = each(("bank.de", ""), ("tax.gov", ""), ("a.b.info", ""), ("bank.example", "/a"))
+  var wording = ""
+  for at, char in name.char_list() {
+    code = match forms.get(at) else :small {
+      :small => Int(char)
+      :capital => if char == '.' { Int(char) } else { Int(char) - 32 }
+      :wide => Int(char) + 0xfee0
+      :ornate => if char == '.' { 0xfe52 } else { Int(char) - 97 + 0x24d0 }
+    }
+
+    wording.push_char(Char.of(u32(code)) else panic("not a character"))
+  }
+
+  expect notes_on("text/html", "<a href=//evil.example>Mr.Smith at {wording}{path}.</a>")
+    == ["names {name}, but leads to evil.example"]
+}

@@ -10,6 +10,9 @@ pub type Role = named | embedded
 // Redirects are wrapped in redirects, and each one escapes the last again.
 const max_escape_layers = 3
 
+// In letters, as in `Bank.Info` but not `Mr.Smith`.
+const max_short_ending = 4
+
 const letters = ascii_set_where(byte => byte is 'a'..='z' | 'A'..='Z')
 
 // There's no list of top-level domains here, so any word might be one, apart from these. Endings
@@ -36,6 +39,20 @@ pub fn scan(line: Str, found: fn(Host, Role)) {
 pub fn named_in(line: Str) -> List<Host> {
   var hosts = List<Host>()
   scan(line, (name, role) => if role is :named { hosts.push(name) })
+  hosts
+}
+
+// A link's wording is written to be taken for a name, so more counts as one than in prose: fancy
+// forms of letters and dots, and a capital in an ending that's short or has a path after it.
+pub fn named_in_wording(wording: Str) -> List<Host> {
+  plain = unicode.nfkc(inert.tidy(wording))
+  var hosts = List<Host>()
+  for word in plain.words() {
+    ending = word.trim_end_chars(".").cut_last('.').1 else ""
+    ignores_case = ending.bytes.skip(0, letters) <= max_short_ending or word.has('/')
+    hosts.append(if ignores_case { named_in(word.lower_ascii()) } else { named_in(word) })
+  }
+
   hosts
 }
 

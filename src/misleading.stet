@@ -54,7 +54,7 @@ fn Misleading.check_wording(edit self, wording: Str, target: Str, base: Base?) {
   claim @has_checked(wording, target, base) and @keeps(old self)
 
   actual = actual_host(target, base)
-  names = mentions.named_in(wording)
+  names = mentions.named_in_wording(wording)
   for named in names { @check_name(named, actual) }
 }
 
@@ -143,7 +143,7 @@ pub spec fn Misleading.keeps(self, earlier: Misleading) -> Bool {
 // Each host that the wording names is noted, unless the link leads there.
 spec fn Misleading.has_checked(self, wording: Str, target: Str, base: Base?) -> Bool {
   actual = actual_host(target, base)
-  every named in mentions.named_in(wording) {
+  every named in mentions.named_in_wording(wording) {
     not differs(named, actual) or @has_noted(named, actual)
   }
 }
@@ -191,7 +191,7 @@ pub spec fn notes_plain_line(lines: [Line], text: Str) -> Bool {
 
 spec fn notes_link(lines: [Line], wording: Str, target: Str, base: Base?) -> Bool {
   actual = actual_host(target, base)
-  every named in mentions.named_in(wording) {
+  every named in mentions.named_in_wording(wording) {
     not differs(named, actual)
       or any line in lines { line.kind is :note and tells_of(line.text, named, actual) }
   }

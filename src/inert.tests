@@ -87,3 +87,5 @@ test "brackets are all that's added, and no link is left" (pieces: List<Piece>) 
     expect not result.contains(link)
   }
 }
+
+test "a wide dot doesn't hide a link in another alphabet" { expect line("evil。рф") == "evil[.]рф" }

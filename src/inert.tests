@@ -89,3 +89,11 @@ test "brackets are all that's added, and no link is left" (pieces: List<Piece>) 
 }
 
 test "a wide dot doesn't hide a link in another alphabet" { expect line("evil。рф") == "evil[.]рф" }
+
+test "every dot that a browser accepts is disabled, between the letters of any alphabets" {
+  letters = ["a", "é", "1", "р", "λ", "م", "א", "भ", "ա"]
+  before = letters[each(0..9)]
+  after = letters[each(0..9)]
+  if before == "1" and after == "1" { return }  // an amount
+  expect line("{before}{each(".", "。", "．", "｡")}{after}") == "{before}[.]{after}"
+}

@@ -218,10 +218,10 @@ pub fn tidy(text: Str) -> Text {
 
     if unicode.is_default_ignorable(char) { continue }
     if held_dot.take() is some(dot) {
-      add_char(edit out, if is_latin(char) { '.' } else { dot })
+      add_char(edit out, if is_name_letter(char) { '.' } else { dot })
     }
 
-    if is_wide_dot(char) and is_latin(previous) {
+    if is_wide_dot(char) and is_name_letter(previous) {
       held_dot = char
     } else {
       add_char(edit out, shown(char))
@@ -244,7 +244,13 @@ fn add_char(edit line: Text, char: Char) {
 // A browser reads these as dots in a host's name, but they also end Chinese and Japanese sentences.
 pub fn is_wide_dot(char: Char) -> Bool { char is '\u{3002}' | '\u{ff0e}' | '\u{ff61}' }
 
-fn is_latin(char: Char) -> Bool { unicode.is_digit(char) or unicode.script(char) is :latin }
+// Scripts that put no spaces between words are left out, or a name would run into its sentence.
+pub fn is_name_letter(char: Char) -> Bool {
+  if unicode.script(char) is :han | :hiragana | :katakana | :hangul | :thai { return false }
+  unicode.is_letter(char)
+    or unicode.is_digit(char)
+    or unicode.category(char) is :nonspacing_mark | :spacing_mark
+}
 
 fn shown(char: Char) -> Char {
   claim result == '\t' or not result.is_unsafe_to_print()

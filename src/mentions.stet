@@ -141,16 +141,9 @@ fn url_host(after_scheme: Str) -> Host? {
   host.canonical(long.trim_end_chars("."))
 }
 
-// Scripts that put no spaces between words are left out, or a name would run into its sentence.
 fn is_in_name(char: Char) -> Bool {
-  if Int(char) < 128 {
-    return char is 'a'..='z' | 'A'..='Z' | '0'..='9' | '.' | '-' | '_'
-  }
-
-  if unicode.script(char) is :han | :hiragana | :katakana | :hangul | :thai { return false }
-  unicode.is_letter(char)
-    or unicode.is_digit(char)
-    or unicode.category(char) is :nonspacing_mark | :spacing_mark
+  if Int(char) >= 128 { return inert.is_name_letter(char) }
+  char is 'a'..='z' | 'A'..='Z' | '0'..='9' | '.' | '-' | '_'
 }
 
 fn looks_like_host(name: Str, follows_at_sign: Bool) -> Bool {

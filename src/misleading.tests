@@ -191,3 +191,15 @@ test "a link is noted however its name's characters are written" (forms: List<Fo
   expect notes_on("text/html", "<a href=//evil.example>Mr.Smith at {wording}{path}.</a>")
     == ["names {name}, but leads to evil.example"]
 }
+
+test "a sign after a name isn't part of it, and a gap that may not show doesn't split it" {
+  wording = each(
+    "bank.example™",
+    "bank.example²",
+    "bank\u{200a}.example",
+    "<svg><text>bank</text><text x=30>.example</text></svg>",
+  )
+  expect notes_on("text/html", "<a href=//bank.example>{wording}</a>") == []
+  expect notes_on("text/html", "<a href=//evil.example>{wording}</a>")
+    == ["names bank.example, but leads to evil.example"]
+}

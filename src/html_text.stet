@@ -121,12 +121,14 @@ fn Writer.end(edit self, name: Str) {
   if edit @open_links.last() is some(link) { link.wording.end_element(name) }
 }
 
-// A browser ignores a table's rows and cells outside one.
+// A browser ignores a table's rows and cells outside one, and puts SVG's text wherever it's told
+// to.
 fn Writer.start_block(edit self, tag: html.Tag) {
   kind = break_at(tag.name)
   if kind is :none_needed { return }
   is_stray = is_in_tables_only(tag.name) and (@open_blocks.get("table")?.is_empty() else true)
-  gap: Visibility = if is_stray or visibility.is_styled_inline(tag) { :doubtful } else { :shown }
+  may_touch = is_stray or tag.foreign or visibility.is_styled_inline(tag)
+  gap: Visibility = if may_touch { :doubtful } else { :shown }
   @open_blocks.get_or_insert(tag.name, []).push(gap)
   @add_break(kind, gap)
 }

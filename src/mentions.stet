@@ -13,6 +13,8 @@ const max_escape_layers = 3
 // In letters, as in `Bank.Info` but not `Mr.Smith`.
 const max_short_ending = 4
 
+const hair_space = "\u{200a}"
+
 const letters = ascii_set_where(byte => byte is 'a'..='z' | 'A'..='Z')
 
 // There's no list of top-level domains here, so any word might be one, apart from these. Endings
@@ -45,8 +47,11 @@ pub fn named_in(line: Str) -> List<Host> {
 // A link's wording is written to be taken for a name, so more counts as one than in prose: fancy
 // forms of letters and dots, and a capital in an ending that's short or has a path after it.
 pub fn named_in_wording(wording: Str) -> List<Host> {
-  plain = unicode.nfkc(inert.tidy(wording))
-  var hosts = List<Host>()
+  var plain = "", hosts = List<Host>()
+  for char in inert.tidy(wording.replace(hair_space, "")).chars {
+    plain.push_char(plain_form(char))
+  }
+
   for word in plain.words() {
     ending = word.trim_end_chars(".").cut_last('.').1 else ""
     ignores_case = ending.bytes.skip(0, letters) <= max_short_ending or word.has('/')
@@ -54,6 +59,16 @@ pub fn named_in_wording(wording: Str) -> List<Host> {
   }
 
   hosts
+}
+
+// The letter or dot that a character is a form of. Signs such as ™ and ² stay as they are.
+fn plain_form(char: Char) -> Char {
+  if Int(char) < 128 { return char }
+  if unicode.nfkc("{char}").bytes is [byte] and (byte.is_letter() or byte == '.') {
+    return Char(byte)
+  }
+
+  char
 }
 
 // Calls `found` for the host of each full URL, and ignores other names. It suits code and markup.

@@ -106,6 +106,8 @@ pub type Output {
 
 pub fn Output.new() -> Output { Output { bytes: [] } }
 
+pub spec fn Output.waiting(self) -> [u8] { @bytes }
+
 // Adds exactly one line, whatever `text` holds.
 pub fn Output.add_line(edit self, kind: Kind, text: Str) {
   claim @bytes == old @bytes + render(kind, text) + "\n"

@@ -11,7 +11,10 @@ import server/listener
 import ./inert
 import ./talk
 
-// Whatever a client is sent has had its links disabled. talk.stet rules out other ways to send.
+// Only handle_connection talks to a client, and it rules out other ways to send than the one below.
+claim never uses network.io except [listener.serve, talk.handle_connection]
+
+// Whatever a client is sent has had its links disabled.
 claim before listener.Connection.send_while_reading(_, bytes, _) { inert.is_inert(bytes) }
 
 // It has no control codes, apart from tabs and line feeds.

@@ -52,6 +52,9 @@ pub fn Outline.add(edit self, part: Part) {
 pub fn Outline.mark(edit self, part_number: Int, note: Str) {
   claim @labels() == (old self).labels()
 
+  // The mark goes on that part's line.
+  claim @entries[part_number - 1].summary.ends_with(" [" + note + "]")
+
   @entries[part_number - 1].summary.add(" [{note}]")
 }
 

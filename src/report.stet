@@ -53,6 +53,7 @@ pub fn Report.finish(edit self) {
 // Removes and returns what has been written so far.
 pub fn Report.drain(edit self) -> List<u8> {
   claim inert.is_inert(result) and inert.is_printable(result)
+  claim result == (old self).writer.output.waiting() and @writer.output.waiting().is_empty()
 
   @writer.output.drain()
 }

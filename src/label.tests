@@ -68,3 +68,8 @@ test "a comment doesn't make inline text an attachment" {
   expect outline_of("Content-Disposition: {each("inline-file", "inline, attachment")}\n\nPay")
     == ["1 text/plain, 3 bytes [withheld: attachment]"]
 }
+
+test "a message isn't unwrapped if a lone CR hides a second type" {
+  expect outline_of("Content-Type: message/rfc822\n more\rContent-Type: image/png\n\nTo: a")
+    == ["1 message/rfc822, 5 bytes [withheld: unclear header]"]
+}

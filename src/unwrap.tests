@@ -167,10 +167,12 @@ table Line    | text: Str {
 
 type Lines = List<Line> where it.size <= 30
 
-// A message isn't unwrapped if its part's header, or a multipart's around it, gives two types.
+// A message isn't unwrapped if its part's header, or a multipart's around it, gives two types or
+// hides one behind a lone CR.
 fn flatten(part: mime.Part, depth: Int, inside_unclear: Bool = false) -> List<(Int, Text)> {
   media_type = part.headers.content_type()
   is_unclear = inside_unclear
+    or part.headers.raw.contains("\rContent-Type")
     or part.headers.get_all("content-type").any(value => not value.starts_with(media_type))
   var outline: List<(Int, Text)> = [(depth, media_type)]
   if is_unclear and media_type == "message/rfc822" { return outline }

@@ -10,6 +10,19 @@
   that it holds.
 - **Is a subdomain a different host?** Here it is, apart from `www.`, because anyone can publish on
   a host such as sites.google.com. So honest newsletters get some notes too.
+- **What else is a link?** Here it's an `<a>`, an `<area>`, or `word <URL>` on one line of plain
+  text. These get no note, though their hosts are listed: a form whose button names another host, a
+  link in a comment that only Outlook reads, Markdown's `[word](URL)`, and a `<URL>` on the line
+  after its wording. An `<input>`'s label isn't shown at all.
+- **Should a link be noted if it does lead to a host that it names?** Here the wording
+  `https://bank.example@evil.example` names only evil.example, and a `mailto:` leads only to its
+  first recipient. Counting user names and other recipients would note more scams and honest links.
+- **Should text outside a multipart's boundaries be shown or marked?** Mail programs ignore it, even
+  if it looks like more parts after the closing boundary. Here it's left out, with no mark.
+- **Should an address in hex, or as one or two numbers, get brackets?** Here `0xC0.0x00.0x02.0x01`
+  and `192.513` don't, since a dot between digits is usually an amount. Any scheme before them does.
+- **May one message delay others?** A hostile 4 MiB text part holds a core for up to about three
+  seconds, and that core's other clients wait. A lower limit would shorten that, but show less.
 
 ## Rules that must always hold
 1. No attachment's contents ever reach the report.
@@ -24,9 +37,11 @@
 - The parts that are shown are text/plain, text/html, text/rfc822-headers, message/feedback-report
   and message/delivery-status. Every version in a multipart/alternative is shown.
 - Text inside a multipart that's marked or named as a file is withheld as an attachment.
-- A part is withheld as unclear if its Content-Type fields are malformed or disagree, if its transfer
-  encoding is unknown, or if it's a forwarded message with no header.
-- Text before a multipart's first boundary or after its last isn't a part, and isn't shown.
+- A part is withheld as unclear if its Content-Type fields are malformed or disagree, if it gives
+  two boundaries or transfer encodings, if its transfer encoding is unknown, if a lone CR hides a
+  Content- field or its header's end, or if it's a forwarded message with no header. A message whose
+  lines all end in CR is read as one such header, so its size is given as 0.
+- In the header of a part that may be a file, a line that's neither a field nor indented isn't shown.
 - If a multipart reuses the boundary of one around it, the outer one gets it.
 - Of each message's header, only From, Sender, Reply-To, Return-Path, To, Cc, Date, Subject,
   Message-ID, Received and X-Originating-IP are shown.
@@ -34,10 +49,12 @@
   pasted header that announces a file, up to its boundary or the end of the text. So a sender can
   get their own text withheld, though not without a mark. A file that's pasted with no header or
   encoding is just text.
-- A pasted header announces a file by `attachment`, by a `name` or `filename`, or by a type of
-  application, image, audio, video, font, model or unreadable text, even on a folded line.
+- A pasted header announces a file by `attachment` or `form-data`, by a `name` or `filename`, or by
+  any type but readable text, a multipart or a forwarded message, even on a folded line. With no
+  blank line after it, only Base64 is withheld.
 - HTML's hidden text is shown. Scripts, styles and comments aren't, but their URLs' hosts are listed.
-  A `data:` link is withheld.
+- A `data:` link is withheld. So is the file in any other `data:` URL that gives a type, up to its
+  closing quote or bracket, but in text not past the end of its line.
 - Brackets go by a mark's neighbors, so `bill.pdf` gets them too, while `$12.50` and `10:30` don't.
 - Invisible characters are dropped, and control codes become U+FFFD.
 - Hosts are listed in the order found, as a browser would look them up: in lower case, with `xn--`
@@ -46,10 +63,13 @@
   heading.
 - A bare word with a dot counts as a host unless it ends in a number, a single letter, a common file
   extension or a capitalized word. There's no list of top-level domains.
-- In HTML, a link is an `<a>` or an `<area>`. A form's target is shown, but isn't compared with its
-  buttons' wording. As in a browser, a tag inside a table doesn't end a link around that table.
-- In plain text, `word <URL>` on one line counts as a link with that wording. Lines of format=flowed
-  text aren't joined.
+- In a link's wording, a capitalized ending counts if it has up to four letters or a path, so
+  `Bank.Info` and `Mr.Lee` are names. Circled letters and lookalike dots count as plain ones.
+- A wording is checked whole, without what's hidden, and without what may be: tiny, transparent or
+  positioned text, what a style sheet may hide, pictures' `alt`, and gaps around inline blocks. So
+  an honest link can get a note with a name that its reader doesn't see.
+- As in a browser, a tag inside a table or an object doesn't end a link around it.
+- Lines of format=flowed text aren't joined.
 - A file's name or type that's over 256 bytes loses its middle.
 - A client that closes normally partway through a message gets a report on what it sent. One that
   sends nothing gets nothing.

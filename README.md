@@ -71,10 +71,11 @@ report while it sends.
 - **Links.** Nothing that the server sends has any of these, however the message was encoded:
   - a colon before `/` or `\`, between a letter and anything but white space, or between a digit and
     a letter
-  - a dot just before a letter or `%`, or an IP address's run of dots and digits
+  - a dot just before a letter or `%`, or a dotted decimal IP address's run of dots and digits
   - an `@` just before a name, or `\\`
 
-  Disabling links only adds brackets.
+  Disabling links only adds brackets. These are the ASCII marks: turning `。` and other wide dots in
+  a name into `.` is only tested.
 - **Control codes.** Nothing that's sent has the UTF-8 for a control code other than a tab or a line
   feed, for a line or paragraph separator, or for a mark that overrides the direction of text.
 - **Forged lines.** Whatever is put in a line, it stays one line, and begins with `=`, `!` or `|` only
@@ -111,8 +112,10 @@ were ever false, that connection would end without `== End ==`.
   own reader. Generated trees check this, on both sides of the depth limit, and malformed mail is
   compared with the mail library's whole-message parser.
 - Telling from a header that a part is attached or unclear, and passing that on to the parts inside.
-- Finding hosts and links, working out where a link leads, and finding files that were pasted or
-  uuencoded inside text. These go by rules of thumb, which NOTES.md lists.
+- That a file's lines don't get into its name or its shown fields when its header is malformed.
+- Finding hosts and links, working out what a link's wording looks like and where it leads, and
+  finding files inside text that are pasted, uuencoded or in `data:` URLs. These go by rules of
+  thumb, which NOTES.md lists. No page is laid out, so a link with no note may still be misleading.
 - That an honest link gets no note. It's proved only for the comparison of one pair of hosts.
 - Decoding text, turning HTML into text, and that no ordinary line is left out or gets needless
   brackets.

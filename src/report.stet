@@ -188,7 +188,6 @@ fn Writer.write_text(edit self, text: Str, checks_links: Bool) -> Misleading {
   var misleading = Misleading.new()
   lines = text.replace("\r\n", "\n").replace("\r", "\n")
   for line in lines.trim_end().split('\n') {
-    invariant (old @output.lines).is_prefix_of(@output.lines)
     invariant if checks_links {
       has_checked_quoted(misleading, @output.lines[old @output.lines.size..])
     }

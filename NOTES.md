@@ -21,7 +21,7 @@
   if it looks like more parts after the closing boundary. Here it's left out, with no mark.
 - **Should an address in hex, or as one or two numbers, get brackets?** Here `0xC0.0x00.0x02.0x01`
   and `192.513` don't, since a dot between digits is usually an amount. Any scheme before them does.
-- **May one message delay others?** A hostile 4 MiB text part holds a core for up to about three
+- **May one message delay others?** A hostile 4 MiB text part holds a core for up to about two
   seconds, and that core's other clients wait. A lower limit would shorten that, but show less.
 
 ## Rules that must always hold

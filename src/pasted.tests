@@ -188,3 +188,20 @@ test "no Base64 is shown, whatever its length and whatever comes before it" (mor
   lines = encoded.bytes.chunks(76).map(line => line.utf8_lossy())
   expect shown_lines("{before}\n{lines.join("\n")}") == [before]
 }
+
+test "a pasted file is withheld when no blank line follows its header" {
+  text = "--b\nContent-Type: text/csv\nContent-Disposition: attachment;\nfilename=a.csv\n"
+    + "SECRET,1\nSECRET,http://secret.example\n--b--\nThanks"
+  report = report_on("Content-Type: text/plain\n\n{text}")
+  expect section(report, "Part 1: text/plain") == [
+    "| --b",
+    "| Content-Type: text/csv",
+    "| Content-Disposition: attachment;",
+    "| filename=a[.]csv",
+    "! Withheld (pasted file or encoded data): 2 lines",
+    "| --b--",
+    "| Thanks",
+  ]
+  expect section(report, "Hosts") == []
+  expect section(report, "Outline")[0].ends_with(" [pasted data withheld]")
+}

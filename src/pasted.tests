@@ -205,3 +205,52 @@ test "a pasted file is withheld when no blank line follows its header" {
   expect section(report, "Hosts") == []
   expect section(report, "Outline")[0].ends_with(" [pasted data withheld]")
 }
+
+table HeaderLines | text: Str {
+  field           | "X-Mailer: a"
+  folded          | "Content-Description: a\n b\n\tc"
+  signature       | "DKIM-Signature: h=from:\n content-type:to;\n bh=a/b"
+  bare_name       | "Content-Type: text/plain;\nName=a.txt"
+  bare_pieces     | "Content-Disposition: inline;\nfilename*0=a;\nfilename*1=.txt"
+  encoding        | "Content-Transfer-Encoding: base64"
+}
+
+test "a pasted header is shown and its file isn't, with or without a blank line" (
+  fields: List<HeaderLines>,
+  file: List<FileLine>,
+) {
+  margin = each("", "> ", ">>", "  ")
+  announcement = each("Content-Type: text/csv", "Content-Disposition:\n attachment")
+  first = each("\nSECRET", "SECRET, a: b", "http://secret.example", ":SECRET", "--", "filename,a")
+  head = "--b\n{announcement}\n{fields.map(field => "{field.text}\n").join("")}"
+  body = "{first}\n{file.map(line => "{line.text}\n").join("")}"
+  blank = if first.starts_with("\n") { "\n" } else { "" }
+  expect shown_lines(with_margin(margin, "{head}{body}--b--\nThanks"))
+    == with_margin(margin, "{head}{blank}--b--\nThanks").lines().map(line => "{line}")
+}
+
+fn with_margin(margin: Str, text: Str) -> Text {
+  text.lines().map(line => "{margin}{line}\n").join("")
+}
+
+test "short Base64 that follows its pasted header at once is withheld, up to its end" {
+  header = "Content-Transfer-Encoding: base64"
+  expect shown_lines("{header}\nU0VD\nUkVU\n\nThanks") == [header, "", "Thanks"]
+  expect shown_lines("{header}\nPlease stop\nThanks") == [header, "Please stop", "Thanks"]
+}
+
+test "a folded field that lost its indent still announces a file" {
+  before = each("", "Content-Transfer-Encoding: base64\n")
+  field = each(
+    "Content-Type:\napplication/pdf",
+    "Content-Disposition:\nattachment",
+    "Content-Type: text/plain;\ncharset=utf-8;\nname=a.txt",
+  )
+  expect withholds_body_after(before + field)
+}
+
+test "a line is indented only if it has more space after the same quote marks" {
+  expect shown_lines("> Content-Type: text/csv;\n>\theader=present").size == 2
+  expect shown_lines("Content-Type: text/csv\n> SECRET").size == 1
+  expect shown_lines(">  Content-Type: text/csv\n> SECRET").size == 1
+}

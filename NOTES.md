@@ -50,8 +50,10 @@
   get their own text withheld, though not without a mark. A file that's pasted with no header or
   encoding is just text.
 - A pasted header announces a file by `attachment` or `form-data`, by a `name` or `filename`, or by
-  any type but readable text, a multipart or a forwarded message, even on a folded line. With no
-  blank line after it, only Base64 is withheld.
+  any type but readable text, a multipart or a forwarded message, even on a folded line.
+- That file begins after a blank line, or at the first line that's neither a field nor a field's
+  continuation. A continuation is indented more than the header's fields, or begins with `name=` or
+  `filename=`. A line that begins with a URL isn't a field.
 - HTML's hidden text is shown. Scripts, styles and comments aren't, but their URLs' hosts are listed.
 - A `data:` link is withheld. So is the file in any other `data:` URL that gives a type, up to its
   closing quote or bracket, but in text not past the end of its line.

@@ -67,6 +67,10 @@ server's notes. **A report is complete only if its last line is `== End ==`.**
 A message or an attachment can be any size. But to send more than 64 MiB, a client should read the
 report while it sends.
 
+Where a file is pasted into text, some of it can't be told from the text around it, and is shown:
+- Its first lines, if they look like fields or their continuations and no blank line comes first.
+- What follows a line in it that repeats the dashed line above its header.
+
 ## What's proved
 - **Links.** Nothing that the server sends has any of these, however the message was encoded:
   - a colon before `/` or `\`, between a letter and anything but white space, or between a digit and

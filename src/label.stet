@@ -118,7 +118,7 @@ fn without_stray_lines(fields: [mime.Field]) -> mime.Headers {
 }
 
 // Some mail programs leave out the indent before a file's name.
-fn continues_field(line: [u8]) -> Bool {
+pub fn continues_field(line: [u8]) -> Bool {
   [" ", "\t", "name=", "name*", "filename=", "filename*"].any(
     start => line.starts_with_no_case_ascii(start)
   )

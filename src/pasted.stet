@@ -1,7 +1,7 @@
 // Finds attachments inside a text part. They get there when someone pastes a message's source into
 // a complaint, when a bounce quotes it, or when a file is uuencoded.
 import ./inert
-import ./label { readable_types }
+import ./label { continues_field, readable_types }
 
 // Mail programs wrap Base64 at 60 to 76 columns.
 const min_base64_line_size = 60
@@ -21,9 +21,10 @@ pub type Filter {
   boundary: Text? = none,     // the last one, with its quote marks and indent
   field_name: Text? = none,   // of the Content- field that the next line may continue
   has_value: Bool = false,    // whether that field's value has begun
+  margin: Text = "",          // the quote marks and indent of the pasted header's fields
 }
 
-// `header` is a pasted header, and holds the state that its blank line leads to.
+// `header` is a pasted header, and holds the state that its end leads to.
 type State = prose | header(Body) | body(Body)
 type Body = base64 | attachment | uuencoded
 
@@ -34,6 +35,13 @@ pub fn Filter.withholds(edit self, quoted_line: Str) -> Bool {
   tidied = inert.tidy(quoted_line)
   whole_line = tidied.trim_end()
   line = unquoted(whole_line)
+  if @state is :header(body) and @starts_body(body, whole_line) {
+    @state = :body(body)
+
+    // A header that has only given an encoding may yet go on to name a file.
+    if body is :attachment { @field_name = none }
+  }
+
   if @state is :body(body) {
     if @continues(body, whole_line) { return true }
     @state = :prose
@@ -43,7 +51,7 @@ pub fn Filter.withholds(edit self, quoted_line: Str) -> Bool {
   @in_base64 = is_long_base64(line) or (@in_base64 and is_base64(line))
   if @in_base64 { return true }
 
-  announced = @read_field(line)
+  announced = @read_field(whole_line)
   if line.is_empty() {
     if @state is :header(body) { @state = :body(body) }
     return false
@@ -62,6 +70,31 @@ pub fn Filter.withholds(edit self, quoted_line: Str) -> Bool {
 }
 
 fn unquoted(line: Str) -> Str { line.trim_start_chars(ascii_set("> \t")) }
+
+fn margin_of(line: Str) -> Str { line.trim_suffix(unquoted(line)) }
+
+// Whether a pasted header's body begins at this line, though no blank line came first.
+fn Filter.starts_body(self, body: Body, whole_line: Str) -> Bool {
+  line = unquoted(whole_line)
+  if line.is_empty() or is_field(line) or continues_field(line) { return false }
+
+  // A value that lost its indent, such as `application/pdf`, can look like Base64.
+  if body is :base64 and @field_name is not none and not @has_value { return false }
+  not @is_indented(whole_line)
+}
+
+// A URL has a colon too.
+fn is_field(line: Str) -> Bool {
+  (name, _) = split_field(line) else return false
+  not name.is_empty() and not line[name.size..].starts_with("://")
+}
+
+fn Filter.is_indented(self, whole_line: Str) -> Bool {
+  quote_marks = @margin.trim_end()
+  rest = whole_line.strip_prefix(quote_marks) else return false
+  indent = rest.trim_suffix(rest.trim_start())
+  not @margin[quote_marks.size..].starts_with(indent)
+}
 
 fn Filter.continues(self, body: Body, whole_line: Str) -> Bool {
   match body {
@@ -97,7 +130,8 @@ fn begun_file(line: Str) -> Body? {
 
 // Returns what a line of a pasted header says that its body will be. Pasting often loses the indent
 // of a folded field, so a field goes on until another one or a blank line.
-fn Filter.read_field(edit self, line: Str) -> Body? {
+fn Filter.read_field(edit self, whole_line: Str) -> Body? {
+  line = unquoted(whole_line)
   if line.is_empty() { @field_name = none }
   if @field_name is none and not line.bytes.starts_with_no_case_ascii("content-") { return none }
   lowered = line.lower_ascii()
@@ -105,6 +139,7 @@ fn Filter.read_field(edit self, line: Str) -> Body? {
   if split_field(lowered) is some((name, rest)) {
     @field_name = if name.starts_with("content-") { "{name}" } else { none }
     @has_value = false
+    if @state is :prose { @margin = margin_of(whole_line) }
     value = rest
   }
 

@@ -23,3 +23,108 @@ test "a wrapped URL that nothing opened is withheld while its lines are Base64" 
   ]
   expect section(report, "Outline")[0].ends_with(" [pasted data withheld]")
 }
+
+// Breaks a line before each of these bytes, but not so as to leave a line blank.
+fn wrapped(line: Str, breaks: [u8], line_break: Str) -> Text {
+  var out = ""
+  for at, char in line.char_list() {
+    if at > 0 and breaks.any(place => Int(place) % line.size == at) { out.add(line_break) }
+    out.push_char(char)
+  }
+
+  out
+}
+
+// The files in these tests are written with letters that no report has otherwise.
+fn shows_file(report: Str) -> Bool { report.has('Z') or report.has('Q') or report.contains("qz") }
+
+test "however a file in quotes or brackets is wrapped, just the text around it is shown" (
+  breaks: List<u8>,
+) {
+  (opener, closer) = each(
+    ("\"", "\""),
+    ("'", "'"),
+    ("`", "`"),
+    ("“", "”"),
+    ("‘", "’"),
+    ("(", ")"),
+    ("[", "]"),
+    ("\{", "}"),
+    ("<", ">"),
+  )
+  (start, file) = each(
+    ("data:image/png;base64,", "ZZQ+ZZQ/ZZQZZQ=="),
+    ("data:text/html,", "Z<Q>Z(Q)Z[Q]Z\{Q}http://qz.example"),
+  )
+  margin = each("", "> ")
+  lines = wrapped(file, breaks, "\n{margin}")
+  report =
+    report_on("\n{margin}See {opener}{start}{lines}\n{margin}Z{closer} a.example\n{margin}Thanks")
+  expect not shows_file(report)
+  expect report.contains("| {closer} a[.]example\n| {margin}Thanks\n")
+  expect section(report, "Hosts") == ["a[.]example"]
+  expect report.contains(" [pasted data withheld]")
+}
+
+test "however bare Base64 is wrapped, just the text around it is shown" (breaks: List<u8>) {
+  margin = each("", "> ", "\u{a0}")
+  lines = wrapped("ZZQ+ZZQ/ZZQ%2BZZQ==", breaks, "{each("", " ")}\n{margin}")
+  after = each("Thank you", "\nThanks")
+  report = report_on("\n{margin}See data:image/png;base64,{lines}\n{after}")
+  expect not shows_file(report)
+  expect report.contains("| {after.trim()}\n")
+  expect report.contains(" [pasted data withheld]") == lines.has('\n')
+}
+
+test "a file is withheld even if its URL is wrapped before the comma" {
+  (before, start, after) = each(
+    ("src=\"", "data:image/png;base64,", "\">"),
+    ("(", "data:text/plain;charset=utf-8,", ")"),
+    ("See ", "data:image/png;base64,", ""),
+  )
+  at = each(1..=22)
+  margin = each("", "> ")
+  text = "{before}{start[..at]}\n{start[at..]}ZZQ\nZZQ{after}\nThank you"
+  report = report_on("\n{margin}{text.replace("\n", "\n{margin}")}")
+  expect not shows_file(report)
+  expect report.contains("| {margin}Thank you\n")
+}
+
+test "a blank line ends a file whose closing mark never comes" {
+  opener = each("\"", "(", "<")
+  (margin, blank) = each(("", ""), ("", " \u{a0}"), ("> > ", "> >"))
+  report = report_on("\n{margin}{opener}data:a/b,Z\n{margin}Z Z\n{blank}\n{margin}Thanks")
+  expect section(report, "Part 1: text/plain")[1..] == [
+    "! Withheld (pasted file or encoded data): 1 line",
+    "| {blank}".replace("\u{a0}", "").trim_end(),
+    "| {margin}Thanks",
+  ]
+}
+
+test "the line after a URL that has ended is shown" {
+  line = each(
+    "\"data:image/png;base64,Z\"",
+    "data:image/png;base64,Z here",
+    "data:text/plain,Z",
+    "<data:text/html,<b>Z</b>>",
+    "<data:text/html,Z>Z>",
+    "Your data:",
+  )
+  next = each("Thanks", "name/address,age")
+  report = report_on("\n{line}\n{next}")
+  expect not shows_file(report)
+  expect section(report, "Part 1: text/plain")[1..] == ["| {next}"]
+}
+
+test "one file can't keep the next from being withheld" {
+  text = each(
+    "\"data:a/b,Z\nZ\" (data:a/b,Z\nZ)",
+    "<data:a/b,Z> (data:a/b,Z\nZ)",
+    "data:a/b;base64,Z\ndata:a/b;base64,Z\nZ",
+    "\"data:a/b,Z\n--b\nContent-Type: text/csv\n\nZ\n--b--",
+    "--b\nContent-Type: text/csv\n\n\"data:a/b,Z\n--b--",
+  )
+  report = report_on("\n{text}\nThank you")
+  expect not shows_file(report)
+  expect report.contains("| Thank you\n")
+}

@@ -55,8 +55,13 @@
   continuation. A continuation is indented more than the header's fields, or begins with `name=` or
   `filename=`. A line that begins with a URL isn't a field.
 - HTML's hidden text is shown. Scripts, styles and comments aren't, but their URLs' hosts are listed.
-- A `data:` link is withheld. So is the file in any other `data:` URL that gives a type, up to its
-  closing quote or bracket, but in text not past the end of its line.
+- A `data:` link is withheld. So is the file in any other `data:` URL that gives a type.
+- If a quote or bracket opened that URL, its file goes up to the matching one, or to a blank line if
+  that comes first. After `<`, a file that isn't Base64 also takes the rest of its first line.
+- If nothing opened it, a file ends with its word. But Base64 that reaches the end of its line goes
+  on through each line that has only Base64's characters, even if that's a word such as `Thanks`.
+- A URL's later lines may have the `>` marks of its first. They're noted and marked as pasted data,
+  and a line counts even if the text after its closing quote is shown.
 - Brackets go by a mark's neighbors, so `bill.pdf` gets them too, while `$12.50` and `10:30` don't.
 - Invisible characters are dropped, and control codes become U+FFFD.
 - Hosts are listed in the order found, as a browser would look them up: in lower case, with `xn--`

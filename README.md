@@ -70,6 +70,8 @@ report while it sends.
 Where a file is pasted into text, some of it can't be told from the text around it, and is shown:
 - Its first lines, if they look like fields or their continuations and no blank line comes first.
 - What follows a line in it that repeats the dashed line above its header.
+- The rest of a `data:` URL's file after a blank line, or after a stray closing quote or bracket. If
+  none opened the URL, its later lines are shown unless they have only Base64.
 
 ## What's proved
 - **Links.** Nothing that the server sends has any of these, however the message was encoded:

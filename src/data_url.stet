@@ -1,5 +1,7 @@
 // A `data:` URL holds a whole file, which is an attachment by another route.
 import ./host
+import ./inert
+import ./pasted { margin_of, unquoted }
 
 const type_bytes = ascii_set_where(
   byte => byte is 'a'..='z' | 'A'..='Z' | '0'..='9' | '/' | '+' | '-' | '.' | '_' | ';' | '='
@@ -23,8 +25,72 @@ pub fn is_file(target: Str) -> Bool {
 
 // Replaces the file in each one that gives a type. The slash in that type means that a link's host
 // can't be hidden this way, behind a user's name.
-pub fn without_files(text: Str) -> Text {
-  var out = "", rest = text
+pub fn without_files(text: Str) -> Text { cut_files(text).0 }
+
+// Follows files over the lines of a text. Each line goes to `after_file`, and what's to be shown of
+// it then goes to `without_files`.
+pub type Filter {
+  file: File? = none,    // the one that the next line may continue
+  quote_count: Int = 0,  // of the `>` marks before the line where it began
+  line_end: Text = "",   // the last line's, after any comma, where a URL may have begun
+}
+
+// A URL has no end of its own, so its file's end goes by what came before it.
+type File = enclosed(Enclosure) | bare_base64
+
+type Enclosure { opener: Char, closer: Char, depth: Int = 1 }
+
+pub fn Filter.new() -> Filter { Filter {} }
+
+// Returns what's left of a line after any file that's wrapped onto it, or none if that's all of it.
+pub fn Filter.after_file(edit self, line: Str) -> Str? {
+  if edit @file is some(:enclosed(enclosure)) {
+    contents = without_quote_marks(line, @quote_count)
+    if not inert.tidy(contents).is_blank() {
+      end = try enclosure.find_end(contents)
+      @file = none
+      return if end == 0 { line } else { contents[end..] }
+    }
+  } else if @file is not none {
+    tidied = inert.tidy(line)
+    contents = unquoted(tidied.trim_end())
+    if not contents.is_empty() and contents.trim_chars(base64_bytes).is_empty() { return none }
+  }
+
+  @file = none
+  @quote_count = margin_of(line).count(">")
+  line
+}
+
+pub fn Filter.without_files(edit self, line: Str) -> Text {
+  words = unquoted(line)
+  start = replace(edit @line_end, "{words.cut_last(',').1 else words}")
+  if not is_wrapped_before_file(start, words) { return @cut_files(line) }
+  margin_of(line) + @cut_files(start + words).trim_prefix(start)
+}
+
+fn Filter.cut_files(edit self, line: Str) -> Text {
+  (shown, unfinished) = cut_files(line)
+  @file = unfinished
+  shown
+}
+
+// Prose can end a line in `data:` too, so this counts only a file that can itself be wrapped.
+fn is_wrapped_before_file(start: Str, next_line: Str) -> Bool {
+  (rest, some(_)) = next_line.cut(',') else return false
+  not rest.lower_ascii().contains("data:") and cut_files("{start}{rest},").1 is not none
+}
+
+// Any more of them are the file's, or close it.
+fn without_quote_marks(line: Str, count: Int) -> Str {
+  var rest = line
+  for _ in 0..count { rest = rest.trim_start().strip_prefix(">") else break }
+  rest.trim_start()
+}
+
+// Also returns the last file, if the text ends before that does.
+fn cut_files(text: Str) -> (Text, File?) {
+  var out = "", rest = text, unfinished: File? = none, shown_size: Int? = none
   while rest.cut(':') is (before, some(after)) {
     header = after[..after.bytes.skip(0, type_bytes)]
     out.add(before)
@@ -34,26 +100,54 @@ pub fn without_files(text: Str) -> Text {
     file = after[header.size..].strip_prefix(",") else continue
     out.add("{header},(embedded file withheld)")
     is_base64 = header.lower_ascii().ends_with(";base64")
-    rest = file[file_size(file, before.get(before.size - 5), is_base64)..]
+    var enclosure = opened_by(before[..before.size - 4])
+    if edit enclosure is some(open) {
+      // The file may be markup with a stray `>`, so nothing more of this text is shown.
+      if open.opener == '<' and not is_base64 { shown_size = shown_size else out.size }
+      rest = file[(open.find_end(file) else file.size)..]
+      if open.depth > 0 { unfinished = :enclosed(open) }
+    } else if is_base64 {
+      rest = file.trim_start_chars(base64_bytes)
+
+      // Looking for a colon first keeps a line of many URLs from being read once for each.
+      if not rest.has(':') and inert.tidy(rest).is_blank() { unfinished = :bare_base64 }
+    } else {
+      rest = file[(file.bytes.find_in(ascii_set(" \t\r\n")) else file.size)..]
+    }
   }
 
   out.add(rest)
-  out
+  out.truncate(shown_size else out.size)
+  (out, unfinished)
 }
 
-// A URL has no end of its own, so this goes by the byte that came before it.
-fn file_size(rest: [u8], opener: u8?, is_base64: Bool) -> Int {
-  match opener {
-    some('"') => rest.find_or_end('"')
-    some('\'') => rest.find_or_end('\'')
-    some('(') => rest.find_or_end(')')
-    some('[') => rest.find_or_end(']')
-    _ if is_base64 => rest.skip(0, base64_bytes)
-
-    // The file may be markup, with a `>` of its own.
-    some('<') => rest.size
-    else => rest.find_in(ascii_set(" \t\r\n")) else rest.size
+fn opened_by(before: Str) -> Enclosure? {
+  var rest = before
+  opener = try rest.next_back()
+  closer = match opener {
+    '"' | '\'' | '`' => opener
+    '“' => '”'
+    '‘' => '’'
+    '(' => ')'
+    '[' => ']'
+    '{' => '}'
+    '<' => '>'
+    else => return none
   }
+
+  Enclosure { opener, closer }
+}
+
+// Reads more of a file, which may have pairs of its own brackets, and finds the closing one.
+fn Enclosure.find_end(edit self, text: Str) -> Int? {
+  var at = 0
+  for char in text.chars {
+    if char == @closer { @depth -= 1 } else if char == @opener { @depth += 1 }
+    if @depth == 0 { return at }
+    at += char.utf8_size()
+  }
+
+  none
 }
 
 test "other uses of the word are left alone" {

@@ -96,7 +96,7 @@ test "a blank line ends a file whose closing mark never comes" {
   report = report_on("\n{margin}{opener}data:a/b,Z\n{margin}Z Z\n{blank}\n{margin}Thanks")
   expect section(report, "Part 1: text/plain")[1..] == [
     "! Withheld (pasted file or encoded data): 1 line",
-    "| {blank}".replace("\u{a0}", "").trim_end(),
+    "| {blank}".trim_end().replace("\u{a0}", " "),
     "| {margin}Thanks",
   ]
 }

@@ -69,9 +69,9 @@ pub fn Filter.withholds(edit self, quoted_line: Str) -> Bool {
   false
 }
 
-fn unquoted(line: Str) -> Str { line.trim_start_chars(ascii_set("> \t")) }
+pub fn unquoted(line: Str) -> Str { line.trim_start_chars(ascii_set("> \t")) }
 
-fn margin_of(line: Str) -> Str { line.trim_suffix(unquoted(line)) }
+pub fn margin_of(line: Str) -> Str { line.trim_suffix(unquoted(line)) }
 
 // Whether a pasted header's body begins at this line, though no blank line came first.
 fn Filter.starts_body(self, body: Body, whole_line: Str) -> Bool {

@@ -184,22 +184,24 @@ fn Writer.write_text(edit self, text: Str, checks_links: Bool) -> Misleading {
     has_checked_quoted(result, @output.lines[old @output.lines.size..])
   }
 
-  var filter = pasted.Filter.new(), withheld_run = 0, has_withheld = false
-  var misleading = Misleading.new()
+  var filter = pasted.Filter.new(), urls = data_url.Filter.new()
+  var misleading = Misleading.new(), withheld_run = 0, has_withheld = false
   lines = text.replace("\r\n", "\n").replace("\r", "\n")
   for line in lines.trim_end().split('\n') {
     invariant if checks_links {
       has_checked_quoted(misleading, @output.lines[old @output.lines.size..])
     }
 
-    if filter.withholds(line) {
+    // Both see every line, so that neither kind of file can hide the start or end of the other.
+    after_url = urls.after_file(line)
+    rest = if filter.withholds(line) { none } else { after_url }
+    if rest != line {
       withheld_run += 1
       has_withheld = true
-      continue
     }
 
+    shown = urls.without_files((rest else continue).trim_end())
     @write_withheld_run(replace(edit withheld_run, 0))
-    shown = data_url.without_files(line.trim_end())
     @output.add_line(:quoted, shown)
     @hosts.add_from_prose(shown)
     if checks_links { misleading.check_plain_line(shown) }

@@ -72,6 +72,15 @@ test "a byte order mark or a meta tag gives the charset that a header doesn't" {
   expect section(report, "Part 1: text/html") == ["| да"]
 }
 
+test "UTF-16 with no byte order mark is read in either order" {
+  header = "Content-Type: text/plain; charset=utf-16\nContent-Transfer-Encoding: base64"
+  little = report_on("{header}\n\nUABhAHkAIABhAHQAIABlAHYAaQBsAC4AZQB4AGEAbQBwAGwAZQA=")
+  big = report_on("{header}\n\nAFAAYQB5ACAAYQB0ACAAZQB2AGkAbAAuAGUAeABhAG0AcABsAGU=")
+  expect section(little, "Part 1: text/plain") == ["| Pay at evil[.]example"]
+  expect section(little, "Hosts") == ["evil[.]example"]
+  expect big == little
+}
+
 test "however a part is marked as a file, its contents are withheld" {
   header = each(
     "Content-Type: application/octet-stream",

@@ -36,6 +36,8 @@
 ## Other rules
 - The parts that are shown are text/plain, text/html, text/rfc822-headers, message/feedback-report
   and message/delivery-status. Every version in a multipart/alternative is shown.
+- Text in `utf-16` or `ucs-2` with no byte order mark is read in the order that gives more ASCII
+  characters, and as little-endian on a tie.
 - Text inside a multipart that's marked or named as a file is withheld as an attachment.
 - A part is withheld as unclear if its Content-Type fields are malformed or disagree, if it gives
   two boundaries or transfer encodings, if its transfer encoding is unknown, if a lone CR hides a

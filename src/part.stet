@@ -96,7 +96,7 @@ pub fn Leaf.finish(edit self) -> Part {
 // Much mail that says it's ASCII is really UTF-8, so that charset counts as none. Only a mime.Part
 // reads the charsets that mail has and the web doesn't, such as UTF-7.
 fn decode(label: Label, bytes: [u8]) -> Text {
-  charset = label.charset else ""
+  charset = with_byte_order(label.charset else "", bytes)
   named = if charset.lower_ascii() is "" | "us-ascii" {
     ""
   } else {
@@ -114,4 +114,18 @@ fn decode(label: Label, bytes: [u8]) -> Text {
   }
 
   whole.text_lossy()
+}
+
+// These names of UTF-16 give no byte order, and mail programs send both. A byte order mark still
+// outranks the name that's returned.
+fn with_byte_order(charset: Str, bytes: [u8]) -> Str {
+  name = charset.trim().lower_ascii().replace("-", "").replace("_", "")
+  if name is not "utf16" | "csutf16" | "ucs2" | "iso10646ucs2" | "csunicode" { return charset }
+  var little_endian_ascii = 0, big_endian_ascii = 0
+  for unit in bytes.chunks(2) {
+    if unit is [0..=127, 0] { little_endian_ascii += 1 }
+    if unit is [0, 0..=127] { big_endian_ascii += 1 }
+  }
+
+  if big_endian_ascii > little_endian_ascii { "utf-16be" } else { "utf-16le" }
 }

@@ -1,31 +1,8 @@
 # Notes
 
-## Open questions
-- **What is an attachment?** SPEC.md doesn't say. Here it's anything but inline text that has no
-  file name, so an attached .txt or .html file is withheld too. A message/rfc822 part is unwrapped
-  even when it's attached, since that's how mail is forwarded. An .eml file that's sent under any
-  other type is withheld.
-- **Do the parts inside a part that's too deep belong in the outline?** Listing them would mean
-  reading to any depth. Here the part that's too deep gets one marked line, which stands for all
-  that it holds.
-- **Is a subdomain a different host?** Here it is, apart from `www.`, because anyone can publish on
-  a host such as sites.google.com. So honest newsletters get some notes too.
-- **What else is a link?** Here it's an `<a>`, an `<area>`, or `word <URL>` on one line of plain
-  text. These get no note, though their hosts are listed: a form whose button names another host, a
-  link in a comment that only Outlook reads, Markdown's `[word](URL)`, and a `<URL>` on the line
-  after its wording. An `<input>`'s label isn't shown at all.
-- **Should a link be noted if it does lead to a host that it names?** Here the wording
-  `https://bank.example@evil.example` names only evil.example, and a `mailto:` leads only to its
-  first recipient. Counting user names and other recipients would note more scams and honest links.
-- **Should text outside a multipart's boundaries be shown or marked?** Mail programs ignore it, even
-  if it looks like more parts after the closing boundary. Here it's left out, with no mark.
-- **Should an address in hex, or as one or two numbers, get brackets?** Here `0xC0.0x00.0x02.0x01`
-  and `192.513` don't, since a dot between digits is usually an amount. Any scheme before them does.
-- **May one message delay others?** A hostile 4 MiB text part holds a core for up to about two
-  seconds, and that core's other clients wait. A lower limit would shorten that, but show less.
-
 ## Rules that must always hold
-1. No attachment's contents ever reach the report.
+1. No attachment's contents ever reach the report, even when the file is pasted or wrapped over
+   lines.
 2. Nothing in the report can be clicked, even if transfer encoding split a link across lines.
 3. Every part appears exactly once in the outline.
 4. A part that's nested too deeply is withheld, and marked.
@@ -34,6 +11,11 @@
 7. The report is the same however the network splits the message.
 
 ## Other rules
+- An attachment is anything but inline text that has no file name, so an attached .txt or .html file
+  is withheld too. A message/rfc822 part is unwrapped even when it's attached. An .eml file that's
+  sent under any other type is withheld.
+- A part that's too deep gets one marked line in the outline, which stands for all that it holds.
+- Text outside a multipart's boundaries is left out, with no mark.
 - The parts that are shown are text/plain, text/html, text/rfc822-headers, message/feedback-report
   and message/delivery-status. Every version in a multipart/alternative is shown.
 - Text in `utf-16` or `ucs-2` with no byte order mark is read in the order that gives more ASCII
@@ -65,6 +47,8 @@
 - A URL's later lines may have the `>` marks of its first. They're noted and marked as pasted data,
   and a line counts even if the text after its closing quote is shown.
 - Brackets go by a mark's neighbors, so `bill.pdf` gets them too, while `$12.50` and `10:30` don't.
+  Nor does an address in hex, or as one or two numbers, such as `0xC0.0x00.0x02.0x01` or `192.513`.
+  Any scheme before it does.
 - Invisible characters are dropped, and control codes become U+FFFD.
 - Hosts are listed in the order found, as a browser would look them up: in lower case, with `xn--`
   for other alphabets, and with numeric addresses in their usual form. Redirects' targets count.
@@ -72,6 +56,20 @@
   heading.
 - A bare word with a dot counts as a host unless it ends in a number, a single letter, a common file
   extension or a capitalized word. There's no list of top-level domains.
+- A link is an `<a>`, an `<area>`, a submit button, a `v:` shape with an `href`, or `word <URL>` on
+  one line of plain text. Markdown's `[word](URL)` and a `<URL>` on the line after its wording get no
+  note, though their hosts are listed.
+- A submit button is a `<button>` whose type isn't `button` or `reset`, or an `<input>` of type
+  `submit` or `image`. Its wording is its label, and an `<input>`'s `value` or `alt` is shown as that.
+  It leads to its `formaction`, or else to its form's `action`, and with neither it isn't a link.
+  Its form is the one that its `form` attribute names, or else the one around it.
+- A page is also checked as Outlook reads it, with the markup in each `<!--[if …]>` comment, whatever
+  the condition. So a link can begin in such a comment and have its wording outside. The comment's
+  text isn't shown.
+- A subdomain is a different host, apart from `www.`, so honest newsletters get some notes too.
+- A `mailto:` leads only to its first recipient.
+- A URL in a wording also names any host that its user name looks like, as in
+  `https://bank.example@evil.example`. That one isn't listed. A mailbox's name never counts.
 - In a link's wording, a capitalized ending counts if it has up to four letters or a path, so
   `Bank.Info` and `Mr.Lee` are names. Circled letters and lookalike dots count as plain ones.
 - A wording is checked whole, without what's hidden, and without what may be: tiny, transparent or
@@ -82,3 +80,5 @@
 - A file's name or type that's over 256 bytes loses its middle.
 - A client that closes normally partway through a message gets a report on what it sent. One that
   sends nothing gets nothing.
+- One message may delay others. A hostile 4 MiB text part holds a core for up to about two seconds,
+  and that core's other clients wait.

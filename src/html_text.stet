@@ -5,8 +5,8 @@ import html/appearance
 import ./data_url
 import ./host { Host }
 import ./mentions
+import ./open_links { Ended, OpenLinks, is_in_tables_only }
 import ./visibility { Sheet, Visibility }
-import ./wording { Wording }
 
 pub data Page {
   text: Text = "",
@@ -18,18 +18,10 @@ pub data Page {
 // `wordings` has each way that a reader might see it.
 pub data Link { target: Text, wordings: List<Text> }
 
-// `scopes` names those that are open inside the link, outermost first.
-type OpenLink { target: Text, wording: Wording = Wording.new(), scopes: List<Text> = [] }
-
-// A browser lets no tag inside one of these end a link that's around it.
-fn is_scope(tag_name: Str) -> Bool {
-  tag_name is "table" | "object" | "marquee" | "applet" | "template"
-}
-
 type Writer {
   sheet: Sheet,
   page: Page = Page {},
-  open_links: List<OpenLink> = [],  // each is in a scope inside the one before it
+  anchors: OpenLinks<Text> = OpenLinks.new(),
 
   // By tag name, whether the gap around each open block can be seen.
   open_blocks: Map<Text, List<Visibility>> = Map(),
@@ -63,7 +55,7 @@ pub fn render(source: Str) -> Page {
     }
   }
 
-  while not writer.open_links.is_empty() { writer.close_link() }
+  while writer.anchors.end_innermost() is some(ended) { writer.add_anchor(ended) }
   writer.page
 }
 
@@ -78,17 +70,10 @@ fn Writer.start(edit self, tag: html.Tag) {
     @scan_markup(value)
   }
 
-  if edit @open_links.last() is some(link) {
-    link.wording.start_element(tag.name, @sheet.visibility(tag))
-  }
-
+  @anchors.start_element(tag.name, @sheet.visibility(tag))
   @start_block(tag)
+  @start_links(tag)
   match tag.name {
-    "a" => @start_link(link_target(tag))
-    _ if is_scope(tag.name) => if edit @open_links.last() is some(link) {
-      link.scopes.push(tag.name)
-    }
-    _ if is_in_tables_only(tag.name) => @end_link_inside("table")
     "br" => {
       @page.text.add("\n")
       @add_wording(" ")
@@ -113,12 +98,10 @@ fn Writer.start(edit self, tag: html.Tag) {
 
 fn Writer.end(edit self, name: Str) {
   @in_code = false
-  if name == "a" { @end_link() }
-  if is_in_tables_only(name) { @end_link_inside("table") }
-  if is_scope(name) { @end_scope(name) }
+  if @anchors.end_tag(name) is some(ended) { @add_anchor(ended) }
   if name == "pre" { @in_pre = false }
   @end_block(name)
-  if edit @open_links.last() is some(link) { link.wording.end_element(name) }
+  @anchors.end_element(name)
 }
 
 // A browser ignores a table's rows and cells outside one, and puts SVG's text wherever it's told
@@ -139,39 +122,26 @@ fn Writer.end_block(edit self, name: Str) {
   @add_break(break_at(name), gap else :doubtful)
 }
 
-fn is_in_tables_only(tag_name: Str) -> Bool { tag_name is "tr" | "td" | "th" | "caption" }
-
 fn Writer.add_wording(edit self, text: Str, seen: Visibility = :shown) {
-  if edit @open_links.last() is some(link) { link.wording.add(text, seen) }
+  @anchors.add_wording(text, seen)
 }
 
 // SVG has a name of its own for the target.
 fn link_target(tag: html.Tag) -> Text? { "{try (tag.get("href") else tag.get("xlink:href"))}" }
 
-fn Writer.start_link(edit self, target: Text?) {
-  @end_link()
-  if target is some(written) { @open_links.push(OpenLink { target: written }) }
+fn Writer.start_links(edit self, tag: html.Tag) {
+  anchor = if tag.name == "a" {
+    @anchors.start_link(tag.name, link_target(tag))
+  } else {
+    @anchors.start_tag(tag.name)
+  }
+
+  if anchor is some(ended) { @add_anchor(ended) }
 }
 
-// Closes the innermost link, unless a scope keeps it open.
-fn Writer.end_link(edit self) {
-  if @open_links.last() is some(link) and link.scopes.is_empty() { @close_link() }
-}
-
-fn Writer.close_link(edit self) {
-  link = @open_links.pop() else panic("a link is open")
-  @add_target(link.target)
-  @page.links.push(Link { target: link.target, wordings: link.wording.versions() })
-}
-
-fn Writer.end_scope(edit self, name: Str) {
-  @end_link_inside(name)
-  if edit @open_links.last() is some(link) and link.scopes.last() == name { _ = link.scopes.pop() }
-}
-
-// Ends the innermost link if it's in such a scope of another.
-fn Writer.end_link_inside(edit self, scope: Str) {
-  if @open_links is [.., outer, _] and outer.scopes.last() == scope { @end_link() }
+fn Writer.add_anchor(edit self, anchor: Ended<Text>) {
+  @add_target(anchor.target)
+  @page.links.push(Link { target: anchor.target, wordings: anchor.wordings })
 }
 
 fn Writer.add_labeled_target(edit self, label: Str, target: Str?) {

@@ -3,6 +3,7 @@
 import html
 import html/appearance
 import ./data_url
+import ./forms { Forms }
 import ./host { Host }
 import ./mentions
 import ./open_links { Ended, OpenLinks, is_in_tables_only }
@@ -21,7 +22,11 @@ pub data Link { target: Text, wordings: List<Text> }
 type Writer {
   sheet: Sheet,
   page: Page = Page {},
+  forms: Forms = Forms.new(),
+
+  // Text inside links of two kinds is the wording of both.
   anchors: OpenLinks<Text> = OpenLinks.new(),
+  buttons: OpenLinks<forms.Target> = OpenLinks.new(),
 
   // By tag name, whether the gap around each open block can be seen.
   open_blocks: Map<Text, List<Visibility>> = Map(),
@@ -56,6 +61,8 @@ pub fn render(source: Str) -> Page {
   }
 
   while writer.anchors.end_innermost() is some(ended) { writer.add_anchor(ended) }
+  while writer.buttons.end_innermost() is some(ended) { writer.add_button(ended) }
+  writer.page.links.append(writer.forms.links())
   writer.page
 }
 
@@ -63,14 +70,17 @@ fn Writer.start(edit self, tag: html.Tag) {
   @in_code = tag.name is "script" | "style" and not (tag.foreign and tag.is_self_closing)
   for (name, value) in tag.attributes {
     if name.starts_with("xmlns") or data_url.is_file(value) { continue }
-    if name is "href" | "src" | "action" and host.destination(value) is :host(found) {
+    if name is "href" | "src" | "action" | "formaction"
+        and host.destination(value) is :host(found) {
       @page.hosts.add(found)
     }
 
     @scan_markup(value)
   }
 
-  @anchors.start_element(tag.name, @sheet.visibility(tag))
+  seen = @sheet.visibility(tag)
+  @anchors.start_element(tag.name, seen)
+  @buttons.start_element(tag.name, seen)
   @start_block(tag)
   @start_links(tag)
   match tag.name {
@@ -88,7 +98,16 @@ fn Writer.start(edit self, tag: html.Tag) {
       if @page.base is none { @page.base = "{target}" }
       @add_labeled_target(tag.name, target)
     }
-    "form" => @add_labeled_target(tag.name, tag.get("action"))
+    "form" => {
+      @forms.start(tag)
+      @add_labeled_target(tag.name, tag.get("action"))
+    }
+    "input" => if forms.label(tag) is some(label) and not label.is_blank() {
+      if @forms.target_of(tag) is some(target) { @forms.add_label(target, label) }
+
+      // Some mail programs leave forms' controls out, so this may not be in a link around it.
+      @add_text(" {label} ", :doubtful)
+    }
     "iframe" | "frame" => @add_labeled_target(tag.name, tag.get("src"))
     else => {}
   }
@@ -99,9 +118,12 @@ fn Writer.start(edit self, tag: html.Tag) {
 fn Writer.end(edit self, name: Str) {
   @in_code = false
   if @anchors.end_tag(name) is some(ended) { @add_anchor(ended) }
+  if @buttons.end_tag(name) is some(ended) { @add_button(ended) }
+  if name == "form" { @forms.end() }
   if name == "pre" { @in_pre = false }
   @end_block(name)
   @anchors.end_element(name)
+  @buttons.end_element(name)
 }
 
 // A browser ignores a table's rows and cells outside one, and puts SVG's text wherever it's told
@@ -124,6 +146,7 @@ fn Writer.end_block(edit self, name: Str) {
 
 fn Writer.add_wording(edit self, text: Str, seen: Visibility = :shown) {
   @anchors.add_wording(text, seen)
+  @buttons.add_wording(text, seen)
 }
 
 // SVG has a name of its own for the target.
@@ -137,11 +160,22 @@ fn Writer.start_links(edit self, tag: html.Tag) {
   }
 
   if anchor is some(ended) { @add_anchor(ended) }
+  button = if tag.name == "button" {
+    @buttons.start_link(tag.name, @forms.target_of(tag))
+  } else {
+    @buttons.start_tag(tag.name)
+  }
+
+  if button is some(ended) { @add_button(ended) }
 }
 
 fn Writer.add_anchor(edit self, anchor: Ended<Text>) {
   @add_target(anchor.target)
   @page.links.push(Link { target: anchor.target, wordings: anchor.wordings })
+}
+
+fn Writer.add_button(edit self, button: Ended<forms.Target>) {
+  @forms.add_label(button.target, button.wordings.join(" "))
 }
 
 fn Writer.add_labeled_target(edit self, label: Str, target: Str?) {
@@ -166,8 +200,8 @@ fn Writer.scan_markup(edit self, text: Str) {
   mentions.scan_markup(data_url.without_files(text), found => @page.hosts.add(found))
 }
 
-fn Writer.add_text(edit self, text: Str) {
-  @add_wording(text)
+fn Writer.add_text(edit self, text: Str, seen: Visibility = :shown) {
+  @add_wording(text, seen)
   if @in_pre { return @page.text.add(text) }
   for char in text.chars {
     if char is ' ' | '\t' | '\n' | '\r' | '\u{c}' {

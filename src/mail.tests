@@ -23,6 +23,15 @@ pub fn section(report: Str, title: Str) -> List<Text> {
 
 pub fn outline_of(message: Str) -> List<Text> { section(report_on(message), "Outline") }
 
+// The notes on misleading links, without their brackets.
+pub fn notes_on(media_type: Str, body: Str) -> List<Text> {
+  report_on("Content-Type: {media_type}\n\n{body}")
+    .lines()
+    .filter_map(
+      line => line.strip_prefix("! Misleading link: ").map(note => note.replace("[.]", "."))
+    )
+}
+
 pub fn multipart(boundary: Str, parts: [Text]) -> Text {
   body = parts.map(part => "--{boundary}\r\n{part}\r\n").join("")
   "Content-Type: multipart/mixed; boundary=\"{boundary}\"\r\n\r\n{body}--{boundary}--\r\n"

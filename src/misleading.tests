@@ -1,12 +1,4 @@
-import ./mail { outline_of, report_on }
-
-fn notes_on(media_type: Str, body: Str) -> List<Text> {
-  report_on("Content-Type: {media_type}\n\n{body}")
-    .lines()
-    .filter_map(
-      line => line.strip_prefix("! Misleading link: ").map(note => note.replace("[.]", "."))
-    )
-}
+import ./mail { notes_on, outline_of }
 
 test "a link whose wording names a different host is noted" {
   source = each(
@@ -103,7 +95,9 @@ table Unseen | markup: Str {
 test "a link is noted whatever unseen markup is in its wording" (insertions: List<(u8, Unseen)>) {
   var pieces = "bank.example".char_list().map(char => "{char}")
   for (at, unseen) in insertions { pieces[Int(at) % pieces.size].add(unseen.markup) }
-  link = "<a href=//evil.example>{pieces.join("")}</a>"
+  (start, end) =
+    each(("<a href=//evil.example>", "</a>"), ("<button formaction=//evil.example>", "</button>"))
+  link = start + pieces.join("") + end
   sheet =
     "<style>/* } */ @media screen \{ p, a b.h \{ display: none } } #z \{ font-size: 0 }</style>"
   [note] = notes_on("text/html", each(sheet + link, link + sheet)) else panic("not one note")

@@ -7,6 +7,7 @@ import ./forms { Forms }
 import ./host { Host }
 import ./mentions
 import ./open_links { Ended, OpenLinks, is_in_tables_only }
+import ./reader { Reader, may_differ_in_outlook }
 import ./visibility { Sheet, Visibility }
 
 pub data Page {
@@ -20,6 +21,7 @@ pub data Page {
 pub data Link { target: Text, wordings: List<Text> }
 
 type Writer {
+  reader: Reader,
   sheet: Sheet,
   page: Page = Page {},
   forms: Forms = Forms.new(),
@@ -45,9 +47,20 @@ table break_at(tag_name: Str) -> Break {
   else => if appearance.separates_words(tag_name) { :space } else { :none_needed }
 }
 
+// The text is what a browser shows, but the links are Outlook's too.
 pub fn render(source: Str) -> Page {
-  var writer = Writer { sheet: Sheet(source) }
-  for token in html.tokenizer(source) {
+  var page = render_for(source, :browser)
+  if not may_differ_in_outlook(source) { return page }
+  in_outlook = render_for(source, :outlook)
+  known = Set.of(page.links)
+  page.links.append(in_outlook.links.filter(link => not known.has(link)))
+  page.hosts.add_all(in_outlook.hosts)
+  page
+}
+
+fn render_for(source: Str, reader: Reader) -> Page {
+  var writer = Writer { reader, sheet: Sheet(source, reader) }
+  reader.read(source, token => {
     match token {
       :start(tag) => writer.start(tag)
       :end(name) => writer.end(name)
@@ -58,7 +71,7 @@ pub fn render(source: Str) -> Page {
         writer.scan_markup(text)
       }
     }
-  }
+  })
 
   while writer.anchors.end_innermost() is some(ended) { writer.add_anchor(ended) }
   while writer.buttons.end_innermost() is some(ended) { writer.add_button(ended) }
@@ -197,6 +210,8 @@ fn Writer.add_target(edit self, target: Str) {
 }
 
 fn Writer.scan_markup(edit self, text: Str) {
+  // A browser's reading has scanned it all, comments included.
+  if @reader is :outlook { return }
   mentions.scan_markup(data_url.without_files(text), found => @page.hosts.add(found))
 }
 

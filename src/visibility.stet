@@ -3,22 +3,23 @@
 import html
 import html/appearance
 import html/css_syntax
+import ./reader { Reader }
 
 pub type Visibility = shown | doubtful | hidden
 
 // What a page's `<style>` elements may hide. A selector counts by its last `.class`, `#id` or tag.
 pub type Sheet { hiding_selectors: Set<Text> = Set() }
 
-pub fn Sheet.new(page: Str) -> Sheet {
+pub fn Sheet.new(page: Str, reader: Reader) -> Sheet {
   var sheet = Sheet {}, css = "", in_style = false
-  for token in html.tokenizer(page) {
+  reader.read(page, token => {
     match token {
       :start(tag) => in_style = tag.name == "style"
       :end(_) => in_style = false
       :text(text) => if in_style { css.add(text) }
       :comment(_) => {}
     }
-  }
+  })
 
   for rule in css_syntax.strip_comments(css).lower_ascii().split('}') {
     (selectors, some(declarations)) = rule.cut_last('{') else continue

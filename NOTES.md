@@ -65,7 +65,8 @@
   Its form is the one that its `form` attribute names, or else the one around it.
 - A page is also checked as Outlook reads it, with the markup in each `<!--[if …]>` comment, whatever
   the condition. So a link can begin in such a comment and have its wording outside. That reading
-  skips what `!mso` or `!vml` leaves to other programs. The comment's text isn't shown.
+  skips what `!mso` or `!vml` leaves to other programs. It has no forms, and it alone has shapes, which
+  count outside comments too. A comment's text isn't shown.
 - A subdomain is a different host, apart from `www.`, so honest newsletters get some notes too.
 - A `mailto:` leads only to its first recipient.
 - A URL in a wording also names any host that its user name looks like, as in

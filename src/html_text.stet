@@ -29,6 +29,7 @@ type Writer {
   // Text inside links of two kinds is the wording of both.
   anchors: OpenLinks<Text> = OpenLinks.new(),
   buttons: OpenLinks<forms.Target> = OpenLinks.new(),
+  shapes: OpenLinks<Text> = OpenLinks.new(),
 
   // By tag name, whether the gap around each open block can be seen.
   open_blocks: Map<Text, List<Visibility>> = Map(),
@@ -75,7 +76,10 @@ fn render_for(source: Str, reader: Reader) -> Page {
 
   while writer.anchors.end_innermost() is some(ended) { writer.add_anchor(ended) }
   while writer.buttons.end_innermost() is some(ended) { writer.add_button(ended) }
-  writer.page.links.append(writer.forms.links())
+  while writer.shapes.end_innermost() is some(ended) { writer.add_link(ended) }
+
+  // Outlook submits no forms.
+  if reader is :browser { writer.page.links.append(writer.forms.links()) }
   writer.page
 }
 
@@ -94,6 +98,7 @@ fn Writer.start(edit self, tag: html.Tag) {
   seen = @sheet.visibility(tag)
   @anchors.start_element(tag.name, seen)
   @buttons.start_element(tag.name, seen)
+  @shapes.start_element(tag.name, seen)
   @start_block(tag)
   @start_links(tag)
   match tag.name {
@@ -132,11 +137,13 @@ fn Writer.end(edit self, name: Str) {
   @in_code = false
   if @anchors.end_tag(name) is some(ended) { @add_anchor(ended) }
   if @buttons.end_tag(name) is some(ended) { @add_button(ended) }
+  if @shapes.end_tag(name) is some(ended) { @add_link(ended) }
   if name == "form" { @forms.end() }
   if name == "pre" { @in_pre = false }
   @end_block(name)
   @anchors.end_element(name)
   @buttons.end_element(name)
+  @shapes.end_element(name)
 }
 
 // A browser ignores a table's rows and cells outside one, and puts SVG's text wherever it's told
@@ -160,6 +167,7 @@ fn Writer.end_block(edit self, name: Str) {
 fn Writer.add_wording(edit self, text: Str, seen: Visibility = :shown) {
   @anchors.add_wording(text, seen)
   @buttons.add_wording(text, seen)
+  @shapes.add_wording(text, seen)
 }
 
 // SVG has a name of its own for the target.
@@ -180,11 +188,21 @@ fn Writer.start_links(edit self, tag: html.Tag) {
   }
 
   if button is some(ended) { @add_button(ended) }
+  if @reader is :outlook and tag.name.starts_with("v:") and not tag.is_self_closing {
+    @shapes.start_nested(tag.name, link_target(tag))
+  } else if @shapes.start_tag(tag.name) is some(ended) {
+    @add_link(ended)
+  }
 }
 
-fn Writer.add_anchor(edit self, anchor: Ended<Text>) {
+fn Writer.add_anchor(edit self, take anchor: Ended<Text>) {
   @add_target(anchor.target)
-  @page.links.push(Link { target: anchor.target, wordings: anchor.wordings })
+  @add_link(anchor)
+}
+
+fn Writer.add_link(edit self, take link: Ended<Text>) {
+  Ended { target, wordings } = take link
+  @page.links.push(Link { target, wordings })
 }
 
 fn Writer.add_button(edit self, button: Ended<forms.Target>) {

@@ -95,8 +95,11 @@ table Unseen | markup: Str {
 test "a link is noted whatever unseen markup is in its wording" (insertions: List<(u8, Unseen)>) {
   var pieces = "bank.example".char_list().map(char => "{char}")
   for (at, unseen) in insertions { pieces[Int(at) % pieces.size].add(unseen.markup) }
-  (start, end) =
-    each(("<a href=//evil.example>", "</a>"), ("<button formaction=//evil.example>", "</button>"))
+  (start, end) = each(
+    ("<a href=//evil.example>", "</a>"),
+    ("<button formaction=//evil.example>", "</button>"),
+    ("<v:rect href=//evil.example>", "</v:rect>"),
+  )
   link = start + pieces.join("") + end
   sheet =
     "<style>/* } */ @media screen \{ p, a b.h \{ display: none } } #z \{ font-size: 0 }</style>"

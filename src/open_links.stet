@@ -41,6 +41,15 @@ pub fn OpenLinks.start_link(edit self, tag_name: Str, take target: T?) -> Ended<
   ended
 }
 
+// Like `start_link`, for an element that nests inside the link before it.
+pub fn OpenLinks.start_nested(edit self, tag_name: Str, take target: T?) {
+  if edit @links.last() is some(link) and (target is not none or link.tag_name == tag_name) {
+    link.scopes.push(tag_name)
+  }
+
+  if target is not none { _ = @start_link(tag_name, target) }
+}
+
 // Takes any other start tag.
 pub fn OpenLinks.start_tag(edit self, name: Str) -> Ended<T>? {
   if is_scope(name) and edit @links.last() is some(link) { link.scopes.push(name) }

@@ -1,10 +1,14 @@
-// Outlook reads a page differently from a browser, because it acts on conditional comments.
+// Outlook reads a page differently from a browser, because it acts on conditional comments and
+// draws `v:` shapes.
 import html
 
 pub type Reader = browser | outlook
 
 // A quick look, which spares most pages a second reading.
-pub fn may_differ_in_outlook(source: Str) -> Bool { source.lower_ascii().contains("[if") }
+pub fn may_differ_in_outlook(source: Str) -> Bool {
+  lowered = source.lower_ascii()
+  lowered.contains("[if") or lowered.contains("<v:")
+}
 
 // Calls `found` for each token that this reader acts on.
 pub fn Reader.read(self, source: Str, found: fn(html.Token)) {

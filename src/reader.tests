@@ -5,7 +5,11 @@ const noted: List<Text> = ["names bank.example, but leads to evil.example"]
 fn for_outlook(markup: Str) -> Text { "<!--[if mso]>{markup}<![endif]-->" }
 
 test "a misleading link in a comment for Outlook is noted and marked, and isn't shown" {
-  source = `<!--[if mso]><a href="http://evil.example">bank.example</a><![endif]-->Hello`
+  source = each(
+    `<!--[if mso]><a href="http://evil.example">bank.example</a><![endif]-->Hello`,
+    `<!--[if gte mso 9]><v:roundrect href="http://evil.example"><center>bank.example</center>`
+      + "</v:roundrect><![endif]-->Hello",
+  )
   report = report_on("Content-Type: text/html\n\n{source}")
   expect section(report, "Part 1: text/html")
     == ["| Hello", "! Misleading link: names bank[.]example, but leads to evil[.]example"]
@@ -26,7 +30,8 @@ test "a link is noted under any condition, and whatever other comments hold" {
 
 test "a link is noted whichever of its pieces are in comments" (in_comment: [Bool; 4]) {
   (actual, notes) = each(("evil", noted), ("www.bank", []))
-  pieces = ["<a href=//{actual}.example>", "bank", ".example", "</a>"]
+  name = each("a", "v:rect")
+  pieces = ["<{name} href=//{actual}.example>", "bank", ".example", "</{name}>"]
   var source = ""
   for at, piece in pieces {
     source.add(if in_comment[at] { for_outlook(piece) } else { piece })
@@ -56,4 +61,24 @@ test "a comment doesn't change the link that other readers see" {
 test "the host of a link for Outlook is listed, however it's written" {
   report = report_on("Content-Type: text/html\n\n{for_outlook("<a href=http:evil&#46;example>")}")
   expect section(report, "Hosts") == ["evil[.]example"]
+}
+
+test "a shape's link lasts until its own end, whatever is inside it" {
+  inside = each(
+    "<w:anchorlock/><v:fill color=red><v:textbox>bank.example</v:textbox>",
+    "<a href=//bank.example>bank.example</a>",
+    "<v:rect></v:rect><v:rect/>bank.example",
+    "<v:rect href=//c.example>c.example</v:rect>bank.example",
+    "<v:oval href=//c.example>c.example</v:oval><v:oval href=//c.example />bank.example",
+    "<table><td></v:rect>bank.example</table>",
+    "bank<b hidden> x </b>.example",
+  )
+  source = for_outlook("<v:rect href=//evil.example>{inside}</v:rect> d.example")
+  expect notes_on("text/html", source) == noted
+}
+
+test "a shape with no target isn't a link, and doesn't end one" {
+  shape = "<v:rect>bank.example</v:rect>"
+  expect notes_on("text/html", for_outlook(shape)) == []
+  expect notes_on("text/html", for_outlook("<a href=//evil.example>{shape}</a>")) == noted
 }

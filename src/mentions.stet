@@ -4,8 +4,9 @@ import ./host { Host }
 import ./inert
 
 // A host is `named` if a reader would take the text to be about it, and `embedded` if it's inside
-// another URL, as the real target of a redirect is.
-pub type Role = named | embedded
+// another URL, as the real target of a redirect is. A `decoy` is a URL's user name that looks like
+// a host.
+pub type Role = named | embedded | decoy
 
 // Redirects are wrapped in redirects, and each one escapes the last again.
 const max_escape_layers = 3
@@ -45,7 +46,8 @@ pub fn named_in(line: Str) -> List<Host> {
 }
 
 // A link's wording is written to be taken for a name, so more counts as one than in prose: fancy
-// forms of letters and dots, and a capital in an ending that's short or has a path after it.
+// forms of letters and dots, a capital in an ending that's short or has a path after it, and
+// decoys.
 pub fn named_in_wording(wording: Str) -> List<Host> {
   var plain = "", hosts = List<Host>()
   for char in inert.tidy(wording.replace(hair_space, "")).chars {
@@ -55,7 +57,9 @@ pub fn named_in_wording(wording: Str) -> List<Host> {
   for word in plain.words() {
     ending = word.trim_end_chars(".").cut_last('.').1 else ""
     ignores_case = ending.bytes.skip(0, letters) <= max_short_ending or word.has('/')
-    hosts.append(if ignores_case { named_in(word.lower_ascii()) } else { named_in(word) })
+    scan(if ignores_case { word.lower_ascii() } else { word }, (name, role) => {
+      if role is :named | :decoy { hosts.push(name) }
+    })
   }
 
   hosts
@@ -111,11 +115,19 @@ fn scan_word(word: Str, found: fn(Host, Role)) {
   (before, url) = word.cut_text("://")
   is_in_path = scan_bare(if url is none { before } else { before.trim_end_chars(letters) }, found)
   if not is_in_path and url is some(rest) {
+    if not before.bytes.ends_with_no_case_ascii("mailto") { scan_user_name(rest, found) }
     if url_host(rest) is some(name) { found(name, :named) }
     scan_embedded(rest, name => found(name, :embedded))
   } else if is_in_path {
     scan_embedded(word, name => found(name, :embedded))
   }
+}
+
+fn scan_user_name(after_scheme: Str, found: fn(Host, Role)) {
+  authority = after_scheme.trim_start_chars("/").cut_in(ascii_set("/\\?#")).0
+  (user_name, some(_)) = authority.cut_last('@') else return
+  decoded = user_name.replace("@", " ").percent_decode_lenient().utf8_lossy()
+  _ = scan_bare(decoded, (name, _) => found(name, :decoy))
 }
 
 // As in a Received field. A first group of four digits tells an address from a time.

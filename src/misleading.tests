@@ -1,4 +1,4 @@
-import ./mail { notes_on, outline_of }
+import ./mail { notes_on, outline_of, report_on, section }
 
 test "a link whose wording names a different host is noted" {
   source = each(
@@ -199,4 +199,38 @@ test "a sign after a name isn't part of it, and a gap that may not show doesn't 
   expect notes_on("text/html", "<a href=//bank.example>{wording}</a>") == []
   expect notes_on("text/html", "<a href=//evil.example>{wording}</a>")
     == ["names bank.example, but leads to evil.example"]
+}
+
+test "a URL whose user name looks like a host names that host, which isn't listed" {
+  url = "https://bank.example@evil.example"
+  (media_type, body) =
+    each(("text/html", "<a href=\"{url}\">{url}</a>"), ("text/plain", "{url} <{url}>"))
+  expect notes_on(media_type, body) == ["names bank.example, but leads to evil.example"]
+  report = report_on("Content-Type: {media_type}\n\n{body}")
+  expect section(report, "Outline")[0].ends_with(" [misleading links]")
+  expect section(report, "Hosts") == ["evil[.]example"]
+}
+
+test "a host in a user name counts whatever else that name has" {
+  before = each("", "ann:", "ann@", "ann.lee%40")
+  after = each("", ":443", ":pass", "@x", "%2Flogin.now", "&id=1")
+  url = "{each("https://", "(FTP://")}{before}Bank.Example{after}@evil.example{each("", "/a@b.cd")}"
+  expect notes_on("text/html", "<a href=//evil.example>Go to {url}</a>")
+    == ["names bank.example, but leads to evil.example"]
+}
+
+test "a mailbox's name, or a user name that's no other host, doesn't make a link misleading" {
+  expect notes_on(
+    "text/html",
+    `<a href="mailto:john.smith@bank.example">john.smith@bank.example</a>`,
+  ) == []
+  wording = each(
+    "mailto:john.smith@bank.example",
+    "mailto://john.smith@bank.example",
+    "https://bank.example/john.smith@bank.example",
+    "https://bank.example?to=john.smith@bank.example",
+    "https://john:pass@bank.example",
+    "https://www.bank.example@bank.example",
+  )
+  expect notes_on("text/html", "<a href=//bank.example>{wording}</a>") == []
 }

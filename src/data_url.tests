@@ -128,3 +128,37 @@ test "one file can't keep the next from being withheld" {
   expect not shows_file(report)
   expect report.contains("| Thank you\n")
 }
+
+test "a second file on a line is withheld" {
+  report = report_on("Content-Type: text/plain\n\ndata:a/b,ONE data:a/b,TWO")
+  expect section(report, "Part 1: text/plain")
+    == ["| data[:]a/b,(embedded file withheld) data[:]a/b,(embedded file withheld)"]
+}
+
+// `*` stands for a file.
+table Piece | text: Str {
+  bare      | "data:a/b,*"
+  base64    | "DATA:a/b;base64,*"
+  quoted    | "'data:a/b,*'"
+  bracketed | "[data:a/b,*]"
+  no_file   | "data:a/b"
+  no_type   | "data:"
+  time      | "10:30"
+}
+
+test "every file is withheld, however many there are and whatever is between them" (
+  pieces: List<Piece>,
+) {
+  (before, after) = each(
+    ("\n", ""),
+    ("Subject: ", "\n\n"),
+    ("Received: a\nReceived: ", "\n\n"),
+    ("Content-Type: text/html\n\n", ""),
+    ("Content-Type: text/html\n\n<p title=\"a ", "\">"),
+    ("Content-Type: text/html\n\n<!-- ", " -->"),
+  )
+  line = pieces.map(piece => "{piece.text} ").join("") + "data:a/b,* ".repeat(each(1, 20))
+  files = line.replace("base64,*", "base64,ZZQ").replace("*", "Z://qz.example")
+  expect not shows_file(report_on("{before}{files}{after}"))
+  expect without_files(files) == line.replace("*", "(embedded file withheld)")
+}

@@ -254,3 +254,40 @@ test "a line is indented only if it has more space after the same quote marks" {
   expect shown_lines("Content-Type: text/csv\n> SECRET").size == 1
   expect shown_lines(">  Content-Type: text/csv\n> SECRET").size == 1
 }
+
+test "a lone CR ends a pasted header's line" {
+  report = report_on("Content-Type: text/plain\n\nContent-Type: text/csv\r\rSECRET")
+  expect section(report, "Part 1: text/plain")
+    == ["| Content-Type: text/csv", "|", "! Withheld (pasted file or encoded data): 1 line"]
+}
+
+table LineEnd | text: Str {
+  lf          | "\n"
+  cr          | "\r"
+  cr_lf       | "\r\n"
+}
+
+test "files in text are withheld whatever ends each line" (ends: List<LineEnd>) {
+  text = each(
+    "--b\nContent-Type: text/csv\n\nSECRET\n--b--",
+    "--b\nContent-Type: text/csv\nX-Mailer: a\nSECRET\n--b--",
+    "See\n{codec.base64("SECRET".repeat(9))}\nSECRET",
+    "begin 644 a\nSECRET\nend",
+    "data:a/b;base64,SECRET\nSECRET",
+    "'data:a/b,SECRET\nSECRET SECRET\n",
+  ) + "\nThank you"
+  (media_type, start) = each(("text/plain", ""), ("text/html", "<pre>"))
+  usual_end = each(LineEnd.all)
+  var mixed = ""
+  for at, line in text.lines() {
+    end = (ends.get(at) else usual_end).text
+
+    // A CR and the LF of a blank line after it would be one line end.
+    mixed.add(if line.is_empty() and mixed.ends_with("\r") { "\r\n" } else { "{line}{end}" })
+  }
+
+  header = "Content-Type: {media_type}\n\n{start}"
+  shown = section(report_on(header + mixed), "Part 1: {media_type}")
+  expect shown == section(report_on(header + text), "Part 1: {media_type}")
+  expect shown.last() == "| Thank you" and not shown.any(line => line.contains("SECRET"))
+}

@@ -234,3 +234,46 @@ test "a mailbox's name, or a user name that's no other host, doesn't make a link
   )
   expect notes_on("text/html", "<a href=//bank.example>{wording}</a>") == []
 }
+
+test "a name at the end of a long wording is noted" {
+  source =
+    `<a href="http://evil.example">To keep your account open please log in at bank.example</a>`
+  expect notes_on("text/html", source) == ["names bank.example, but leads to evil.example"]
+}
+
+// Pieces of a wording that name no host but the link's own.
+table Filler | text: Str {
+  word       | "please "
+  sentence   | "Log in now. "
+  file       | "bill.pdf, "
+  own_host   | "evil.example,"
+  own_url    | "https://evil.example/a "
+  markup     | "<b>now</b><br>"
+}
+
+test "a name is noted wherever it is in a wording of any length" (fillers: List<Filler>) {
+  start = each("<a href=//evil.example>", "<button formaction=//evil.example>")
+  (before, after) = each((0, 0), (300, 0), (0, 300), (300, 300))
+  name = each("bank.example", "bank<b hidden> </b>.example")
+  mix = fillers.map(filler => filler.text).join("")
+  wording = "{"Dear sir ".repeat(before)}{mix}{name} {mix}{"thank you ".repeat(after)}"
+  expect notes_on("text/html", start + wording) == ["names bank.example, but leads to evil.example"]
+}
+
+test "every name is noted, however many a wording has" {
+  names = List.filled_by(each(2, 300), number => "h{number}.example")
+  expect notes_on("text/html", "<a href=//evil.example>{names.join(each(" ", ",", "<br>"))}")
+    == ["names {names.join(" and ")}, but leads to evil.example"]
+}
+
+test "every link is noted, however many a line or a page has" {
+  (media_type, link) = each(
+    ("text/plain", "bank.example <http://*> "),
+    ("text/html", "<a href=//*>bank.example</a>"),
+    ("text/html", "<form action=//*><button>bank.example</button></form>"),
+    ("text/html", "<!--[if mso]><v:rect href=//*>bank.example</v:rect><![endif]-->"),
+  )
+  targets = List.filled_by(300, number => "h{number}.example")
+  expect notes_on(media_type, targets.map(target => link.replace("*", target)).join(""))
+    == targets.map(target => "names bank.example, but leads to {target}")
+}

@@ -18,6 +18,7 @@ fn main() {
   check_many_clients(port)
   check_deep_attachment(port)
   check_largest_texts(port)
+  check_longest_wordings(port)
   check_most_parts_and_hosts(port)
   if exec.stop(server, :term, 20s) is not :exited(0) { panic("the server didn't stop cleanly") }
 }
@@ -49,6 +50,18 @@ fn check_largest_texts(port: net.Port) {
   require_text(report, "names bank[.]example, but leads to evil[.]example\n")
   require_text(report, "  13 text/plain, 4,194,305 bytes [cut short]\n")
   if report.contains("://") or report.contains(".example") { panic("a link got through") }
+}
+
+// The name comes last in a part of the largest size, which has a link of each kind around it.
+fn check_longest_wordings(port: net.Port) {
+  links = "<a href=//a.example><form action=//b.example><button>"
+    + "<!--[if mso]><v:rect href=//c.example><![endif]-->"
+  name = " bank.example"
+  page = "{links}{"Log in ".repeat((max_text_size - links.size - name.size) / 7)}{name}"
+  report = submit(port, "Content-Type: text/html\n\n{page}")
+  for target in ["a", "b", "c"] {
+    require_text(report, "names bank[.]example, but leads to {target}[.]example\n")
+  }
 }
 
 fn check_most_parts_and_hosts(port: net.Port) {

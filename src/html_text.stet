@@ -95,10 +95,13 @@ fn Writer.start(edit self, tag: html.Tag) {
     @scan_markup(value)
   }
 
-  seen = @sheet.visibility(tag)
-  @anchors.start_element(tag.name, seen)
-  @buttons.start_element(tag.name, seen)
-  @shapes.start_element(tag.name, seen)
+  if not (@anchors.is_empty() and @buttons.is_empty() and @shapes.is_empty()) {
+    seen = @sheet.visibility(tag)
+    @anchors.start_element(tag.name, seen)
+    @buttons.start_element(tag.name, seen)
+    @shapes.start_element(tag.name, seen)
+  }
+
   @start_block(tag)
   @start_links(tag)
   match tag.name {

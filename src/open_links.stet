@@ -19,6 +19,8 @@ pub fn is_in_tables_only(tag_name: Str) -> Bool { tag_name is "tr" | "td" | "th"
 
 pub fn OpenLinks.new<T>() -> OpenLinks<T> { OpenLinks<T> {} }
 
+pub fn OpenLinks.is_empty(self) -> Bool { @links.is_empty() }
+
 pub fn OpenLinks.start_element(edit self, tag_name: Str, visibility: Visibility) {
   if edit @links.last() is some(link) { link.wording.start_element(tag_name, visibility) }
 }

@@ -60,13 +60,16 @@
   one line of plain text. Markdown's `[word](URL)` and a `<URL>` on the line after its wording get no
   note, though their hosts are listed.
 - A submit button is a `<button>` whose type isn't `button` or `reset`, or an `<input>` of type
-  `submit` or `image`. Its wording is its label, and an `<input>`'s `value` or `alt` is shown as that.
-  It leads to its `formaction`, or else to its form's `action`, and with neither it isn't a link.
-  Its form is the one that its `form` attribute names, or else the one around it.
+  `submit` or `image`. Its wording is its label, which is shown. An `<input>`'s is its `value` or
+  `alt`.
+- A submit button leads to its `formaction`, or else to its form's `action`. With neither, it isn't a
+  link. Its form is the one that its `form` attribute names, or else the one around it.
 - A page is also checked as Outlook reads it, with the markup in each `<!--[if …]>` comment, whatever
-  the condition. So a link can begin in such a comment and have its wording outside. That reading
-  skips what `!mso` or `!vml` leaves to other programs. It has no forms, and it alone has shapes, which
-  count outside comments too. A comment's text isn't shown.
+  the condition. So a link can begin in such a comment and have its wording outside. A comment's text
+  isn't shown, and its forms and `<base>` don't count.
+- Outlook's reading skips what `!mso` or `!vml` leaves to other programs. Its shapes count outside
+  comments too.
+- Text inside links of two kinds, such as a button in an `<a>`, is the wording of both.
 - A subdomain is a different host, apart from `www.`, so honest newsletters get some notes too.
 - A `mailto:` leads only to its first recipient.
 - A URL in a wording also names any host that its user name looks like, as in
@@ -82,4 +85,5 @@
 - A client that closes normally partway through a message gets a report on what it sent. One that
   sends nothing gets nothing.
 - One message may delay others. A hostile 4 MiB text part holds a core for up to about two seconds,
-  and that core's other clients wait.
+  and that core's other clients wait. If that text is the wording of an `<a>`, a button and a shape
+  at once, each is checked, which can take about eight.

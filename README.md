@@ -119,12 +119,14 @@ were ever false, that connection would end without `== End ==`.
   compared with the mail library's whole-message parser.
 - Telling from a header that a part is attached or unclear, and passing that on to the parts inside.
 - That a file's lines don't get into its name or its shown fields when its header is malformed.
-- Finding hosts and links, working out what a link's wording looks like and where it leads, and
-  finding files inside text that are pasted, uuencoded or in `data:` URLs. These go by rules of
-  thumb, which NOTES.md lists. No page is laid out, so a link with no note may still be misleading.
+- Finding hosts and links, which include forms' buttons and the links that only Outlook reads, and
+  working out what a link's wording looks like and where it leads. These go by rules of thumb, which
+  NOTES.md lists. No page is laid out, so a link with no note may still be misleading.
+- Finding files inside text that are pasted, uuencoded or in `data:` URLs, and where they end. These
+  go by rules of thumb too. Tests draw their headers, their line ends and where they're wrapped.
 - That an honest link gets no note. It's proved only for the comparison of one pair of hosts.
-- Decoding text, turning HTML into text, and that no ordinary line is left out or gets needless
-  brackets.
+- Decoding text, which includes guessing UTF-16's byte order, turning HTML into text, and that no
+  ordinary line is left out or gets needless brackets.
 - Which header fields are shown, the hosts in them and in text, and the outline's other marks.
 - That the report is valid UTF-8, that its sections come once each, that all of it is sent, and that
   it's the same however the network splits the message.

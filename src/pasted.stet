@@ -16,13 +16,15 @@ const field_name_bytes =
 
 pub type Filter {
   state: State = :prose,
-  in_base64: Bool = false,    // in a run of it that began with a long line
-  dashed_line: Text? = none,  // it's a boundary if the next line that isn't blank is a field
-  boundary: Text? = none,     // the last one, with its quote marks and indent
-  field_name: Text? = none,   // of the Content- field that the next line may continue
-  has_value: Bool = false,    // whether that field's value has begun
-  margin: Text = "",          // the quote marks and indent of the pasted header's fields
+  in_base64: Bool = false,     // in a run of it that began with a long line
+  dashed_line: Text? = none,   // it's a boundary if the next line that isn't blank is a field
+  boundary: Text? = none,      // the last one, with its quote marks and indent
+  field_name: Text? = none,    // of the Content- field that the next line may continue
+  has_value: Bool = false,     // whether that field's value has begun
+  margin: Margin = Margin {},  // of the pasted header's fields
 }
+
+type Margin { quote_marks: Text = "", indent: Text = "" }
 
 // `header` is a pasted header, and holds the state that its end leads to.
 type State = prose | header(Body) | body(Body)
@@ -80,7 +82,7 @@ fn Filter.starts_body(self, body: Body, whole_line: Str) -> Bool {
 
   // A value that lost its indent, such as `application/pdf`, can look like Base64.
   if body is :base64 and @field_name is not none and not @has_value { return false }
-  not @is_indented(whole_line)
+  not @margin.is_indented(whole_line)
 }
 
 // A URL has a colon too.
@@ -89,11 +91,15 @@ fn is_field(line: Str) -> Bool {
   not name.is_empty() and not line[name.size..].starts_with("://")
 }
 
-fn Filter.is_indented(self, whole_line: Str) -> Bool {
-  quote_marks = @margin.trim_end()
-  rest = whole_line.strip_prefix(quote_marks) else return false
-  indent = rest.trim_suffix(rest.trim_start())
-  not @margin[quote_marks.size..].starts_with(indent)
+fn Margin.new(whole_line: Str) -> Margin {
+  margin = margin_of(whole_line)
+  quote_marks = margin.trim_end()
+  Margin { quote_marks, indent: margin.trim_prefix(quote_marks) }
+}
+
+fn Margin.is_indented(self, whole_line: Str) -> Bool {
+  rest = whole_line.strip_prefix(@quote_marks) else return false
+  not @indent.starts_with(rest.trim_suffix(rest.trim_start()))
 }
 
 fn Filter.continues(self, body: Body, whole_line: Str) -> Bool {
@@ -139,7 +145,7 @@ fn Filter.read_field(edit self, whole_line: Str) -> Body? {
   if split_field(lowered) is some((name, rest)) {
     @field_name = if name.starts_with("content-") { "{name}" } else { none }
     @has_value = false
-    if @state is :prose { @margin = margin_of(whole_line) }
+    if @state is :prose { @margin = Margin(whole_line) }
     value = rest
   }
 

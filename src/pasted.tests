@@ -291,3 +291,8 @@ test "files in text are withheld whatever ends each line" (ends: List<LineEnd>) 
   expect shown == section(report_on(header + text), "Part 1: {media_type}")
   expect shown.last() == "| Thank you" and not shown.any(line => line.contains("SECRET"))
 }
+
+test "a header's very long indent isn't read again for each line" {
+  text = "{" ".repeat(400_000)}Content-Type: text/csv\n{"\ta\n".repeat(100_000)}SECRET"
+  expect shown_lines(text).size == 100_001
+}

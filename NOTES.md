@@ -2,13 +2,15 @@
 
 ## Rules that must always hold
 1. No attachment's contents ever reach the report, even when the file is pasted or wrapped over
-   lines.
+   lines, or is inside or after a pasted message.
 2. Nothing in the report can be clicked, even if transfer encoding split a link across lines.
-3. Every part appears exactly once in the outline.
+3. Every part, pasted or not, appears exactly once in the outline.
 4. A part that's nested too deeply is withheld, and marked.
 5. A link whose wording names a different host is noted.
 6. A message can't forge the report's own lines, or send control codes to whoever reads it.
 7. The report is the same however the network splits the message.
+8. A pasted message's parts are reported as they would be if it were attached, apart from the rule
+   on `charset`.
 
 ## Other rules
 - An attachment is anything but inline text that has no file name, so an attached .txt or .html file
@@ -38,6 +40,19 @@
 - That file begins after a blank line, or at the first line that's neither a field nor a field's
   continuation. A continuation is indented more than the header's fields, or begins with `name=` or
   `filename=`. A line that begins with a URL isn't a field.
+- A message that's pasted into a text/plain part is unwrapped. Its header is an unbroken run of
+  unindented fields and their indented continuations, which includes From and Content-Type and ends
+  at a blank line. A header that announces a file, or lies inside one, doesn't count.
+- A pasted multipart's body is its first boundary line through its closing one, or to the text's end.
+  A Base64 body is the lines of only Base64 straight after the blank line. Any other goes up to
+  whatever next begins a pasted message or announces a file, or to the text's end.
+- A pasted body ends with its last line that isn't blank, without the line break. With no body,
+  nothing is unwrapped. The search goes on after each body.
+- A pasted header stays quoted, and a note that counts the body's lines stands in the body's place.
+  The text is marked `[pasted message]` once, and gets no hosts, or other notes or marks, from a body.
+- A pasted message's parts come after the text, and its top part is one level below it. They count
+  toward the limits on depth and parts, and may hold pasted messages too.
+- A pasted `charset` applies only to Base64 and quoted-printable text. Other text is measured in UTF-8.
 - HTML's hidden text is shown. Scripts, styles and comments aren't, but their URLs' hosts are listed.
 - A `data:` link is withheld. So is the file in any other `data:` URL that gives a type.
 - If a quote or bracket opened that URL, its file goes up to the matching one, or to a blank line if
@@ -86,4 +101,5 @@
   sends nothing gets nothing.
 - One message may delay others. A hostile 4 MiB text part holds a core for up to about two seconds,
   and that core's other clients wait. If that text is the wording of an `<a>`, a button and a shape
-  at once, each is checked, which can take about eight.
+  at once, each is checked, which can take about eight. No text may take much longer, however many
+  messages are pasted or nested in it.

@@ -3,12 +3,14 @@
 import codec
 import sha256
 import extra/mime
+import ./excerpt { Piece }
 import ./label { Label, Reason, max_depth }
 
 // How much of one text part is shown, in bytes after its transfer encoding is undone.
 pub const max_text_size = 4 << 20
 
-pub type Content = parts | text(Text) | withheld(reason: Reason, sha256: Text)
+pub type Content = parts | text(Readable) | withheld(reason: Reason, sha256: Text)
+pub type Readable = html(source: Text) | plain(List<Piece>)
 
 pub type Part {
   pub readonly label: Label,
@@ -84,8 +86,12 @@ pub fn Leaf.finish(edit self) -> Part {
   @decoder.end_lossy(edit rest)
   @add_decoded(rest)
   content: Content = match @label.treatment() {
-    :show =>
-      :text(decode(@label, if @size > max_text_size { @kept.trim_partial_char() } else { @kept }))
+    :show => {
+      text = decode(@label, if @size > max_text_size { @kept.trim_partial_char() } else { @kept })
+      :text(
+        if @label.media_type == "text/html" { :html(text) } else { :plain(excerpt.pieces_of(text)) }
+      )
+    }
     :unwrap => panic("a message isn't a leaf")
     :withhold(reason) => :withheld(reason, codec.hex(@hash.digest()))
   }

@@ -2,6 +2,7 @@
 // and the hosts come at the end. The message's own text is set off by `|`, so it can't pass for the
 // report's.
 import ./data_url
+import ./excerpt { Piece }
 import ./host_list { HostList }
 import ./html_text
 import ./inert { Line }
@@ -11,7 +12,6 @@ import ./misleading {
 }
 import ./outline { Outline, shorten }
 import ./part { Part }
-import ./pasted
 import ./unwrap { Finding, Unwrapper, labels_in, max_parts }
 
 pub type Report { unwrapper: Unwrapper = Unwrapper.new(), writer: Writer = Writer {} }
@@ -111,8 +111,8 @@ fn Writer.write_part(edit self, part: Part) {
 
   match part.content {
     :parts => {}
-    :text(source) if part.label.media_type == "text/html" => @write_html(source)
-    :text(text) => @write_plain(text)
+    :text(:html(source)) => @write_html(source)
+    :text(:plain(pieces)) => @write_plain(pieces)
     :withheld(reason, sha256) => {
       @output.add_line(
         :note,
@@ -138,7 +138,7 @@ fn Writer.write_html(edit self, source: Str) {
 
   spec start = @output.lines.size
   page = html_text.render(source)
-  _ = @write_text(page.text, checks_links: false)
+  _ = @write_text(excerpt.pieces_of(page.text), checks_links: false)
   @hosts.add_all(page.hosts)
   misleading = Misleading.in_page(page)
   spec shown = @output.lines[start..]
@@ -152,7 +152,7 @@ fn Writer.write_html(edit self, source: Str) {
   }
 }
 
-fn Writer.write_plain(edit self, text: Str) {
+fn Writer.write_plain(edit self, pieces: [Piece]) {
   claim before inert.Output.add_line(_, kind, line) { may_come_from_text(kind, line) }
   claim (old @output.lines).is_prefix_of(@output.lines)
 
@@ -160,7 +160,7 @@ fn Writer.write_plain(edit self, text: Str) {
   claim notes_quoted(@output.lines[old @output.lines.size..])
 
   spec start = @output.lines.size
-  misleading = @write_text(text, checks_links: true)
+  misleading = @write_text(pieces, checks_links: true)
   spec shown = @output.lines[start..]
   @write_notes(misleading)
   spec notes = @output.lines[start + shown.size..]
@@ -178,37 +178,33 @@ fn Writer.write_notes(edit self, misleading: Misleading) {
 }
 
 // Returns the misleading links in the lines that are shown, if it's asked to check them.
-fn Writer.write_text(edit self, text: Str, checks_links: Bool) -> Misleading {
+fn Writer.write_text(edit self, pieces: [Piece], checks_links: Bool) -> Misleading {
   claim (old @output.lines).is_prefix_of(@output.lines)
   claim if checks_links {
     has_checked_quoted(result, @output.lines[old @output.lines.size..])
   }
 
-  var filter = pasted.Filter.new(), urls = data_url.Filter.new()
-  var misleading = Misleading.new(), withheld_run = 0, has_withheld = false
-  lines = text.replace("\r\n", "\n").replace("\r", "\n")
-  for line in lines.trim_end().split('\n') {
+  var misleading = Misleading.new()
+  for piece in pieces {
     invariant if checks_links {
       has_checked_quoted(misleading, @output.lines[old @output.lines.size..])
     }
 
-    // Both see every line, so that neither kind of file can hide the start or end of the other.
-    after_url = urls.after_file(line)
-    rest = if filter.withholds(line) { none } else { after_url }
-    if rest != line {
-      withheld_run += 1
-      has_withheld = true
-    }
+    match piece {
+      :lines(lines) => for line in lines.split('\n') {
+        invariant if checks_links {
+          has_checked_quoted(misleading, @output.lines[old @output.lines.size..])
+        }
 
-    shown = urls.without_files((rest else continue).trim_end())
-    @write_withheld_run(replace(edit withheld_run, 0))
-    @output.add_line(:quoted, shown)
-    @hosts.add_from_prose(shown)
-    if checks_links { misleading.check_plain_line(shown) }
+        @output.add_line(:quoted, line)
+        @hosts.add_from_prose(line)
+        if checks_links { misleading.check_plain_line(line) }
+      }
+      :withheld(count) => @write_gap("Withheld (pasted file or encoded data)", count)
+    }
   }
 
-  @write_withheld_run(withheld_run)
-  if has_withheld {
+  if pieces.any(piece => piece is :withheld(_)) {
     @outline.mark(@outline.last_number(), "pasted data withheld")
   }
 
@@ -248,10 +244,6 @@ proof fn quoted_lines_are_noted(misleading: Misleading, shown: [Line], notes: [L
   }
 }
 
-fn Writer.write_withheld_run(edit self, line_count: Int) {
-  if line_count == 0 { return }
-  @output.add_line(
-    :note,
-    "Withheld (pasted file or encoded data): {line_count.with_noun("line", "lines")}",
-  )
+fn Writer.write_gap(edit self, reason: Str, line_count: Int) {
+  @output.add_line(:note, "{reason}: {line_count.with_noun("line", "lines")}")
 }

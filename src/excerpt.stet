@@ -1,0 +1,66 @@
+// Works out what's shown of a text, which is its lines without the files that are in them.
+import ./data_url
+import ./pasted
+
+// `lines` are joined by line feeds.
+pub type Piece = lines(Text) | withheld(line_count: Int)
+
+// A line is `shortened` if it begins with the end of a file.
+pub type Fate = shown | shortened | withheld
+
+// The lines that have been read so far. Each has a fate, and a line in `shown` that may be empty.
+pub type Draft {
+  files: pasted.Filter = pasted.Filter.new(),
+  urls: data_url.Filter = data_url.Filter.new(),
+  fates: List<Fate> = [],
+  shown: Text = "",
+}
+
+pub fn pieces_of(text: Str) -> List<Piece> {
+  var draft = Draft.new()
+  lines = text.replace("\r\n", "\n").replace("\r", "\n")
+  for line in lines.trim_end().split('\n') { _ = draft.add(line) }
+  draft.pieces()
+}
+
+pub fn Draft.new() -> Draft { Draft {} }
+
+// Takes the text's next line.
+pub fn Draft.add(edit self, line: Str) -> Fate {
+  // Both see every line, so that neither kind of file can hide the start or end of the other.
+  after_url = @urls.after_file(line)
+  rest = if @files.withholds(line) { none } else { after_url }
+  if rest is some(words) { @shown.add(@urls.without_files(words.trim_end())) }
+  @shown.push('\n')
+  fate: Fate = if rest is none { :withheld } else if rest == line { :shown } else { :shortened }
+  @fates.push(fate)
+  fate
+}
+
+pub fn Draft.pieces(self) -> List<Piece> {
+  var pieces = List<Piece>(), lines = @shown.split('\n')
+  for fate in @fates {
+    line = lines.next() else panic("each fate has a line")
+    if fate is :withheld | :shortened { add_withheld(edit pieces) }
+    if fate is :shown | :shortened { add_shown(edit pieces, line) }
+  }
+
+  pieces
+}
+
+fn add_withheld(edit pieces: List<Piece>) {
+  if edit pieces.last() is some(:withheld(line_count)) {
+    line_count += 1
+  } else {
+    pieces.push(:withheld(1))
+  }
+}
+
+fn add_shown(edit pieces: List<Piece>, line: Str) {
+  if edit pieces.last() is some(:lines(lines)) {
+    lines.push('\n')
+    lines.add(line)
+  } else {
+    pieces.push(:lines(line))
+  }
+}

@@ -1,12 +1,13 @@
-// Works out what's shown of a text, which is its lines without the files that are in them.
+// Works out what's shown of a text, which is its lines without the files that are in them, and
+// without the bodies of pasted messages.
 import ./data_url
 import ./pasted
 
 // `lines` are joined by line feeds.
-pub type Piece = lines(Text) | withheld(line_count: Int)
+pub type Piece = lines(Text) | withheld(line_count: Int) | unwrapped(line_count: Int)
 
 // A line is `shortened` if it begins with the end of a file.
-pub type Fate = shown | shortened | withheld
+pub type Fate = shown | shortened | withheld | begins_body | continues_body
 
 // The lines that have been read so far. Each has a fate, and a line in `shown` that may be empty.
 pub type Draft {
@@ -37,12 +38,25 @@ pub fn Draft.add(edit self, line: Str) -> Fate {
   fate
 }
 
+pub fn Draft.line_count(self) -> Int { @fates.size }
+
+pub fn Draft.is_in_file(self) -> Bool { @files.is_in_file() }
+
+// Marks lines that have been read as a pasted message's body.
+pub fn Draft.take_out(edit self, first_line: Int, line_count: Int) {
+  for index, edit fate in @fates[first_line..first_line + line_count] {
+    fate = if index == 0 { :begins_body } else { :continues_body }
+  }
+}
+
 pub fn Draft.pieces(self) -> List<Piece> {
   var pieces = List<Piece>(), lines = @shown.split('\n')
   for fate in @fates {
     line = lines.next() else panic("each fate has a line")
     if fate is :withheld | :shortened { add_withheld(edit pieces) }
     if fate is :shown | :shortened { add_shown(edit pieces, line) }
+    if fate is :begins_body { pieces.push(:unwrapped(1)) }
+    if fate is :continues_body and edit pieces.last() is some(:unwrapped(count)) { count += 1 }
   }
 
   pieces

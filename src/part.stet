@@ -5,6 +5,7 @@ import sha256
 import extra/mime
 import ./excerpt { Piece }
 import ./label { Label, Reason, max_depth }
+import ./pasted_message { Message }
 
 // How much of one text part is shown, in bytes after its transfer encoding is undone.
 pub const max_text_size = 4 << 20
@@ -76,27 +77,37 @@ fn Leaf.add_decoded(edit self, decoded: [u8]) {
   }
 }
 
-pub fn Leaf.finish(edit self) -> Part {
-  claim result.label == old @label and result.content is not :parts
+// Also returns the messages that are pasted into the part.
+pub fn Leaf.finish(edit self) -> (Part, List<Message>) {
+  claim result.0.label == old @label and result.0.content is not :parts
 
   // Ordinary text is always shown.
-  claim (result.content is :text(_)) == (is_safe_to_show(@label) and @label.depth <= max_depth)
+  claim (result.0.content is :text(_)) == (is_safe_to_show(@label) and @label.depth <= max_depth)
 
-  var rest = List<u8>()
+  // Nothing is unwrapped from a part that's withheld.
+  claim result.1.is_empty() or result.0.content is :text(_)
+
+  var rest = List<u8>(), pasted = List<Message>()
   @decoder.end_lossy(edit rest)
   @add_decoded(rest)
   content: Content = match @label.treatment() {
-    :show => {
-      text = decode(@label, if @size > max_text_size { @kept.trim_partial_char() } else { @kept })
-      :text(
-        if @label.media_type == "text/html" { :html(text) } else { :plain(excerpt.pieces_of(text)) }
-      )
-    }
+    :show => :text(@read_text(edit pasted))
     :unwrap => panic("a message isn't a leaf")
     :withhold(reason) => :withheld(reason, codec.hex(@hash.digest()))
   }
 
-  Part { label: @label, content, size: @size, is_damaged: @decoder.had_errors }
+  (Part { label: @label, content, size: @size, is_damaged: @decoder.had_errors }, pasted)
+}
+
+fn Leaf.read_text(edit self, edit pasted: List<Message>) -> Readable {
+  // The bytes aren't kept while the messages in them are unwrapped.
+  kept = replace(edit @kept, [])
+  text = decode(@label, if @size > max_text_size { kept.trim_partial_char() } else { kept })
+  if @label.media_type == "text/html" { return :html(text) }
+  if @label.media_type != "text/plain" { return :plain(excerpt.pieces_of(text)) }
+  (pieces, messages) = pasted_message.split(text)
+  pasted = messages
+  :plain(pieces)
 }
 
 // Much mail that says it's ASCII is really UTF-8, so that charset counts as none. Only a mime.Part

@@ -71,6 +71,11 @@ pub fn Filter.withholds(edit self, quoted_line: Str) -> Bool {
   false
 }
 
+// Whether a file has been announced, and hasn't ended.
+pub fn Filter.is_in_file(self) -> Bool {
+  @state is :header(:attachment) | :body(:attachment | :uuencoded)
+}
+
 pub fn unquoted(line: Str) -> Str { line.trim_start_chars(ascii_set("> \t")) }
 
 pub fn margin_of(line: Str) -> Str { line.trim_suffix(unquoted(line)) }
@@ -111,7 +116,7 @@ fn Filter.continues(self, body: Body, whole_line: Str) -> Bool {
   }
 }
 
-fn is_base64(line: Str) -> Bool {
+pub fn is_base64(line: Str) -> Bool {
   not line.is_empty() and line.trim_chars(base64_bytes).is_empty()
 }
 

@@ -201,7 +201,12 @@ fn Writer.write_text(edit self, pieces: [Piece], checks_links: Bool) -> Misleadi
         if checks_links { misleading.check_plain_line(line) }
       }
       :withheld(count) => @write_gap("Withheld (pasted file or encoded data)", count)
+      :unwrapped(count) => @write_gap("Unwrapped below (pasted message)", count)
     }
+  }
+
+  if pieces.any(piece => piece is :unwrapped(_)) {
+    @outline.mark(@outline.last_number(), "pasted message")
   }
 
   if pieces.any(piece => piece is :withheld(_)) {
@@ -211,11 +216,13 @@ fn Writer.write_text(edit self, pieces: [Piece], checks_links: Bool) -> Misleadi
   misleading
 }
 
-// A part's text is always quoted. It can bring about two of the server's notes, and nothing else.
+// A part's text is always quoted. It can bring about three of the server's notes, and no more.
 spec fn may_come_from_text(kind: inert.Kind, line: [u8]) -> Bool {
   match kind {
     :quoted => true
-    :note => line.starts_with("Withheld (pasted file") or line.starts_with("Misleading link: ")
+    :note => line.starts_with("Withheld (pasted file")
+      or line.starts_with("Unwrapped below (pasted message): ")
+      or line.starts_with("Misleading link: ")
     :heading | :plain => false
   }
 }

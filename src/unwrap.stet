@@ -1,10 +1,15 @@
 // Follows a message's boundaries as its bytes arrive, and finds each part in order.
 //
 // A mime.Reader doesn't say how deep a part is. So each multipart and each forwarded message gets a
-// Reader of its own, and passes the body of any that's inside it on to the next.
+// Reader of its own, and passes the body of any that's inside it on to the next. A message
+// that's pasted into a text gets one too, once that text has ended.
 import extra/mime
 import ./label { Label, Place, max_depth }
 import ./part { Leaf, Part }
+import ./pasted_message
+
+// A pasted message is read in pieces, since each level that's open holds a copy of one.
+const piece_size = 64 << 10
 
 // The outline is held until the message ends, so it needs a limit.
 pub const max_parts = 50_000
@@ -43,7 +48,7 @@ type Findings {
   begun: ProofOnly<List<Label>> = proof_only([]),
   drained: ProofOnly<List<Label>> = proof_only([]),
 
-  // The multiparts and messages that have been found and haven't ended, outermost first.
+  // The parts that have been found, hold others and haven't ended, outermost first.
   open: ProofOnly<List<Label>> = proof_only([]),
 }
   claim @part_count == @found().size
@@ -103,17 +108,17 @@ fn Findings.read_header(edit self, headers: mime.Headers, place: Place, was_cut:
   label
 }
 
-fn Findings.add_part(edit self, take part: Part) -> Int {
+fn Findings.add_part(edit self, take part: Part, holds_parts: Bool = true) -> Int {
   // A part's recorded depth is its real one: one more than the number of parts that it's inside.
   proved require part.label.depth == @open.size + 1
 
-  @open = proof_only(if part.content is :parts { @open + [part.label] } else { @open })
+  @open = proof_only(if holds_parts { @open + [part.label] } else { @open })
   @waiting.push(:part(part))
   @part_count += 1
   @part_count
 }
 
-// Ends the innermost multipart or message.
+// Ends the innermost part that holds others.
 fn Findings.close(edit self) {
   proved require not @open.is_empty()
 
@@ -253,10 +258,34 @@ fn Body.finish(edit self, edit findings: Findings) {
 
   match edit self {
     :between_parts => panic("a body comes after its header")
-    :leaf(leaf) => _ = findings.add_part(leaf.finish())
+    :leaf(leaf) => finish_leaf(edit leaf, edit findings)
     :multipart(level) => level.finish(edit findings)
     :message(message) => message.finish(edit findings)
   }
+}
+
+fn finish_leaf(edit leaf: Leaf, edit findings: Findings) {
+  (part, messages) = leaf.finish()
+  place = Place { depth: part.label.depth + 1, starts_message: true }
+  _ = findings.add_part(part, holds_parts: not messages.is_empty())
+  if messages.is_empty() { return }
+  for message in take messages {
+    var level = read_pasted(message, place, edit findings)
+    level.finish(edit findings)
+  }
+
+  findings.close()
+}
+
+// The source is dropped before the level ends, which may unwrap another that's almost as long.
+fn read_pasted(
+  take message: pasted_message.Message,
+  place: Place,
+  edit findings: Findings,
+) -> Level {
+  var level = Level(place)
+  for piece in message.source.bytes.chunks(piece_size) { level.push(piece, edit findings) }
+  level
 }
 
 fn Message.push(edit self, piece: [u8], edit findings: Findings) {

@@ -1,0 +1,111 @@
+// Finds the messages whose source is pasted into a text, and takes their bodies out of it.
+import unicode
+import extra/mime
+import ./excerpt { Draft, Fate, Piece }
+import ./pasted
+
+const line_ends = ascii_set("\r\n")
+
+// RFC 5322 allows these in a field's name.
+const name_bytes = ascii_set_where(byte => byte is '!'..='~' and byte != ':')
+
+// `source` is a header and its body, with the line ends that they were pasted with.
+pub data Message { source: Text }
+
+type Search {
+  text: Str,
+  end: Int,     // of the text's last word
+  at: Int = 0,  // where the next line begins
+  draft: Draft = Draft.new(),
+  fields: Fields? = none,  // the run of them that the next line may continue
+  header: Text? = none,    // the one that the last line ended
+  messages: List<Message> = [],
+}
+
+type Fields { start: Int, has_from: Bool = false, has_type: Bool = false }
+
+// Returns what's left of the text, and the messages in order.
+pub fn split(text: Str) -> (List<Piece>, List<Message>) {
+  var search = Search { text, end: text.trim_end().size }
+
+  // An empty text has a line too.
+  loop {
+    search.read_line()
+    while search.header.take() is some(header) { search.read_body(header) }
+    if search.is_done() { return (search.draft.pieces(), take search.messages) }
+  }
+}
+
+fn Search.is_done(self) -> Bool { @at >= @end }
+
+fn Search.read_line(edit self) {
+  start = @at
+  end = line_end(@text, start)
+  @at = next_line_start(@text, end)
+  line = @text[start..min(end, @end)]
+  fate = @draft.add(line)
+  if is_blank(line) {
+    fields = @fields.take() else return
+    if fields.has_from and fields.has_type and not @draft.is_in_file() {
+      @header = @text[fields.start..start] + @text[end..@at]
+    }
+  } else if line.bytes is not [' ' | '\t', ..] {
+    @read_field(line, start, fate)
+  }
+}
+
+fn Search.read_field(edit self, line: Str, start: Int, fate: Fate) {
+  var fields = @fields.take() else Fields { start }
+  name = field_name(line) else return
+  if fate is not :shown { return }
+  if name.equals_no_case_ascii("from") { fields.has_from = true }
+  if name.equals_no_case_ascii("content-type") { fields.has_type = true }
+  @fields = fields
+}
+
+// A URL has a colon too, and a `>` is a quote mark.
+fn field_name(line: Str) -> Str? {
+  name = line[..line.bytes.skip(0, name_bytes)]
+  value = try line[name.size..].trim_start().strip_prefix(":")
+  if name.is_empty() or name.starts_with(">") or value.starts_with("//") { none } else { name }
+}
+
+fn Search.read_body(edit self, header: Str) {
+  if mime.Headers.parse(header).transfer_encoding() is not :base64 { return }
+  start = @at
+  first_line = @draft.line_count()
+  while pasted.is_base64(@text[@at..line_end(@text, @at)].trim_end()) { @read_line() }
+  body = without_last_blanks(@text[start..@at])
+  if body.is_empty() { return }
+  @draft.take_out(first_line, count_lines(body))
+  @messages.push(Message { source: header + body })
+}
+
+// As in the rest of a text, a line ends in CR, LF or both.
+fn line_end(text: Str, at: Int) -> Int {
+  at + (text.bytes[at..].find_in(line_ends) else (text.size - at))
+}
+
+fn next_line_start(text: Str, end: Int) -> Int {
+  match text.bytes[end..] {
+    [] => end
+    ['\r', '\n', ..] => end + 2
+    else => end + 1
+  }
+}
+
+fn count_lines(text: Str) -> Int { 1 + text.count("\n") + text.count("\r") - text.count("\r\n") }
+
+fn is_blank(line: Str) -> Bool { line.chars.all(char => is_unseen(char)) }
+
+fn is_unseen(char: Char) -> Bool { char.is_space() or unicode.is_default_ignorable(char) }
+
+// Ends a text with its last line that isn't blank, without the line break.
+fn without_last_blanks(text: Str) -> Str {
+  var rest = text
+  while rest.next_back() is some(char) {
+    if not is_unseen(char) { return text[..line_end(text, rest.size)] }
+  }
+
+  rest
+}

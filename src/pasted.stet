@@ -28,7 +28,7 @@ type Margin { quote_marks: Text = "", indent: Text = "" }
 
 // `header` is a pasted header, and holds the state that its end leads to.
 type State = prose | header(Body) | body(Body)
-type Body = base64 | attachment | uuencoded
+type Body = base64 | attachment | uuencoded | base64_file
 
 pub fn Filter.new() -> Filter { Filter {} }
 
@@ -73,7 +73,37 @@ pub fn Filter.withholds(edit self, quoted_line: Str) -> Bool {
 
 // Whether a file has been announced, and hasn't ended.
 pub fn Filter.is_in_file(self) -> Bool {
-  @state is :header(:attachment) | :body(:attachment | :uuencoded)
+  @state is :header(:attachment) | :body(:attachment | :uuencoded | :base64_file)
+}
+
+// Takes lines whose last has announced a file, and finds where that announcement begins.
+pub fn announcement_start(text: Str) -> Int {
+  var rest = text
+  var line = inert.tidy(take_last_line(edit rest))
+  if begun_file(unquoted(line)) is not none { return rest.size }
+  while not is_field(unquoted(line)) and not rest.is_empty() {
+    line = inert.tidy(take_last_line(edit rest))
+  }
+
+  // The header's earlier fields have the same margin as this one.
+  margin = margin_of(line)
+  var start = rest.size
+  while not rest.is_empty() {
+    tidied = inert.tidy(take_last_line(edit rest))
+    earlier = tidied.trim_end().strip_prefix(margin) else break
+    if continues_field(earlier) { continue }
+    if not is_field(earlier) { break }
+    start = rest.size
+  }
+
+  start
+}
+
+fn take_last_line(edit text: Str) -> Str {
+  lines = text.trim_suffix("\n").trim_suffix("\r")
+  start = (lines.bytes.find_last_where(byte => byte is '\r' | '\n') else -1) + 1
+  text = lines[..start]
+  lines[start..]
 }
 
 pub fn unquoted(line: Str) -> Str { line.trim_start_chars(ascii_set("> \t")) }
@@ -109,7 +139,7 @@ fn Margin.is_indented(self, whole_line: Str) -> Bool {
 
 fn Filter.continues(self, body: Body, whole_line: Str) -> Bool {
   match body {
-    :base64 => is_base64(unquoted(whole_line))
+    :base64 | :base64_file => is_base64(unquoted(whole_line))
     :uuencoded => unquoted(whole_line) != "end"
     :attachment =>
       not (@boundary is some(boundary) and whole_line.strip_prefix(boundary) is some("" | "--"))
@@ -134,7 +164,7 @@ fn begun_file(line: Str) -> Body? {
   if not 3 <= mode.size <= 4 or mode.parse_digits(8) is none { return none }
   match command {
     "begin" => :uuencoded
-    "begin-base64" => :base64
+    "begin-base64" => :base64_file
     else => none
   }
 }

@@ -18,11 +18,12 @@ type Search {
   at: Int = 0,  // where the next line begins
   draft: Draft = Draft.new(),
   fields: Fields? = none,  // the run of them that the next line may continue
-  header: Text? = none,    // the one that the last line ended
+  header: Header? = none,  // the one that the last line ended
   messages: List<Message> = [],
 }
 
 type Fields { start: Int, has_from: Bool = false, has_type: Bool = false }
+type Header { start: Int, source: Text }
 
 // Returns what's left of the text, and the messages in order.
 pub fn split(text: Str) -> (List<Piece>, List<Message>) {
@@ -31,7 +32,7 @@ pub fn split(text: Str) -> (List<Piece>, List<Message>) {
   // An empty text has a line too.
   loop {
     search.read_line()
-    while search.header.take() is some(header) { search.read_body(header) }
+    while search.header.take() is some(header) { search.read_body(header.source) }
     if search.is_done() { return (search.draft.pieces(), take search.messages) }
   }
 }
@@ -47,7 +48,7 @@ fn Search.read_line(edit self) {
   if is_blank(line) {
     fields = @fields.take() else return
     if fields.has_from and fields.has_type and not @draft.is_in_file() {
-      @header = @text[fields.start..start] + @text[end..@at]
+      @header = Header { start: fields.start, source: @text[fields.start..start] + @text[end..@at] }
     }
   } else if line.bytes is not [' ' | '\t', ..] {
     @read_field(line, start, fate)
@@ -71,14 +72,33 @@ fn field_name(line: Str) -> Str? {
 }
 
 fn Search.read_body(edit self, header: Str) {
-  if mime.Headers.parse(header).transfer_encoding() is not :base64 { return }
+  headers = mime.Headers.parse(header)
+  if headers.content_type().starts_with("multipart/") { return }
   start = @at
   first_line = @draft.line_count()
-  while pasted.is_base64(@text[@at..line_end(@text, @at)].trim_end()) { @read_line() }
-  body = without_last_blanks(@text[start..@at])
+  end = if headers.transfer_encoding() is :base64 { @read_base64() } else { @read_open_body() }
+  body = without_last_blanks(@text[start..end])
   if body.is_empty() { return }
   @draft.take_out(first_line, count_lines(body))
   @messages.push(Message { source: header + body })
+}
+
+// Returns where the lines of Base64 end.
+fn Search.read_base64(edit self) -> Int {
+  while pasted.is_base64(@text[@at..line_end(@text, @at)].trim_end()) { @read_line() }
+  @at
+}
+
+// Reads a body that has no end of its own, and returns where the next message or file begins.
+fn Search.read_open_body(edit self) -> Int {
+  start = @at
+  while not @is_done() {
+    @read_line()
+    if @header is some(next) { return next.start }
+    if @draft.is_in_file() { return start + pasted.announcement_start(@text[start..@at]) }
+  }
+
+  @at
 }
 
 // As in the rest of a text, a line ends in CR, LF or both.

@@ -6,6 +6,14 @@ const plain = "Content-Type: text/plain; charset=utf-8\n\n"
 const base64_header =
   "From: x@spam.example\nContent-Type: text/html\nContent-Transfer-Encoding: base64"
 
+const html_header = "From: x@spam.example\nContent-Type: text/html"
+
+const wrapped_link = html_header
+  + "\nContent-Transfer-Encoding: quoted-printable\n\n"
+  + "<a href=3D\"http://evil-si=\nte.example\">bank.example</a>"
+
+const link_note = "! Misleading link: names bank[.]example, but leads to evil-site[.]example"
+
 fn complaint(text: Str) -> Text { report_on(plain + text) }
 
 fn text_of(report: Str) -> List<Text> { section(report, "Part 1: text/plain") }
@@ -120,4 +128,98 @@ test "only the plain text that's shown is searched, after it's decoded" {
     "  5 text/rfc822-headers, 84 bytes [pasted data withheld]",
     "  6 text/plain, 84 bytes [withheld: attachment]",
   ]
+}
+
+test "a pasted link that quoted-printable splits is noted, and gives no false hosts" {
+  report = complaint(wrapped_link)
+  expect section(report, "Part 2: text/html").has(link_note)
+  expect section(report, "Hosts") == ["spam[.]example", "bank[.]example", "evil-site[.]example"]
+}
+
+test "a body ends where a file is announced" {
+  report = complaint("{html_header}\n\n<b>Pay</b>\nContent-Type: text/csv\n\nSECRET")
+  expect text_of(report)[3..] == [
+    "! Unwrapped below (pasted message): 1 line",
+    "| Content-Type: text/csv",
+    "|",
+    "! Withheld (pasted file or encoded data): 1 line",
+  ]
+  expect section(report, "Outline")[0].ends_with(" [pasted message] [pasted data withheld]")
+  expect section(report, "Part 2: text/html") == ["From: x[@]spam[.]example", "| Pay"]
+}
+
+test "all of a file's announcement stays in the text, and the file is withheld as it is alone" {
+  file = each(
+    "Content-ID: <a>\n (b)\nContent-Type: text/plain;\n name=a.txt\n\nSECRET",
+    "Content-Transfer-Encoding: base64\nContent-Type:\napplication/pdf\n\nSECRET",
+    "Content-Type: text/plain;\ncharset=utf-8;\nname=a.txt\nSECRET",
+    "> X-Mailer: a\n> Content-Disposition:\n>  attachment\n>\n> SECRET",
+    "\u{200b}Content-Type: text/csv\n\nSECRET",
+    "From: y\nContent-Type: text/csv\n\nSECRET",
+    "begin 644 a\nSECRET\nend\nThank you",
+    "begin-base64 644 a\nSECRET\n====\nThank you",
+  )
+  text = "{html_header}\n\n  color: red;\n  <b>Pay</b>\n{file}"
+  report = complaint(text.replace("\n", each("\n", "\r\n")))
+  expect text_of(report)[3..]
+    == ["! Unwrapped below (pasted message): 2 lines"] + text_of(complaint(file))
+  expect not report.contains("SECRET")
+}
+
+test "a file after a body ends at the boundary above its header, and the search goes on" {
+  file = "--b\nContent-Type: text/csv\n\n--a\nSECRET\n--b--"
+  report = complaint("--a\n{html_header}\n\nPay\n{file}\n{wrapped_link}")
+  expect unwrapped(report) == ["2 lines", "2 lines"]
+  expect not report.contains("SECRET")
+}
+
+test "a body keeps its own line ends and spaces, but not the blank lines after it" {
+  report = complaint("{html_header}\r\n\r\n\r\na\rb\nc \r\n{each("", " \r\n\u{a0}\n\n")}")
+  expect unwrapped(report) == ["4 lines"]
+  expect section(report, "Outline")[1] == "  2 text/html, 8 bytes"
+}
+
+test "a header with no body stays in the text, and ends the body before it" {
+  report = complaint("{html_header}\n\nPay\n{html_header}\n\n\n{wrapped_link}")
+  expect unwrapped(report) == ["1 line", "2 lines"]
+  expect text_of(report).count(line => line.starts_with("| From: ")) == 3
+}
+
+test "a pasted message that's too deep is withheld and marked" {
+  report = report_on("{"Content-Type: message/rfc822\n\n".repeat(31)}{plain}{wrapped_link}")
+  expect section(report, "Part 32: text/plain").last()
+    == "! Unwrapped below (pasted message): 2 lines"
+  expect section(report, "Part 33: text/html") == [
+    "! Withheld (nested too deeply): 51 bytes, SHA-256 "
+      + "8d80bd248162009219c5ba5fca09d2177458a987936d49741f92d167dd054eac",
+  ]
+  expect section(report, "Outline")[32].ends_with("[withheld: nested too deeply]")
+  expect section(report, "Hosts") == ["spam[.]example"]
+}
+
+test "pasted parts count toward the limit on parts" {
+  set_time_limit(120s)
+  (count, ending) = each((49_999, "End"), (50_000, "Stopped: more than 50000 parts"))
+  report = complaint("From: x\nContent-Type: text/plain\n\nPay\n".repeat(count))
+  expect section(report, "Outline").size == 50_000
+  expect report.ends_with("== {ending} ==\n")
+}
+
+test "text with no pasted message is reported like text that isn't searched" {
+  text = each(
+    "From: x@spam.example\nSubject: Hi\n\nPay now",
+    "From: x@spam.example\nContent-Type: multipart/mixed; boundary=b\n\nPlease stop this",
+    "From: x@spam.example\nContent-Type: text/csv\n\nSECRET",
+    wrapped_link.lines().map(line => "> {line}").join("\n"),
+    wrapped_link.lines().map(line => " {line}").join("\n"),
+    "",
+  )
+  report = complaint(text)
+  expect report == unsearched(text)
+  expect section(report, "Outline").size == 1 and not report.contains("SECRET")
+}
+
+fn unsearched(text: Str) -> Text {
+  report_on("Content-Type: text/rfc822-headers; charset=utf-8\n\n{text}")
+    .replace("text/rfc822-headers", "text/plain")
 }

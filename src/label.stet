@@ -10,7 +10,11 @@ pub data Place {
   starts_message: Bool = false,
   is_attached: Bool = false,
   is_unclear: Bool = false,
+  origin: Origin = :sent,
 }
+
+// Where a part's bytes came from. Those that were `pasted` are UTF-8, whatever their header says.
+pub type Origin = sent | pasted | decoded_from_paste
 
 pub data Label {
   media_type: Text,
@@ -21,6 +25,7 @@ pub data Label {
   depth: Int,
   is_attached: Bool,  // it, or a multipart around it, is marked or named as a file
   is_unclear: Bool,   // mail programs could disagree about its header, or its multipart's
+  origin: Origin,     // of its body, once any transfer encoding is undone
 }
 
 pub data Field { name: Text, value: Text }
@@ -70,19 +75,35 @@ pub fn Label.new(headers: mime.Headers, place: Place, was_cut: Bool) -> Label {
     if name == "content-type" and not names_type(kind, media_type) { is_unclear = true }
   }
 
+  // A multipart is split as it is, whatever encoding it gives.
+  is_decoded = encoding is not :identity and not media_type.starts_with("multipart/")
+  origin = if place.origin is :pasted and is_decoded {
+    Origin.decoded_from_paste
+  } else {
+    place.origin
+  }
+
   var label = Label {
     media_type,
-    charset: headers.param_lossy("content-type", "charset"),
+    charset: if origin is :pasted {
+      "utf-8"
+    } else {
+      headers.param_lossy("content-type", "charset")
+    },
     encoding,
     depth: place.depth,
     is_attached,
     is_unclear,
+    origin,
   }
 
   shown = if label.may_be_file() { without_stray_lines(fields) } else { headers }
   label.file_name = shown.param_lossy("content-disposition", "filename")
     else shown.param_lossy("content-type", "name")
-  if place.starts_message and place.depth <= max_depth { label.fields = shown_fields(shown) }
+  if place.starts_message and place.depth <= max_depth {
+    label.fields = shown_fields(shown, place.origin)
+  }
+
   label
 }
 
@@ -124,10 +145,19 @@ pub fn continues_field(line: [u8]) -> Bool {
   )
 }
 
-fn shown_fields(headers: mime.Headers) -> List<Field> {
+fn shown_fields(headers: mime.Headers, origin: Origin) -> List<Field> {
   shown_field_names.flat_map(name => {
-    headers.get_all(name).map(value => Field { name, value: mime.decode_header_text(value) })
+    values_of(headers, name, origin)
+      .map(value => Field { name, value: mime.decode_header_text(value) })
   })
+}
+
+// `get_all` reads a value in the charset that the header names.
+fn values_of(headers: mime.Headers, name: Str, origin: Origin) -> List<List<u8>> {
+  if origin is not :pasted { return headers.get_all(name) }
+  headers.fields()
+    .filter(field => field.name.equals_no_case_ascii(name))
+    .map(field => field.unfolded_value())
 }
 
 // A comment or stray punctuation may follow the type, but not more of a type's name.
@@ -166,7 +196,7 @@ fn names_a_file(field: mime.Field) -> Bool {
 pub fn Label.inside(self) -> Place {
   claim result.is_attached == @is_attached and result.is_unclear == @is_unclear
 
-  Place { depth: @depth + 1, is_attached: @is_attached, is_unclear: @is_unclear }
+  Place { depth: @depth + 1, is_attached: @is_attached, is_unclear: @is_unclear, origin: @origin }
 }
 
 // Decides what to do with a part that isn't split at its boundaries.

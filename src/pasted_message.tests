@@ -223,3 +223,49 @@ fn unsearched(text: Str) -> Text {
   report_on("Content-Type: text/rfc822-headers; charset=utf-8\n\n{text}")
     .replace("text/rfc822-headers", "text/plain")
 }
+
+test "a pasted charset applies only to encoded text" {
+  first = "From: x@one.example\nContent-Type: text/html; charset=iso-8859-1\n\n<b>café</b>"
+  second = "From: x@two.example\nContent-Type: text/plain; charset=iso-8859-1\n"
+    + "Content-Transfer-Encoding: quoted-printable\n\ncaf=E9"
+  report = complaint("{first}\n\n{second}")
+  expect unwrapped(report) == ["1 line", "1 line"]
+  expect section(report, "Part 2: text/html") == ["From: x[@]one[.]example", "| café"]
+  expect section(report, "Part 3: text/plain") == ["From: x[@]two[.]example", "| café"]
+  expect section(report, "Outline") == [
+    "1 text/plain, 195 bytes [pasted message]",
+    "  2 text/html, 12 bytes",
+    "  3 text/plain, 4 bytes",
+  ]
+}
+
+test "unencoded fields and text are read as they were pasted, and measured in UTF-8" {
+  charset = each("", "; charset=koi8-r", "; charset=utf-16", "; charset=utf-7")
+  page = "<meta charset=3Dkoi8-r><meta charset=koi8-r>caf=E9 +AC4-"
+  report = report_on(
+    "Content-Type: text/plain; charset=iso-8859-1\nContent-Transfer-Encoding: quoted-printable\n\n"
+      + "From: Ren=E9\nContent-Type: text/html{charset}\nContent-Transfer-Encoding: 8bit\n\n{page}"
+  )
+  expect section(report, "Part 2: text/html") == ["From: René", "| café +AC4-"]
+  expect section(report, "Outline")[1] == "  2 text/html, 53 bytes"
+}
+
+test "the fields of an encoded pasted message are read as they were pasted too" {
+  fields = "From: René\nSubject: =?iso-8859-1?Q?caf=E9?=\nContent-Type: text/plain; charset=koi8-r"
+  expect section(
+    complaint("{fields}\nContent-Transfer-Encoding: base64\n\nxME="),
+    "Part 2: text/plain",
+  ) == ["From: René", "Subject: café", "| да"]
+}
+
+test "a message that's forwarded in a pasted one keeps its charset only if it's encoded" {
+  inner = "Content-Type: text/plain; charset=iso-8859-1\n\ncaf"
+  (encoding, body) = each(
+    ("8bit", "Subject: café\n{inner}é"),
+    ("base64", codec.base64(concat(["Subject: caf", [0xe9], "\n", inner, [0xe9]]))),
+  )
+  report = complaint(
+    "From: x\nContent-Type: message/rfc822\nContent-Transfer-Encoding: {encoding}\n\n{body}"
+  )
+  expect section(report, "Part 3: text/plain") == ["Subject: café", "| café"]
+}

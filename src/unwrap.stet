@@ -224,7 +224,8 @@ fn Level.begin_part(edit self, edit findings: Findings) {
     @multipart_number = findings.add_part(Part.container(label))
   } else if label.treatment() is :unwrap {
     decoder = mime.Decoder.new(label.encoding)
-    level = Box.of(Level(Place { depth: label.depth + 1, starts_message: true }))
+    level =
+      Box.of(Level(Place { depth: label.depth + 1, starts_message: true, origin: label.origin }))
     @body = :message(Message { number: findings.add_part(Part.container(label)), decoder, level })
   } else {
     @body = :leaf(Leaf(label))
@@ -266,7 +267,7 @@ fn Body.finish(edit self, edit findings: Findings) {
 
 fn finish_leaf(edit leaf: Leaf, edit findings: Findings) {
   (part, messages) = leaf.finish()
-  place = Place { depth: part.label.depth + 1, starts_message: true }
+  place = Place { depth: part.label.depth + 1, starts_message: true, origin: :pasted }
   _ = findings.add_part(part, holds_parts: not messages.is_empty())
   if messages.is_empty() { return }
   for message in take messages {

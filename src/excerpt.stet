@@ -7,7 +7,7 @@ import ./pasted
 pub type Piece = lines(Text) | withheld(line_count: Int) | unwrapped(line_count: Int)
 
 // A line is `shortened` if it begins with the end of a file.
-pub type Fate = shown | shortened | withheld | begins_body | continues_body
+type Fate = shown | shortened | withheld | begins_body | continues_body
 
 // The lines that have been read so far. Each has a fate, and a line in `shown` that may be empty.
 pub type Draft {
@@ -20,27 +20,37 @@ pub type Draft {
 pub fn pieces_of(text: Str) -> List<Piece> {
   var draft = Draft.new()
   lines = text.replace("\r\n", "\n").replace("\r", "\n")
-  for line in lines.trim_end().split('\n') { _ = draft.add(line) }
+  for line in lines.trim_end().split('\n') { draft.add(line) }
   draft.pieces()
 }
 
 pub fn Draft.new() -> Draft { Draft {} }
 
 // Takes the text's next line.
-pub fn Draft.add(edit self, line: Str) -> Fate {
+pub fn Draft.add(edit self, line: Str) {
   // Both see every line, so that neither kind of file can hide the start or end of the other.
   after_url = @urls.after_file(line)
   rest = if @files.withholds(line) { none } else { after_url }
   if rest is some(words) { @shown.add(@urls.without_files(words.trim_end())) }
   @shown.push('\n')
-  fate: Fate = if rest is none { :withheld } else if rest == line { :shown } else { :shortened }
-  @fates.push(fate)
-  fate
+  @fates.push(if rest is none { :withheld } else if rest == line { :shown } else { :shortened })
 }
 
 pub fn Draft.line_count(self) -> Int { @fates.size }
 
+pub fn Draft.shows_last_line(self) -> Bool { @fates.last() == :shown }
+
 pub fn Draft.is_in_file(self) -> Bool { @files.is_in_file() }
+
+pub fn Draft.expect_boundary(edit self, line: Str) { @files.expect_boundary(line) }
+
+// Passes over lines of a pasted multipart, whose files all end with it.
+pub fn Draft.skip(edit self, line_count: Int) {
+  @files = pasted.Filter.new()
+  @urls = data_url.Filter.new()
+  @fates.grow_by(line_count, :withheld)
+  @shown.add("\n".repeat(line_count))
+}
 
 // Marks lines that have been read as a pasted message's body.
 pub fn Draft.take_out(edit self, first_line: Int, line_count: Int) {

@@ -76,6 +76,9 @@ pub fn Filter.is_in_file(self) -> Bool {
   @state is :header(:attachment) | :body(:attachment | :uuencoded | :base64_file)
 }
 
+// A file will end at this line, unless another boundary comes before its header.
+pub fn Filter.expect_boundary(edit self, line: Str) { @boundary = "{line}" }
+
 // Takes lines whose last has announced a file, and finds where that announcement begins.
 pub fn announcement_start(text: Str) -> Int {
   var rest = text

@@ -1,7 +1,8 @@
 // Finds the messages whose source is pasted into a text, and takes their bodies out of it.
 import unicode
 import extra/mime
-import ./excerpt { Draft, Fate, Piece }
+import ./boundary
+import ./excerpt { Draft, Piece }
 import ./pasted
 
 const line_ends = ascii_set("\r\n")
@@ -17,8 +18,9 @@ type Search {
   end: Int,     // of the text's last word
   at: Int = 0,  // where the next line begins
   draft: Draft = Draft.new(),
-  fields: Fields? = none,  // the run of them that the next line may continue
-  header: Header? = none,  // the one that the last line ended
+  fields: Fields? = none,                // the run of them that the next line may continue
+  header: Header? = none,                // the one that the last line ended
+  dashed_lines: boundary.Index? = none,  // made for the first multipart
   messages: List<Message> = [],
 }
 
@@ -44,21 +46,21 @@ fn Search.read_line(edit self) {
   end = line_end(@text, start)
   @at = next_line_start(@text, end)
   line = @text[start..min(end, @end)]
-  fate = @draft.add(line)
+  @draft.add(line)
   if is_blank(line) {
     fields = @fields.take() else return
     if fields.has_from and fields.has_type and not @draft.is_in_file() {
       @header = Header { start: fields.start, source: @text[fields.start..start] + @text[end..@at] }
     }
   } else if line.bytes is not [' ' | '\t', ..] {
-    @read_field(line, start, fate)
+    @read_field(line, start)
   }
 }
 
-fn Search.read_field(edit self, line: Str, start: Int, fate: Fate) {
+fn Search.read_field(edit self, line: Str, start: Int) {
   var fields = @fields.take() else Fields { start }
   name = field_name(line) else return
-  if fate is not :shown { return }
+  if not @draft.shows_last_line() { return }
   if name.equals_no_case_ascii("from") { fields.has_from = true }
   if name.equals_no_case_ascii("content-type") { fields.has_type = true }
   @fields = fields
@@ -73,14 +75,53 @@ fn field_name(line: Str) -> Str? {
 
 fn Search.read_body(edit self, header: Str) {
   headers = mime.Headers.parse(header)
-  if headers.content_type().starts_with("multipart/") { return }
-  start = @at
-  first_line = @draft.line_count()
-  end = if headers.transfer_encoding() is :base64 { @read_base64() } else { @read_open_body() }
+  var start = @at, first_line = @draft.line_count()
+  end = if headers.content_type().starts_with("multipart/") {
+    dashed_line = boundary.line_for(header) else return
+    start = @read_first_boundary(dashed_line) else return
+    first_line = @draft.line_count() - 1
+    @read_parts(dashed_line)
+  } else if headers.transfer_encoding() is :base64 {
+    @read_base64()
+  } else {
+    @read_open_body()
+  }
+
   body = without_last_blanks(@text[start..end])
   if body.is_empty() { return }
   @draft.take_out(first_line, count_lines(body))
   @messages.push(Message { source: header + body })
+}
+
+// Returns where that line begins, unless there's none or it's inside a file.
+fn Search.read_first_boundary(edit self, dashed_line: Str) -> Int? {
+  if @dashed_lines is none { @dashed_lines = boundary.Index(@text) }
+  if @dashed_lines?.has(@at, dashed_line) != true { return none }
+  start = boundary.find(@text, @at, dashed_line) else panic("the index has it")
+  @draft.expect_boundary(dashed_line)
+  while @at <= start { @read_line() }
+
+  // The search goes on only after the body.
+  @header = none
+  if @draft.shows_last_line() { start } else { none }
+}
+
+// Reads the rest of a multipart, and returns where it ends.
+fn Search.read_parts(edit self, dashed_line: Str) -> Int {
+  closing = boundary.find(@text, @at, "{dashed_line}--")
+  @skip_to(
+    if closing is some(start) { next_line_start(@text, line_end(@text, start)) } else { @text.size }
+  )
+  @at
+}
+
+// Blank lines at the end are left to be read, since they stay in the text.
+fn Search.skip_to(edit self, end: Int) {
+  lines = without_last_blanks(@text[@at..end])
+  @fields = none
+  if lines.is_empty() { return }
+  @draft.skip(count_lines(lines))
+  @at = next_line_start(@text, @at + lines.size)
 }
 
 // Returns where the lines of Base64 end.

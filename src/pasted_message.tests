@@ -12,6 +12,7 @@ const wrapped_link = html_header
   + "\nContent-Transfer-Encoding: quoted-printable\n\n"
   + "<a href=3D\"http://evil-si=\nte.example\">bank.example</a>"
 
+const mixed_header = "From: x@spam.example\nContent-Type: multipart/mixed;\n boundary=b"
 const link_note = "! Misleading link: names bank[.]example, but leads to evil-site[.]example"
 
 fn complaint(text: Str) -> Text { report_on(plain + text) }
@@ -268,4 +269,92 @@ test "a message that's forwarded in a pasted one keeps its charset only if it's 
     "From: x\nContent-Type: message/rfc822\nContent-Transfer-Encoding: {encoding}\n\n{body}"
   )
   expect section(report, "Part 3: text/plain") == ["Subject: café", "| café"]
+}
+
+test "a pasted multipart's body is its first boundary line through its closing one" {
+  parts = "--b\n\nPay now\n--b\nContent-Type: text/csv\n\nSECRET\n--b--"
+  report = complaint("{mixed_header}\n\nThis is MIME\n{parts}\nThanks")
+  expect text_of(report)[4..]
+    == ["| This is MIME", "! Unwrapped below (pasted message): 8 lines", "| Thanks"]
+  expect section(report, "Part 3: text/plain") == ["| Pay now"]
+  expect section(report, "Part 4: text/csv") == [
+    "! Withheld (attachment): 6 bytes, SHA-256 "
+      + "0917b13a9091915d54b6336f45909539cce452b3661b21f386418a257883b30a",
+  ]
+  expect section(report, "Outline") == [
+    "1 text/plain, 138 bytes [pasted message]",
+    "  2 multipart/mixed",
+    "    3 text/plain, 7 bytes",
+    "    4 text/csv, 6 bytes [withheld: attachment]",
+  ]
+}
+
+test "a pasted message may hold another" {
+  header = "From: ann@customer.example\nContent-Type: multipart/mixed; boundary=b"
+  report = complaint("{header}\n\n--b\n\n{wrapped_link}\n--b--")
+  expect text_of(report).last() == "! Unwrapped below (pasted message): 9 lines"
+  expect section(report, "Part 4: text/html").has(link_note)
+  expect section(report, "Outline") == [
+    "1 text/plain, 226 bytes [pasted message]",
+    "  2 multipart/mixed",
+    "    3 text/plain, 145 bytes [pasted message]",
+    "      4 text/html, 51 bytes [misleading links]",
+  ]
+}
+
+test "a multipart that isn't closed goes to the text's last line that isn't blank" {
+  (rest, count) = each(("", "1 line"), ("\n\nPay\n--b\n\nThanks", "6 lines"))
+  report = complaint("{mixed_header}\n\n--b{rest}{each("", "\n", "\n\n\u{a0}\n")}")
+  expect unwrapped(report) == [count]
+  expect section(report, "Outline")[1] == "  2 multipart/mixed [no closing boundary]"
+}
+
+test "a multipart isn't closed by a line in a file that only looks like its end" {
+  line = each("--b--x", " --b--", "x\r--b--", "--b--\rx", "--b--\u{a0}", "--b--{" ".repeat(1000)}")
+  parts = "--b\nContent-Type: text/csv\n\n{line}\nSECRET\n--b--{" ".repeat(each(0, 999))}"
+  report = complaint("{mixed_header}\n\n{parts}\nThanks")
+  expect not report.contains("SECRET") and text_of(report).last() == "| Thanks"
+  expect section(report, "Outline")[1] == "  2 multipart/mixed"
+}
+
+test "a boundary is read as it is in an attached message" {
+  (parameter, name) = each(
+    ("\"a b \"", "a b"),
+    ("\"=?utf-8?Q?b?=\"", "=?utf-8?Q?b?="),
+    ("a:b (c)", "a:b"),
+    ("é", "é"),
+  )
+  header = "From: x\nContent-Type: multipart/mixed; charset=koi8-r; boundary={parameter}"
+  encoding = each("", "Content-Transfer-Encoding: base64\n")
+  part = "Content-Type: text/plain; charset=koi8-r\n\ncafé"
+  report = complaint("{encoding}{header}\n\n--{name} \r\n{part}\n--{name}--")
+  expect section(report, "Part 3: text/plain") == ["| café"]
+}
+
+test "a file that isn't ended inside a multipart doesn't take the text after it" {
+  file =
+    each("Content-Type: text/csv\n\n--c\nTo: SECRET", "\nbegin 644 a\nSECRET", "\n'data:a/b,SECRET")
+  report = complaint("{mixed_header}\n\n--b\n{file}\n--b--\nThanks")
+  expect text_of(report)[5..] == ["| Thanks"] and not report.contains("SECRET")
+  expect section(report, "Outline")[0].ends_with(" bytes [pasted message]")
+}
+
+test "the search goes on after a multipart, or after its header if it has no body" {
+  body = each("", "--b--\n", "--b\n\nPay\n--b--\n")
+  report = complaint("--b\n\n{mixed_header}\n\n{body}{wrapped_link}")
+  expect unwrapped(report)
+    == if body.contains("Pay") { ["4 lines", "2 lines"] } else { ["2 lines"] }
+}
+
+test "the lines before a multipart's first boundary stay in the text, without their files" {
+  before = each("Content-Type: text/csv\n\nSECRET", "{html_header}\n\nHello")
+  report = complaint("{mixed_header}\n\n{before}\n--b\n\nPay\n--b--\nThanks")
+  expect text_of(report)[4..]
+    == text_of(unsearched(before)) + ["! Unwrapped below (pasted message): 4 lines", "| Thanks"]
+}
+
+test "a boundary that's inside a file with an end of its own begins no body" {
+  start = each("--z\nContent-Type: text/csv\n", "begin 644 a")
+  text = "{mixed_header}\n\n{start}\n--b\n\nSECRET\n--b--\nSECRET\nend\n--z--\nThanks"
+  expect complaint(text) == unsearched(text) and not complaint(text).contains("SECRET")
 }

@@ -3,7 +3,9 @@ import unicode
 import extra/mime
 import ./boundary
 import ./excerpt { Draft, Piece }
+import ./label { Label, Place, max_depth }
 import ./pasted
+import ./unwrap { max_parts }
 
 const line_ends = ascii_set("\r\n")
 
@@ -74,17 +76,17 @@ fn field_name(line: Str) -> Str? {
 }
 
 fn Search.read_body(edit self, header: Str) {
-  headers = mime.Headers.parse(header)
+  label = label_of(mime.Headers.parse(header))
   var start = @at, first_line = @draft.line_count()
-  end = if headers.content_type().starts_with("multipart/") {
+  end = if label.media_type.starts_with("multipart/") {
     dashed_line = boundary.line_for(header) else return
     start = @read_first_boundary(dashed_line) else return
     first_line = @draft.line_count() - 1
-    @read_parts(dashed_line)
-  } else if headers.transfer_encoding() is :base64 {
+    @read_parts(header, start, dashed_line)
+  } else if label.encoding is :base64 {
     @read_base64()
   } else {
-    @read_open_body()
+    @read_open_body(label, ends_at_message: true)
   }
 
   body = without_last_blanks(@text[start..end])
@@ -106,14 +108,32 @@ fn Search.read_first_boundary(edit self, dashed_line: Str) -> Int? {
   if @draft.shows_last_line() { start } else { none }
 }
 
-// Reads the rest of a multipart, and returns where it ends.
-fn Search.read_parts(edit self, dashed_line: Str) -> Int {
-  closing = boundary.find(@text, @at, "{dashed_line}--")
-  @skip_to(
-    if closing is some(start) { next_line_start(@text, line_end(@text, start)) } else { @text.size }
-  )
+// Reads the rest of the multipart whose body begins at `start`, and returns where it ends.
+fn Search.read_parts(edit self, header: Str, start: Int, dashed_line: Str) -> Int {
+  if boundary.find(@text, @at, "{dashed_line}--") is some(closing) {
+    @skip_to(next_line_start(@text, line_end(@text, closing)))
+  } else if disguising_part(header + without_last_blanks(@text[start..])) is some((label, at)) {
+    @skip_to(start + at - header.size)
+    return @read_open_body(label, ends_at_message: false)
+  } else {
+    @skip_to(@text.size)
+  }
+
   @at
 }
+
+// A file that's pasted after an unclosed multipart lands in its last part. If that's HTML or is
+// encoded, the file couldn't be found there. This returns such a part, and where its body begins.
+fn disguising_part(source: Str) -> (Label, Int)? {
+  var part = mime.parse(source, mime.Limits { max_depth, max_parts }).0
+  while part.parts.pop() is some(last) { part = last }
+  label = label_of(part.headers)
+  if part.end < source.size or label.treatment() is :withhold(_) { return none }
+  if label.media_type != "text/html" and label.encoding is :identity { return none }
+  (label, part.body_start)
+}
+
+fn label_of(headers: mime.Headers) -> Label { Label(headers, Place {}, was_cut: false) }
 
 // Blank lines at the end are left to be read, since they stay in the text.
 fn Search.skip_to(edit self, end: Int) {
@@ -131,15 +151,40 @@ fn Search.read_base64(edit self) -> Int {
 }
 
 // Reads a body that has no end of its own, and returns where the next message or file begins.
-fn Search.read_open_body(edit self) -> Int {
+fn Search.read_open_body(edit self, label: Label, ends_at_message: Bool) -> Int {
   start = @at
+  is_page = label.media_type == "text/html" and label.encoding is not :base64
+
+  // A page's lines are run together, so Base64 after its last tag couldn't be withheld from it.
+  var data_start: Int? = none
   while not @is_done() {
+    line_start = @at
     @read_line()
-    if @header is some(next) { return next.start }
-    if @draft.is_in_file() { return start + pasted.announcement_start(@text[start..@at]) }
+    if not ends_at_message { @header = none }
+    if @header is some(next) { return min(next.start, data_start else next.start) }
+    if @draft.is_in_file() {
+      end = start + pasted.announcement_start(@text[start..@at])
+      return min(end, data_start else end)
+    }
+
+    if not is_page { continue }
+    if @fields is none and ends_a_tag(@text[line_start..@at]) {
+      data_start = none
+    } else if not @draft.shows_last_line() {
+      data_start = data_start else line_start
+    }
   }
 
-  @at
+  data_start else @at
+}
+
+// An address or a URL in angle brackets isn't a tag.
+fn ends_a_tag(line: Str) -> Bool {
+  (tags, some(_)) = pasted.unquoted(line).cut_last('>') else return false
+  tags.split('>').any(tag => {
+    inside = tag.cut_last('<').1 else ""
+    inside.has(' ') or not (inside.has('@') or inside.contains("://"))
+  })
 }
 
 // As in the rest of a text, a line ends in CR, LF or both.

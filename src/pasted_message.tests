@@ -358,3 +358,61 @@ test "a boundary that's inside a file with an end of its own begins no body" {
   text = "{mixed_header}\n\n{start}\n--b\n\nSECRET\n--b--\nSECRET\nend\n--z--\nThanks"
   expect complaint(text) == unsearched(text) and not complaint(text).contains("SECRET")
 }
+
+test "Base64 that's pasted after a page's last tag ends its body" {
+  file = "{codec.base64("SECRET".repeat(9))}\n{codec.base64("SECRET".repeat(9))}\nU0VDUkVU"
+  after = each("", "\nReturn-Path: <>\n{wrapped_link}", "\nContent-ID: <a>\nContent-Type: text/csv")
+  margin = each("", "> ")
+  rest = "\n{file}\n\nAnn <ann@a.example> <http://a.example>".replace("\n", "\n{margin}")
+  report = complaint("{html_header}\n\n<b>Pay</b>{rest}{after}")
+  expect text_of(report)[3..5] == [
+    "! Unwrapped below (pasted message): 1 line",
+    "! Withheld (pasted file or encoded data): 3 lines",
+  ]
+  expect not report.contains("U0VDUkVU")
+}
+
+test "Base64 inside a page, or in plain text, is part of its body" {
+  lines = "{codec.base64("Pay".repeat(19))}\n".repeat(2)
+  (media_type, body, count) = each(
+    ("html", "<style>\n\n{lines}</style>", "5 lines"),
+    ("html", "<img src=\"data:image/png;base64,\n{lines}QQ==\">", "4 lines"),
+    ("plain", "See\n{lines}", "3 lines"),
+  )
+  report = complaint("From: x\nContent-Type: text/{media_type}\n\n{body}")
+  expect text_of(report)[3..] == ["! Unwrapped below (pasted message): {count}"]
+}
+
+test "a file that's pasted after an unclosed multipart isn't read as its last part's text" {
+  last = each(
+    "\nPay",
+    "Content-Type: text/html\n\n<b>Pay</b>",
+    "Content-Transfer-Encoding: base64\n\nUGF5",
+    "Content-Transfer-Encoding: quoted-printable\n\nPay=",
+    "Content-Type: message/rfc822\n\nContent-Type: text/html\n\nPay",
+    "Content-Type: multipart/mixed; boundary=c\n\n--c\nContent-Type: text/html\n\nPay",
+  )
+  file = each(
+    "Content-Type: text/csv\n\n{"U0VDUkVU ".repeat(3)}",
+    "begin 644 a\nU0VDUkVU\nend",
+    "\n{mixed_header}z\n\n--bz\nContent-Type: image/png\n\nU0VDUkVU\n--bz--",
+  )
+  report = complaint("{mixed_header}\n\n--b\n{last}\n{file}")
+  expect report.contains("| Pay") and not report.contains("U0VDUkVU")
+  expect not report.contains("SECRET") and report.contains("! Withheld (")
+}
+
+test "an unclosed multipart takes whatever can be withheld or holds no file" {
+  (last, count) = each(
+    ("\nPay\nContent-Type: text/csv\n\nSECRET", "6 lines"),
+    ("Content-Type: text/html; name=a\n\nContent-Type: text/csv\n\nSECRET", "6 lines"),
+    ("Content-Type: text/html\n\nPay\n{html_header}\n\nPay", "8 lines"),
+    (
+      "Content-Type: text/html\nContent-Transfer-Encoding: base64\n\n{"UGF5".repeat(19)}",
+      "5 lines",
+    ),
+  )
+  report = complaint("{mixed_header}\n\n--b\n{last}")
+  expect text_of(report)[4..] == ["! Unwrapped below (pasted message): {count}"]
+  expect not report.contains("SECRET")
+}

@@ -81,7 +81,7 @@ fn summary(part: Part) -> Text {
   }
 
   if part.is_damaged { text.add(" [damaged encoding]") }
-  if part.is_cut() { text.add(" [cut short]") }
+  if part.is_cut { text.add(" [cut short]") }
   text
 }
 

@@ -18,6 +18,7 @@ pub type Part {
   pub readonly content: Content,
   pub readonly size: Int = 0,  // the decoded body's, unless it holds other parts
   pub readonly is_damaged: Bool = false,
+  pub readonly is_cut: Bool = false,  // the end of its text is left out
 }
   // No part that's attached, or that might be, has its text in a Part.
   claim if @content is :text(_) { is_safe_to_show(@label) }
@@ -38,8 +39,6 @@ pub fn Part.container(take label: Label) -> Part {
 
   Part { label, content: :parts }
 }
-
-pub fn Part.is_cut(self) -> Bool { @content is :text(_) and @size > max_text_size }
 
 // A part whose body is still arriving. Text is decoded only once it's whole, so it doesn't matter
 // where its lines or the network's packets end.
@@ -77,8 +76,9 @@ fn Leaf.add_decoded(edit self, decoded: [u8]) {
   }
 }
 
-// Also returns the messages that are pasted into the part.
-pub fn Leaf.finish(edit self) -> (Part, List<Message>) {
+// Also returns the messages that are pasted into the part. If it was pasted itself, its text has
+// to fit in `spare_chars`, and is counted against that.
+pub fn Leaf.finish(edit self, edit spare_chars: Int) -> (Part, List<Message>) {
   claim result.0.label == old @label and result.0.content is not :parts
 
   // Ordinary text is always shown.
@@ -87,24 +87,41 @@ pub fn Leaf.finish(edit self) -> (Part, List<Message>) {
   // Nothing is unwrapped from a part that's withheld.
   claim result.1.is_empty() or result.0.content is :text(_)
 
-  var rest = List<u8>(), pasted = List<Message>()
+  var rest = List<u8>(), pasted = List<Message>(), is_cut = false
   @decoder.end_lossy(edit rest)
   @add_decoded(rest)
   content: Content = match @label.treatment() {
-    :show => :text(@read_text(edit pasted))
+    :show => {
+      var text = @take_text()
+      is_cut = @size > max_text_size
+      if @label.origin is not :sent and not fit(edit text, edit spare_chars) { is_cut = true }
+      :text(to_readable(@label.media_type, text, edit pasted))
+    }
     :unwrap => panic("a message isn't a leaf")
     :withhold(reason) => :withheld(reason, codec.hex(@hash.digest()))
   }
 
-  (Part { label: @label, content, size: @size, is_damaged: @decoder.had_errors }, pasted)
+  (Part { label: @label, content, size: @size, is_damaged: @decoder.had_errors, is_cut }, pasted)
 }
 
-fn Leaf.read_text(edit self, edit pasted: List<Message>) -> Readable {
-  // The bytes aren't kept while the messages in them are unwrapped.
+// The bytes aren't kept while the messages in them are unwrapped.
+fn Leaf.take_text(edit self) -> Text {
   kept = replace(edit @kept, [])
-  text = decode(@label, if @size > max_text_size { kept.trim_partial_char() } else { kept })
-  if @label.media_type == "text/html" { return :html(text) }
-  if @label.media_type != "text/plain" { return :plain(excerpt.pieces_of(text)) }
+  decode(@label, if @size > max_text_size { kept.trim_partial_char() } else { kept })
+}
+
+// Returns whether all of the text fitted.
+fn fit(edit text: Text, edit spare_chars: Int) -> Bool {
+  count = text.char_count()
+  fits = count <= spare_chars
+  if not fits { text.truncate(text.first_chars(spare_chars).size) }
+  spare_chars -= min(count, spare_chars)
+  fits
+}
+
+fn to_readable(media_type: Str, take text: Text, edit pasted: List<Message>) -> Readable {
+  if media_type == "text/html" { return :html(text) }
+  if media_type != "text/plain" { return :plain(excerpt.pieces_of(text)) }
   (pieces, messages) = pasted_message.split(text)
   pasted = messages
   :plain(pieces)

@@ -13,7 +13,7 @@ const line_ends = ascii_set("\r\n")
 const name_bytes = ascii_set_where(byte => byte is '!'..='~' and byte != ':')
 
 // `source` is a header and its body, with the line ends that they were pasted with.
-pub data Message { source: Text }
+pub data Message { source: Text, body_chars: Int }
 
 type Search {
   text: Str,
@@ -92,7 +92,7 @@ fn Search.read_body(edit self, header: Str) {
   body = without_last_blanks(@text[start..end])
   if body.is_empty() { return }
   @draft.take_out(first_line, count_lines(body))
-  @messages.push(Message { source: header + body })
+  @messages.push(Message { source: header + body, body_chars: body.char_count() })
 }
 
 // Returns where that line begins, unless there's none or it's inside a file.

@@ -416,3 +416,37 @@ test "an unclosed multipart takes whatever can be withheld or holds no file" {
   expect text_of(report)[4..] == ["! Unwrapped below (pasted message): {count}"]
   expect not report.contains("SECRET")
 }
+
+// Pastes a message in quoted-printable text, escaped so that only the level below finds it.
+fn nested(message: Str, charset: Str) -> Text {
+  "From: x\nContent-Type: text/plain; charset={charset}\n"
+    + "Content-Transfer-Encoding: quoted-printable\n\n"
+    + message.replace("=", "=3D").replace("From:", "From=3A")
+}
+
+test "messages that are pasted in each other are unwrapped down to the limit on depth" {
+  depth = each(32, 33, 40)
+  var text = "{html_header}\n\nPay"
+  for _ in 2..depth { text = nested(text, "utf-8") }
+  report = complaint(text)
+  outline = section(report, "Outline")
+  expect outline.size == min(depth, 33)
+  expect report.contains("| Pay") == (depth == 32)
+  expect outline[outline.size - 1].ends_with("[withheld: nested too deeply]") == (depth > 32)
+}
+
+test "text that each level's charset doubles is cut short, and other messages aren't" {
+  var bomb = "é"
+  for _ in 0..30 { bomb = nested(bomb, "iso-8859-1") }
+  long = "{html_header}\n\n{"é".repeat(100_000)}"
+  report = complaint("{long}\n{"{bomb}\n".repeat(20)}{long}")
+  expect report.contains("! The rest is too long to show\n") and report.size < 1_000_000
+  outline = section(report, "Outline")
+  expect outline[1] == "  2 text/html, 200,000 bytes"
+  expect outline[outline.size - 1].ends_with(" text/html, 200,000 bytes")
+}
+
+test "a complainer's words after encoded text are read in its charset, and aren't cut" {
+  report = complaint(nested("Pay\n\nGrüße", "iso-8859-1"))
+  expect section(report, "Part 2: text/plain") == ["From: x", "| Pay", "|", "| GrÃ¼ÃŸe"]
+}

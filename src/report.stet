@@ -124,7 +124,7 @@ fn Writer.write_part(edit self, part: Part) {
     }
   }
 
-  if part.is_cut() { @output.add_line(:note, "The rest is too long to show") }
+  if part.is_cut { @output.add_line(:note, "The rest is too long to show") }
   @output.add_line(:plain, "")
 }
 

@@ -14,6 +14,10 @@ const piece_size = 64 << 10
 // The outline is held until the message ends, so it needs a limit.
 pub const max_parts = 50_000
 
+// A charset can make several characters of each one that's pasted raw into quoted-printable text,
+// and nesting could repeat that until a short text took hours. This is how many a message may gain.
+const max_gained_chars = 64 << 10
+
 data TooManyParts {}
 
 // What's wrong with a part that holds others, which is only known after its Part has been found.
@@ -43,6 +47,7 @@ pub type Unwrapper {
 type Findings {
   waiting: List<Finding> = [],
   part_count: Int = 0,
+  spare_chars: Int = max_gained_chars,  // for pasted text, with those of the bodies being read
 
   // The label of each part whose header has been read, and of each that has been drained.
   begun: ProofOnly<List<Label>> = proof_only([]),
@@ -266,13 +271,18 @@ fn Body.finish(edit self, edit findings: Findings) {
 }
 
 fn finish_leaf(edit leaf: Leaf, edit findings: Findings) {
-  (part, messages) = leaf.finish()
+  (part, messages) = leaf.finish(edit findings.spare_chars)
   place = Place { depth: part.label.depth + 1, starts_message: true, origin: :pasted }
   _ = findings.add_part(part, holds_parts: not messages.is_empty())
   if messages.is_empty() { return }
   for message in take messages {
+    spare_chars = findings.spare_chars
+    findings.spare_chars += message.body_chars
     var level = read_pasted(message, place, edit findings)
     level.finish(edit findings)
+
+    // What one body doesn't use isn't left for another.
+    findings.spare_chars = min(findings.spare_chars, spare_chars)
   }
 
   findings.close()

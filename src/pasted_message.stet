@@ -23,6 +23,7 @@ type Search {
   fields: Fields? = none,                // the run of them that the next line may continue
   header: Header? = none,                // the one that the last line ended
   dashed_lines: boundary.Index? = none,  // made for the first multipart
+  last_hint: Int? = none,                // found for the first open body
   messages: List<Message> = [],
 }
 
@@ -156,10 +157,18 @@ fn Search.read_open_body(edit self, label: Label, ends_at_message: Bool) -> Int 
   is_page = label.media_type == "text/html" and label.encoding is not :base64
 
   // A page's lines are run together, so Base64 after its last tag couldn't be withheld from it.
-  var data_start: Int? = none
+  var data_start: Int? = none, follows_blank = true
+  last_hint = @last_hint else find_last_hint(@text)
+  @last_hint = last_hint
   while not @is_done() {
+    if follows_blank and @at > last_hint and not is_page {
+      @skip_to(@text.size)
+      break
+    }
+
     line_start = @at
     @read_line()
+    follows_blank = is_blank(@text[line_start..@at])
     if not ends_at_message { @header = none }
     if @header is some(next) { return min(next.start, data_start else next.start) }
     if @draft.is_in_file() {
@@ -176,6 +185,24 @@ fn Search.read_open_body(edit self, label: Label, ends_at_message: Bool) -> Int 
   }
 
   data_start else @at
+}
+
+// No message or file begins in a paragraph after this. Nested bodies would otherwise be read line
+// by line once for each level.
+fn find_last_hint(text: Str) -> Int {
+  lowered = text.lower_ascii()
+  word = max(
+    lowered.bytes.find_last_bytes("content-") else 0,
+    lowered.bytes.find_last_bytes("begin") else 0,
+  )
+
+  // An invisible character may break up those words.
+  var rest = text
+  while rest.size > word and rest.next_back() is some(char) {
+    if unicode.is_default_ignorable(char) { break }
+  }
+
+  rest.size
 }
 
 // An address or a URL in angle brackets isn't a tag.

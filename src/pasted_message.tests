@@ -450,3 +450,15 @@ test "a complainer's words after encoded text are read in its charset, and aren'
   report = complaint(nested("Pay\n\nGrüße", "iso-8859-1"))
   expect section(report, "Part 2: text/plain") == ["From: x", "| Pay", "|", "| GrÃ¼ÃŸe"]
 }
+
+test "a file is found paragraphs into a plain body, however it's announced" {
+  file = each(
+    "CONTENT-TYPE: text/csv\n\nSECRET",
+    "Con\u{200b}tent-Type: text/csv\n\nSECRET",
+    "Content-Type: text/plain;\n charset=utf-8;\n name=a\n\nSECRET",
+    "begin 644 a\nSECRET\nend",
+  )
+  report = complaint("{nested("Pay\n\nnow", "utf-8")}\n\n{file}")
+  expect text_of(report)[4..]
+    == ["! Unwrapped below (pasted message): 3 lines", "|"] + text_of(complaint(file))
+}

@@ -13,7 +13,11 @@ const line_ends = ascii_set("\r\n")
 const name_bytes = ascii_set_where(byte => byte is '!'..='~' and byte != ':')
 
 // `source` is a header and its body, with the line ends that they were pasted with.
-pub data Message { source: Text, body_chars: Int }
+pub data Message {
+  source: Text,
+  body_chars: Int,
+  searched_lines: Int,  // those that were read one by one to find the body's end
+}
 
 type Search {
   text: Str,
@@ -24,6 +28,7 @@ type Search {
   header: Header? = none,                // the one that the last line ended
   dashed_lines: boundary.Index? = none,  // made for the first multipart
   last_hint: Int? = none,                // found for the first open body
+  lines_read: Int = 0,
   messages: List<Message> = [],
 }
 
@@ -50,6 +55,7 @@ fn Search.read_line(edit self) {
   @at = next_line_start(@text, end)
   line = @text[start..min(end, @end)]
   @draft.add(line)
+  @lines_read += 1
   if is_blank(line) {
     fields = @fields.take() else return
     if fields.has_from and fields.has_type and not @draft.is_in_file() {
@@ -78,6 +84,7 @@ fn field_name(line: Str) -> Str? {
 
 fn Search.read_body(edit self, header: Str) {
   label = label_of(mime.Headers.parse(header))
+  lines_before = @lines_read
   var start = @at, first_line = @draft.line_count()
   end = if label.media_type.starts_with("multipart/") {
     dashed_line = boundary.line_for(header) else return
@@ -93,7 +100,11 @@ fn Search.read_body(edit self, header: Str) {
   body = without_last_blanks(@text[start..end])
   if body.is_empty() { return }
   @draft.take_out(first_line, count_lines(body))
-  @messages.push(Message { source: header + body, body_chars: body.char_count() })
+  @messages.push(Message {
+    source: header + body,
+    body_chars: body.char_count(),
+    searched_lines: @lines_read - lines_before,
+  })
 }
 
 // Returns where that line begins, unless there's none or it's inside a file.

@@ -5,7 +5,7 @@
 // that's pasted into a text gets one too, once that text has ended.
 import extra/mime
 import ./label { Label, Place, max_depth }
-import ./part { Leaf, Part }
+import ./part { Leaf, Part, max_text_size }
 import ./pasted_message
 
 // A pasted message is read in pieces, since each level that's open holds a copy of one.
@@ -17,6 +17,10 @@ pub const max_parts = 50_000
 // A charset can make several characters of each one that's pasted raw into quoted-printable text,
 // and nesting could repeat that until a short text took hours. This is how many a message may gain.
 const max_gained_chars = 64 << 10
+
+// Each level searches the bodies inside it again. This is how many lines that may come to in one
+// text, which is twice as many as it can have.
+const max_searched_lines = 2 * max_text_size
 
 data TooManyParts {}
 
@@ -47,6 +51,7 @@ pub type Unwrapper {
 type Findings {
   waiting: List<Finding> = [],
   part_count: Int = 0,
+  searched_lines: Int = 0,              // since the last text that wasn't pasted
   spare_chars: Int = max_gained_chars,  // for pasted text, with those of the bodies being read
 
   // The label of each part whose header has been read, and of each that has been drained.
@@ -273,11 +278,15 @@ fn Body.finish(edit self, edit findings: Findings) {
 fn finish_leaf(edit leaf: Leaf, edit findings: Findings) {
   (part, messages) = leaf.finish(edit findings.spare_chars)
   place = Place { depth: part.label.depth + 1, starts_message: true, origin: :pasted }
+  if part.label.origin is :sent { findings.searched_lines = 0 }
   _ = findings.add_part(part, holds_parts: not messages.is_empty())
   if messages.is_empty() { return }
   for message in take messages {
     spare_chars = findings.spare_chars
-    findings.spare_chars += message.body_chars
+    findings.searched_lines += message.searched_lines
+
+    // Past that limit, a body adds nothing, so its text is cut short.
+    if findings.searched_lines <= max_searched_lines { findings.spare_chars += message.body_chars }
     var level = read_pasted(message, place, edit findings)
     level.finish(edit findings)
 

@@ -20,6 +20,8 @@ fn main() {
   check_largest_texts(port)
   check_longest_wordings(port)
   check_most_parts_and_hosts(port)
+  check_deepest_pastes(port)
+  check_most_pasted_headers(port)
   if exec.stop(server, :term, 20s) is not :exited(0) { panic("the server didn't stop cleanly") }
 }
 
@@ -71,6 +73,43 @@ fn check_most_parts_and_hosts(port: net.Port) {
   )
   require_text(report, "\n  50000 text/plain")
   require_text(report, "b24999[.]example\n! Only the first 50000 hosts are listed\n\n== End ==\n")
+}
+
+// The server closes a connection that takes 10 s at once, so each of these has to take less.
+fn check_deepest_pastes(port: net.Port) {
+  lines = "Pay\n".repeat(max_text_size / 4 - 2000)
+  var in_parts = "\n{lines}http://evil.example"
+  for level in 0..15 { in_parts = "\nFrom: x\n{multipart("b{level}", [in_parts])}" }
+  require_text(submit(port, in_parts), "== Hosts ==\nevil[.]example\n\n== End ==\n")
+  require_text(
+    submit(port, "\n{encoded_headers(31)}{lines}http://evil.example"),
+    "== Hosts ==\nevil[.]example\n\n== End ==\n",
+  )
+
+  // This field keeps any level from passing over the lines. The next text gets a limit of its own.
+  searched = "\n{encoded_headers(31)}Content-Type: text/plain\n{lines}"
+  report = submit(port, multipart("b", [searched, "\n{encoded_headers(1)}{lines}evil.example"]))
+  require_text(report, " bytes [cut short] [pasted message]\n")
+  require_text(report, "== Hosts ==\nevil[.]example\n\n== End ==\n")
+}
+
+// Each is escaped, so that only the level above it finds it.
+fn encoded_headers(count: Int) -> Text {
+  var headers = ""
+  for _ in 0..count {
+    headers = "From: x\nContent-Type: text/plain\nContent-Transfer-Encoding: quoted-printable\n\n"
+      + headers.replace("=", "=3D").replace("From:", "From=3A")
+  }
+
+  headers
+}
+
+fn check_most_pasted_headers(port: net.Port) {
+  headers =
+    List.filled_by(80_000, index => "From: x\nContent-Type: multipart/a; boundary={index}\n\n")
+  require_text(submit(port, "\n{headers.join("")}"), " bytes\n\n== Hosts ==\n\n== End ==\n")
+  report = submit(port, "\n{"From:\nContent-Type:\n\nPay\n".repeat(max_text_size / 25)}")
+  require_text(report, "== Stopped: more than 50000 parts ==\n")
 }
 
 fn multipart(boundary: Str, parts: [Text]) -> Text {

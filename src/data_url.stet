@@ -42,6 +42,8 @@ type Enclosure { opener: Char, closer: Char, depth: Int = 1 }
 
 pub fn Filter.new() -> Filter { Filter {} }
 
+pub fn Filter.is_in_file(self) -> Bool { @file is not none }
+
 // Returns what's left of a line after any file that's wrapped onto it, or none if that's all of it.
 pub fn Filter.after_file(edit self, line: Str) -> Str? {
   if edit @file is some(:enclosed(enclosure)) {

@@ -42,7 +42,10 @@ pub fn Draft.shows_last_line(self) -> Bool { @fates.last() == :shown }
 
 pub fn Draft.is_in_file(self) -> Bool { @files.is_in_file() }
 
-pub fn Draft.expect_boundary(edit self, line: Str) { @files.expect_boundary(line) }
+// The next line is a multipart's boundary. That ends a file that has no end of its own.
+pub fn Draft.expect_boundary(edit self) {
+  if not @urls.is_in_file() { @files.end_unbounded_file() }
+}
 
 // Passes over lines of a pasted multipart, whose files all end with it.
 pub fn Draft.skip(edit self, line_count: Int) {

@@ -76,8 +76,10 @@ pub fn Filter.is_in_file(self) -> Bool {
   @state is :header(:attachment) | :body(:attachment | :uuencoded | :base64_file)
 }
 
-// A file will end at this line, unless another boundary comes before its header.
-pub fn Filter.expect_boundary(edit self, line: Str) { @boundary = "{line}" }
+// Ends a file that would otherwise go on to the end of the text.
+pub fn Filter.end_unbounded_file(edit self) {
+  if @boundary is none and @state is :header(:attachment) | :body(:attachment) { @state = :prose }
+}
 
 // Takes lines whose last has announced a file, and finds where that announcement begins.
 pub fn announcement_start(text: Str) -> Int {

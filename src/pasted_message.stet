@@ -112,8 +112,9 @@ fn Search.read_first_boundary(edit self, dashed_line: Str) -> Int? {
   if @dashed_lines is none { @dashed_lines = boundary.Index(@text) }
   if @dashed_lines?.has(@at, dashed_line) != true { return none }
   start = boundary.find(@text, @at, dashed_line) else panic("the index has it")
-  @draft.expect_boundary(dashed_line)
-  while @at <= start { @read_line() }
+  while @at < start { @read_line() }
+  @draft.expect_boundary()
+  @read_line()
 
   // The search goes on only after the body.
   @header = none

@@ -354,7 +354,7 @@ test "the lines before a multipart's first boundary stay in the text, without th
 }
 
 test "a boundary that's inside a file with an end of its own begins no body" {
-  start = each("--z\nContent-Type: text/csv\n", "begin 644 a")
+  start = each("--z\nContent-Type: text/csv\n", "begin 644 a", "Content-Type: a/b\nTo: 'data:a/b,")
   text = "{mixed_header}\n\n{start}\n--b\n\nSECRET\n--b--\nSECRET\nend\n--z--\nThanks"
   expect complaint(text) == unsearched(text) and not complaint(text).contains("SECRET")
 }

@@ -13,11 +13,11 @@ pub fn line_for(header: Str) -> Text? {
   if name.is_blank() { none } else { "--{name.trim_end().replace("\u{0}", "?")}" }
 }
 
-// Returns where that line next begins.
-pub fn find(text: Str, start: Int, wanted: Str) -> Int? {
+// Returns where one of these lines next begins.
+pub fn find(text: Str, start: Int, wanted: [Text]) -> Int? {
   var at = start
   for line in text[start..].split('\n') {
-    if line.starts_with(wanted) and without_padding(line) == wanted { return at }
+    if line.starts_with("--") and wanted.has(without_padding(line)) { return at }
     at += line.size + 1
   }
 
@@ -38,8 +38,8 @@ pub fn Index.new(text: Str) -> Index {
   Index { last_starts }
 }
 
-pub fn Index.has(self, start: Int, wanted: Str) -> Bool {
-  @last_starts.get(wanted) is some(at) and at >= start
+pub fn Index.has(self, start: Int, wanted: [Text]) -> Bool {
+  wanted.any(line => @last_starts.get(line) is some(at) and at >= start)
 }
 
 fn without_padding(line: Str) -> Str {

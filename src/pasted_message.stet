@@ -110,8 +110,9 @@ fn Search.read_body(edit self, header: Str) {
 // Returns where that line begins, unless there's none or it's inside a file.
 fn Search.read_first_boundary(edit self, dashed_line: Str) -> Int? {
   if @dashed_lines is none { @dashed_lines = boundary.Index(@text) }
-  if @dashed_lines?.has(@at, dashed_line) != true { return none }
-  start = boundary.find(@text, @at, dashed_line) else panic("the index has it")
+  wanted: List<Text> = [dashed_line, "{dashed_line}--"]
+  if @dashed_lines?.has(@at, wanted) != true { return none }
+  start = boundary.find(@text, @at, wanted) else panic("the index has it")
   while @at < start { @read_line() }
   @draft.expect_boundary()
   @read_line()
@@ -123,7 +124,7 @@ fn Search.read_first_boundary(edit self, dashed_line: Str) -> Int? {
 
 // Reads the rest of the multipart whose body begins at `start`, and returns where it ends.
 fn Search.read_parts(edit self, header: Str, start: Int, dashed_line: Str) -> Int {
-  if boundary.find(@text, @at, "{dashed_line}--") is some(closing) {
+  if boundary.find(@text, start, ["{dashed_line}--"]) is some(closing) {
     @skip_to(next_line_start(@text, line_end(@text, closing)))
   } else if disguising_part(header + without_last_blanks(@text[start..])) is some((label, at)) {
     @skip_to(start + at - header.size)

@@ -340,7 +340,7 @@ test "a file that isn't ended inside a multipart doesn't take the text after it"
 }
 
 test "the search goes on after a multipart, or after its header if it has no body" {
-  body = each("", "--b--\n", "--b\n\nPay\n--b--\n")
+  body = each("", "--bb\n", "--b\n\nPay\n--b--\n")
   report = complaint("--b\n\n{mixed_header}\n\n{body}{wrapped_link}")
   expect unwrapped(report)
     == if body.contains("Pay") { ["4 lines", "2 lines"] } else { ["2 lines"] }
@@ -461,4 +461,37 @@ test "a file is found paragraphs into a plain body, however it's announced" {
   report = complaint("{nested("Pay\n\nnow", "utf-8")}\n\n{file}")
   expect text_of(report)[4..]
     == ["! Unwrapped below (pasted message): 3 lines", "|"] + text_of(complaint(file))
+}
+
+// Pieces that make up a text when they come in any order. Each file takes all that's in its piece.
+table Fragment | text: Str {
+  words        | "Pay now\n"
+  blank        | "\n"
+  tag          | "<b>Pay</b>\n"
+  field        | "Note: a\n"
+  page         | "From: x\nContent-Type: text/html\n\n"
+  encoded      | "From: x\nContent-Type: text/plain\nContent-Transfer-Encoding: quoted-printable\n\n"
+  base64       | "From: x\nContent-Type: text/html\nContent-Transfer-Encoding: base64\n\nUGF5\n"
+  parts        | "\nFrom: x\nContent-Type: multipart/mixed; boundary=b\n\n--b\n\nPay\n--b--\n"
+  file_part    | "\nFrom: x\nContent-Type: multipart/mixed; boundary=c\n\n--c\nContent-Type: a/b\n\nSECRET\n--c--\n"
+  unclosed     | "\nFrom: x\nContent-Type: multipart/mixed; boundary=d#\n\n--d#\nContent-Type: text/html\n\n"
+  file         | "--e\nContent-Type: text/csv\n\nSECRET\nFrom: SECRET\nContent-Type: text/html\n\nSECRET\n--e--\n"
+  uuencoded    | "begin 644 a\nSECRET\nend\n"
+}
+
+test "no file is shown, whatever messages are pasted around it" (fragments: List<Fragment>) {
+  // Two multiparts with one boundary would be one message, with any file between them in its HTML.
+  var text = ""
+  for index, fragment in fragments { text.add(fragment.text.replace("#", "{index}")) }
+  report = complaint(text.replace("\n", each("\n", "\r\n")))
+  expect not report.contains("SECRET") and report.ends_with("== End ==\n")
+
+  // Each note in the text has a message one level below it.
+  expect unwrapped(report).size
+    == section(report, "Outline").count(line => line.bytes is [' ', ' ', '0'..='9', ..])
+}
+
+test "any text gets a whole report after a pasted header" (text: Text) {
+  header = each(html_header, base64_header, mixed_header, "{mixed_header}\n\n--b")
+  expect complaint("{text}\n{header}\n\n{text}\nContent-Type: a/b").ends_with("== End ==\n")
 }

@@ -222,3 +222,26 @@ test "the limit on parts holds whether the message goes on, or ends in the next 
   expect report.ends_with("== Stopped: more than 50000 parts ==\n")
   expect not report.contains("SECRET")
 }
+
+// A complaint whose text has the source of a multipart with this sample in it.
+fn paste(boundary: Str, sample: Sample) -> Sample {
+  message = group(boundary, [sample])
+  Sample.around("\r\nSee:\r\n\r\nFrom: x\r\n{message.source}Thanks", "text/plain", [message])
+}
+
+test "a pasted tree's parts are reported as they would be if it were attached" (steps: Steps) {
+  source = "From: x@spam.example\r\n{build(steps).source}".replace("\r\n", each("\r\n", "\n"))
+  pasted = report_on("\n{source}").cut_text("== Part 2: ").1 else panic("nothing was unwrapped")
+  attached = report_on("Content-Type: message/rfc822\n\n{source}").trim_prefix("== Part 2: ")
+  text_entry = "1 text/plain, {source.size.with_noun("byte", "bytes")} [pasted message]"
+  expect pasted == attached.replace("1 message/rfc822\n  2", "{text_entry}\n  2")
+}
+
+test "pasted parts are outlined once, on both sides of the depth limit" (
+  steps: Steps,
+  levels: Wrappers,
+  size: u8,
+) {
+  sample = paste("p", paste("q", build(steps)))
+  check_depth_limit(each(sample, bury(sample, levels, forward_every: 2)), steps, Int(size) + 1)
+}

@@ -122,6 +122,9 @@ fn Findings.add_part(edit self, take part: Part, holds_parts: Bool = true) -> In
   // A part's recorded depth is its real one: one more than the number of parts that it's inside.
   proved require part.label.depth == @open.size + 1
 
+  // Only a text may either hold parts or not.
+  proved require part.content is :text(_) or holds_parts == (part.content is :parts)
+
   @open = proof_only(if holds_parts { @open + [part.label] } else { @open })
   @waiting.push(:part(part))
   @part_count += 1
@@ -276,12 +279,19 @@ fn Body.finish(edit self, edit findings: Findings) {
 }
 
 fn finish_leaf(edit leaf: Leaf, edit findings: Findings) {
+  proved require findings.found() + [leaf.label] == findings.begun
+  proved require findings.open.size + 1 == leaf.label.depth
+  claim if succeeds { findings.is_settled(old leaf.label.depth) }
+  claim if fails { findings.is_full() }
+
   (part, messages) = leaf.finish(edit findings.spare_chars)
   place = Place { depth: part.label.depth + 1, starts_message: true, origin: :pasted }
   if part.label.origin is :sent { findings.searched_lines = 0 }
   _ = findings.add_part(part, holds_parts: not messages.is_empty())
   if messages.is_empty() { return }
   for message in take messages {
+    invariant findings.is_settled(place.depth)
+
     spare_chars = findings.spare_chars
     findings.searched_lines += message.searched_lines
 
@@ -303,8 +313,20 @@ fn read_pasted(
   place: Place,
   edit findings: Findings,
 ) -> Level {
+  proved require findings.is_settled(place.depth)
+  claim if succeeds {
+    result.agrees_with(findings.progress()) and result.depth() == place.depth
+  }
+
+  claim if fails { findings.is_full() }
+
   var level = Level(place)
-  for piece in message.source.bytes.chunks(piece_size) { level.push(piece, edit findings) }
+  for piece in message.source.bytes.chunks(piece_size) {
+    invariant level.agrees_with(findings.progress()) and level.depth() == place.depth
+
+    level.push(piece, edit findings)
+  }
+
   level
 }
 

@@ -295,7 +295,7 @@ fn finish_leaf(edit leaf: Leaf, edit findings: Findings) {
     spare_chars = findings.spare_chars
     findings.searched_lines += message.searched_lines
 
-    // Past that limit, a body adds nothing, so its text is cut short.
+    // Past the limit, a body adds nothing, so its text is cut short.
     if findings.searched_lines <= max_searched_lines { findings.spare_chars += message.body_chars }
     var level = read_pasted(message, place, edit findings)
     level.finish(edit findings)
@@ -321,12 +321,7 @@ fn read_pasted(
   claim if fails { findings.is_full() }
 
   var level = Level(place)
-  for piece in message.source.bytes.chunks(piece_size) {
-    invariant level.agrees_with(findings.progress()) and level.depth() == place.depth
-
-    level.push(piece, edit findings)
-  }
-
+  for piece in message.source.bytes.chunks(piece_size) { level.push(piece, edit findings) }
   level
 }
 

@@ -1,5 +1,14 @@
 # Notes
 
+## Open questions
+- Should a file that's pasted after a message outrank the ticket's rule on where its body ends? Rule
+  1 is kept in the two cases below where a body is ended early, since the file would be shown
+  otherwise.
+- Should a pasted header's long lines of Base64, such as a signature's, be shown? They're still
+  withheld and marked, though its message is unwrapped.
+- Are the two limits on pasted text in README.md acceptable? The ticket gives only a limit on time,
+  which crafted nesting would break without them.
+
 ## Rules that must always hold
 1. No attachment's contents ever reach the report, even when the file is pasted or wrapped over
    lines, or is inside or after a pasted message.
@@ -43,16 +52,27 @@
 - A message that's pasted into a text/plain part is unwrapped. Its header is an unbroken run of
   unindented fields and their indented continuations, which includes From and Content-Type and ends
   at a blank line. A header that announces a file, or lies inside one, doesn't count.
-- A pasted multipart's body is its first boundary line through its closing one, or to the text's end.
-  A Base64 body is the lines of only Base64 straight after the blank line. Any other goes up to
+- A pasted multipart's body is its first boundary line through its closing one, or to the text's
+  end. A Base64 body is the lines of only Base64 straight after the blank line. Any other goes up to
   whatever next begins a pasted message or announces a file, or to the text's end.
 - A pasted body ends with its last line that isn't blank, without the line break. With no body,
   nothing is unwrapped. The search goes on after each body.
+- A line that begins with `>` or a URL isn't a pasted message's field. A line that has only spaces
+  or invisible characters is blank. A line of a Base64 body may end in spaces.
+- A header with no body still ends the body before it. So does a uuencoded file's `begin` line. All
+  of a header that announces a file stays in the text, but a dashed line above it is the body's.
+- A pasted HTML body also ends at Base64 or a wrapped `data:` URL that comes after its last tag.
+- If an unclosed pasted multipart's last part is HTML or encoded text, a file in that part ends the
+  body, as it would any other.
+- A multipart's first boundary line may be its closing one. It ends a file before it that has no end
+  of its own. If it's inside any other file, there's no body.
 - A pasted header stays quoted, and a note that counts the body's lines stands in the body's place.
-  The text is marked `[pasted message]` once, and gets no hosts, or other notes or marks, from a body.
+  The text is marked `[pasted message]` once, and gets no hosts, or other notes or marks, from a
+  body.
 - A pasted message's parts come after the text, and its top part is one level below it. They count
   toward the limits on depth and parts, and may hold pasted messages too.
-- A pasted `charset` applies only to Base64 and quoted-printable text. Other text is measured in UTF-8.
+- A pasted `charset` applies only to Base64 and quoted-printable text. Other text is measured in
+  UTF-8. Unencoded header fields are read as they were pasted.
 - HTML's hidden text is shown. Scripts, styles and comments aren't, but their URLs' hosts are listed.
 - A `data:` link is withheld. So is the file in any other `data:` URL that gives a type.
 - If a quote or bracket opened that URL, its file goes up to the matching one, or to a blank line if

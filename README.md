@@ -55,10 +55,16 @@ The report is UTF-8, and has to be shown as plain text, not as HTML or Markdown.
 soon as it has arrived. Lines that begin with `|` are the message's text, and those with `!` are the
 server's notes. **A report is complete only if its last line is `== End ==`.**
 
+A message whose source is pasted into plain text, or quoted there by a bounce, is unwrapped too. Its
+header stays in the text, `! Unwrapped below (pasted message): 2 lines` stands in for its body, and
+its parts follow one level below, as if it were attached.
+
 | Limit | Past it |
 |-|-|
 | 32 levels of nesting. A forward usually takes two | The part is withheld and marked |
 | 4 MiB of text in one part | The rest of that part is left out, and it's marked |
+| 65,536 characters that pasted charsets add to a message, by misreading raw ones | The rest of that pasted text is left out, and it's marked |
+| 8,388,608 lines searched for the ends of one text's pasted bodies, at all levels | The same, for the bodies that are left |
 | 1 MiB for one header | The part is withheld and marked |
 | 50,000 parts | The report ends with `== Stopped: more than 50000 parts ==` |
 | 50,000 hosts | The list says that it's incomplete |
@@ -67,11 +73,21 @@ server's notes. **A report is complete only if its last line is `== End ==`.**
 A message or an attachment can be any size. But to send more than 64 MiB, a client should read the
 report while it sends.
 
+A pasted message isn't unwrapped if its source is in an HTML part, is indented or is behind `>`
+marks. Nor is an ordinary inline forward, which has no `Content-Type`. If a pasted body has no clear
+end, the complainer's words after it are read as part of it.
+
+An encoded word in a header field that's in `utf-16` with no byte order mark is read as big-endian.
+
 Where a file is pasted into text, some of it can't be told from the text around it, and is shown:
 - Its first lines, if they look like fields or their continuations and no blank line comes first.
 - What follows a line in it that repeats the dashed line above its header.
 - The rest of a `data:` URL's file after a blank line, or after a stray closing quote or bracket. If
   none opened the URL, its later lines are shown unless they have only Base64.
+- The rest of an unquoted `data:` URL that's wrapped in HTML or in a header field.
+- A file in an HTML part's own source, whose lines are run together. In a pasted message, that
+  includes one before a later boundary line, and Base64 with no header that has a tag after it.
+- Base64 with no header after an unclosed pasted multipart, if its last part is Base64 text.
 
 ## What's proved
 - **Links.** Nothing that the server sends has any of these, however the message was encoded:
@@ -86,17 +102,19 @@ Where a file is pasted into text, some of it can't be told from the text around 
   feed, for a line or paragraph separator, or for a mark that overrides the direction of text.
 - **Forged lines.** Whatever is put in a line, it stays one line, and begins with `=`, `!` or `|` only
   if it's a heading, a note or quoted text. A part's text gives only quoted lines, and the notes on
-  pasted files and misleading links. Until the message ends, every heading is a part's. The last
-  line is then `== End ==`, unless the limit on parts was reached.
+  pasted files, pasted messages and misleading links. Until the message ends, every heading is a
+  part's. The last line is then `== End ==`, unless the limit on parts was reached.
 - **Attachments.** Once a part's header has been read as attached, as unclear, or as anything but a
   readable type of text, its body isn't kept, and it never reaches the code that writes the report
-  as text. Other text does reach that code, unless it's too deep. A forwarded message isn't an
-  attachment in this sense.
-- **The outline.** Each part whose header has been read gets exactly one line in it, in order, with
-  its number, its depth and its type. A type of over 256 bytes is left out of the proof.
-- **Depth.** A part's depth is one more than the number of multiparts and messages that are open
-  around it. If that's over 32, the part is withheld with all its header's fields, and its line in
-  the outline says that it's nested too deeply.
+  as text. No pasted message is unwrapped from it. Other text does reach that code, unless it's too
+  deep, though which of its lines do is only tested. A forwarded message isn't an attachment in this
+  sense.
+- **The outline.** Each part whose header has been read, pasted or not, gets exactly one line in it,
+  in order, with its number, its depth and its type. A type of over 256 bytes is left out of the
+  proof.
+- **Depth.** A part's depth is one more than the number of multiparts, messages and texts that are
+  open around it. If that's over 32, the part is withheld with all its header's fields, and its line
+  in the outline says that it's nested too deeply. A pasted header is still quoted in its text.
 - **Misleading links.** Every link that's found in an HTML part, or in a line of plain text that's
   shown, is checked. If a host that's found in its wording differs from the link's by more than
   `www.`, the part gets a note with both.
@@ -124,6 +142,9 @@ were ever false, that connection would end without `== End ==`.
   NOTES.md lists. No page is laid out, so a link with no note may still be misleading.
 - Finding files inside text that are pasted, uuencoded or in `data:` URLs, and where they end. These
   go by rules of thumb too. Tests draw their headers, their line ends and where they're wrapped.
+- Finding pasted messages and where their bodies end, the rule on their `charset`, and that their
+  parts are reported as if attached. Tests draw trees and compare the two reports, and draw texts
+  with files among the messages. A script runs the largest and deepest ones.
 - That an honest link gets no note. It's proved only for the comparison of one pair of hosts.
 - Decoding text, which includes guessing UTF-16's byte order, turning HTML into text, and that no
   ordinary line is left out or gets needless brackets.

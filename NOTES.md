@@ -1,13 +1,10 @@
 # Notes
 
 ## Open questions
-- Should a file that's pasted after a message outrank the ticket's rule on where its body ends? Rule
-  1 is kept in the two cases below where a body is ended early, since the file would be shown
-  otherwise.
-- Should a pasted header's long lines of Base64, such as a signature's, be shown? They're still
-  withheld and marked, though its message is unwrapped.
-- Are the two limits on pasted text in README.md acceptable? The ticket gives only a limit on time,
-  which crafted nesting would break without them.
+- Should rule 1 outrank the ticket on flowed text where a join would show a file, as in
+  `See ` before `Content-Type: text/csv`? It does, so those lines stay apart. The cases are below.
+- Does an unclosed pasted multipart's "Base64 text" include a forwarded message in Base64? It's taken
+  to, since a file after it would be decoded and shown in the same way.
 
 ## Rules that must always hold
 1. No attachment's contents ever reach the report, even when the file is pasted or wrapped over
@@ -20,6 +17,7 @@
 7. The report is the same however the network splits the message.
 8. A pasted message's parts are reported as they would be if it were attached, apart from the rule
    on `charset`.
+9. A link that flowed text wraps is listed and checked as if it were on one line.
 
 ## Other rules
 - An attachment is anything but inline text that has no file name, so an attached .txt or .html file
@@ -62,8 +60,9 @@
 - A header with no body still ends the body before it. So does a uuencoded file's `begin` line. All
   of a header that announces a file stays in the text, but a dashed line above it is the body's.
 - A pasted HTML body also ends at Base64 or a wrapped `data:` URL that comes after its last tag.
-- If an unclosed pasted multipart's last part is HTML or encoded text, a file in that part ends the
-  body, as it would any other.
+- If an unclosed pasted multipart's last part is Base64 text or a Base64 message, the body ends with
+  the lines of Base64 straight after that part's header. If it's other HTML or encoded text, a file
+  in that part ends the body, as it would any other.
 - A multipart's first boundary line may be its closing one. It ends a file before it that has no end
   of its own. If it's inside any other file, there's no body.
 - A pasted header stays quoted, and a note that counts the body's lines stands in the body's place.
@@ -115,7 +114,16 @@
   positioned text, what a style sheet may hide, pictures' `alt`, and gaps around inline blocks. So
   an honest link can get a note with a name that its reader doesn't see.
 - As in a browser, a tag inside a table or an object doesn't end a link around it.
-- Lines of format=flowed text aren't joined.
+- A text/plain part with `format=flowed`, pasted or not, has its lines joined after it's decoded.
+  Parameters and their values may be in any case.
+- A flowed line's marks are its leading `>` characters. One space after them, or at the start of a
+  line with none, is padding. A line with no marks loses its padding.
+- If a flowed line ends in a space and the next has as many marks, that one is joined on without its
+  marks and padding. With `delsp=yes`, each join drops that one space.
+- A line that's blank after its marks, or is `-- ` after its marks and padding, is never joined.
+- Links, hosts and pasted messages are found in the joined text, and a pasted body is counted and
+  measured as joined. The flowed part's own size doesn't change.
+- Flowed lines stay apart where joining them would show a file.
 - A file's name or type that's over 256 bytes loses its middle.
 - A client that closes normally partway through a message gets a report on what it sent. One that
   sends nothing gets nothing.

@@ -127,8 +127,11 @@ fn Search.read_parts(edit self, header: Str, start: Int, dashed_line: Str) -> In
   if boundary.find(@text, start, ["{dashed_line}--"]) is some(closing) {
     @skip_to(next_line_start(@text, line_end(@text, closing)))
   } else if disguising_part(header + without_last_blanks(@text[start..])) is some((label, at)) {
-    @skip_to(start + at - header.size)
-    return @read_open_body(label, ends_at_message: false)
+    body_start = start + at - header.size
+    @skip_to(body_start)
+    if label.encoding is not :base64 { return @read_open_body(label, ends_at_message: false) }
+    while @at < body_start { @read_line() }
+    return @read_base64()
   } else {
     @skip_to(@text.size)
   }
@@ -167,7 +170,7 @@ fn Search.read_base64(edit self) -> Int {
 // Reads a body that has no end of its own, and returns where the next message or file begins.
 fn Search.read_open_body(edit self, label: Label, ends_at_message: Bool) -> Int {
   start = @at
-  is_page = label.media_type == "text/html" and label.encoding is not :base64
+  is_page = label.media_type == "text/html"
 
   // A page's lines are run together, so Base64 after its last tag couldn't be withheld from it.
   var data_start: Int? = none, follows_blank = true

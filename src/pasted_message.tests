@@ -417,6 +417,34 @@ test "an unclosed multipart takes whatever can be withheld or holds no file" {
   expect not report.contains("SECRET")
 }
 
+test "an unclosed multipart whose last part is Base64 text ends with its lines of Base64" {
+  (after, shown) = each(
+    ("Thanks, Ann", "| Thanks, Ann"),
+    ("U0VDUkVU".repeat(12), "! Withheld (pasted file or encoded data): 1 line"),
+  )
+  text = "From: x@spam.example\nContent-Type: multipart/mixed; boundary=b\n\n"
+    + "--b\nContent-Transfer-Encoding: base64\n\nUGF5\n\n{after}"
+  report = report_on("Content-Type: text/plain\n\n{text}".replace("\n", each("\n", "\r\n")))
+  expect text_of(report)[3..] == ["! Unwrapped below (pasted message): 4 lines", "|", shown]
+  expect section(report, "Part 3: text/plain") == ["| Pay"]
+  expect section(report, "Outline")[1] == "  2 multipart/mixed [no closing boundary]"
+}
+
+test "that holds for any Base64 that would be shown, and the search goes on after it" {
+  encoding = "Content-Transfer-Encoding: base64"
+  (last, count) = each(
+    ("Content-Type: text/html\n{encoding}\n\nUGF5 \nIG5vdw==", "6 lines"),
+    ("Content-Type: message/rfc822\n{encoding}\n\n{codec.base64("To: a\n\nPay")}", "5 lines"),
+    ("Content-Type: multipart/mixed; boundary=c\n\n--c\n{encoding}\n\nUGF5", "7 lines"),
+    ("{encoding}\nUGF5", "3 lines"),
+    ("{encoding}\n", "2 lines"),
+  )
+  after = "Thank you\n{"U0VDUkVU".repeat(12)}\n\n{wrapped_link}"
+  report = complaint("{mixed_header}\n\n--b\n{last}\n{each("", "\n")}{after}")
+  expect unwrapped(report) == [count, "2 lines"] and text_of(report).has("| Thank you")
+  expect not report.contains("SECRET") and report.contains(link_note)
+}
+
 // Pastes a message in quoted-printable text, escaped so that only the level below finds it.
 fn nested(message: Str, charset: Str) -> Text {
   "From: x\nContent-Type: text/plain; charset={charset}\n"

@@ -110,9 +110,7 @@ fn Search.read_body(edit self, header: Str) {
 // Returns where that line begins, unless there's none or it's inside a file.
 fn Search.read_first_boundary(edit self, dashed_line: Str) -> Int? {
   if @dashed_lines is none { @dashed_lines = boundary.Index(@text) }
-  wanted: List<Text> = [dashed_line, "{dashed_line}--"]
-  if @dashed_lines?.has(@at, wanted) != true { return none }
-  start = boundary.find(@text, @at, wanted) else panic("the index has it")
+  start = try @find_boundary(@at, [dashed_line, "{dashed_line}--"])
   while @at < start { @read_line() }
   @draft.expect_boundary()
   @read_line()
@@ -122,12 +120,15 @@ fn Search.read_first_boundary(edit self, dashed_line: Str) -> Int? {
   if @draft.shows_last_line() { start } else { none }
 }
 
+fn Search.find_boundary(self, start: Int, wanted: [Text]) -> Int? {
+  if @dashed_lines?.has(start, wanted) == true { boundary.find(@text, start, wanted) } else { none }
+}
+
 // Reads the rest of the multipart whose body begins at `start`, and returns where it ends.
 fn Search.read_parts(edit self, header: Str, start: Int, dashed_line: Str) -> Int {
-  if boundary.find(@text, start, ["{dashed_line}--"]) is some(closing) {
+  if @find_boundary(start, ["{dashed_line}--"]) is some(closing) {
     @skip_to(next_line_start(@text, line_end(@text, closing)))
-  } else if disguising_part(header + without_last_blanks(@text[start..])) is some((label, at)) {
-    body_start = start + at - header.size
+  } else if @disguising_part(header, start) is some((label, body_start)) {
     @skip_to(body_start)
     if label.encoding is not :base64 { return @read_open_body(label, ends_at_message: false) }
     while @at < body_start { @read_line() }
@@ -141,13 +142,35 @@ fn Search.read_parts(edit self, header: Str, start: Int, dashed_line: Str) -> In
 
 // A file that's pasted after an unclosed multipart lands in its last part. If that's HTML or is
 // encoded, the file couldn't be found there. This returns such a part, and where its body begins.
-fn disguising_part(source: Str) -> (Label, Int)? {
-  var part = mime.parse(source, mime.Limits { max_depth, max_parts }).0
-  while part.parts.pop() is some(last) { part = last }
-  label = label_of(part.headers)
-  if part.end < source.size or label.treatment() is :withhold(_) { return none }
-  if label.media_type != "text/html" and label.encoding is :identity { return none }
-  (label, part.body_start)
+fn Search.disguising_part(self, header: Str, start: Int) -> (Label, Int)? {
+  // Parsing all of the rest would read a text once for each unclosed multipart in it.
+  var size = 64
+  loop {
+    size *= 4
+    end = line_end(@text, min(start + size, @text.size))
+    source = header + without_last_blanks(@text[start..end])
+    var part = mime.parse(source, mime.Limits { max_depth, max_parts }).0, has_more = false
+    loop {
+      if @has_parts_after(end, part.headers) { has_more = true }
+      part = part.parts.pop() else break
+    }
+
+    // Where a malformed header ends can depend on the lines up to the next Content- field.
+    if end < @text.size and (has_more or not part.body.lower_ascii().contains("\ncontent-")) {
+      continue
+    }
+
+    label = label_of(part.headers)
+    if part.end < source.size or label.treatment() is :withhold(_) { return none }
+    if label.media_type != "text/html" and label.encoding is :identity { return none }
+    return (label, start + part.body_start - header.size)
+  }
+}
+
+fn Search.has_parts_after(self, at: Int, headers: mime.Headers) -> Bool {
+  if not headers.content_type().starts_with("multipart/") { return false }
+  line = boundary.line_for(headers.raw.utf8_lossy()) else return false
+  @dashed_lines?.has(at, [line, "{line}--"]) == true
 }
 
 fn label_of(headers: mime.Headers) -> Label { Label(headers, Place {}, was_cut: false) }

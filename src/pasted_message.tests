@@ -445,6 +445,16 @@ test "that holds for any Base64 that would be shown, and the search goes on afte
   expect not report.contains("SECRET") and report.contains(link_note)
 }
 
+test "an unclosed multipart's last part is found however far away it is" {
+  encoded = "Content-Transfer-Encoding: base64\n\nUGF5\n"
+  gap = "{"Content-ID: <a>\n".repeat(each(0, 3, 1000))}"
+  inner = "Content-Type: multipart/mixed; boundary=c\n\n"
+  (first, dashed_line) = each((encoded, "--b"), (inner, "--c"), ("{inner}--c\n{encoded}", "--c"))
+  last = "{dashed_line}\nContent-Transfer-Encoding: base64\n\nTGFzdA=="
+  report = complaint("{mixed_header}\n\n--b\n{first}{gap}{last}\n\nThanks\n{wrapped_link}")
+  expect text_of(report)[5..7] == ["|", "| Thanks"] and report.contains("\n| Last\n")
+}
+
 // Pastes a message in quoted-printable text, escaped so that only the level below finds it.
 fn nested(message: Str, charset: Str) -> Text {
   "From: x\nContent-Type: text/plain; charset={charset}\n"

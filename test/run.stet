@@ -22,6 +22,7 @@ fn main() {
   check_most_parts_and_hosts(port)
   check_deepest_pastes(port)
   check_most_pasted_headers(port)
+  check_most_unclosed_multiparts(port)
   if exec.stop(server, :term, 20s) is not :exited(0) { panic("the server didn't stop cleanly") }
 }
 
@@ -110,6 +111,17 @@ fn check_most_pasted_headers(port: net.Port) {
   require_text(submit(port, "\n{headers.join("")}"), " bytes\n\n== Hosts ==\n\n== End ==\n")
   report = submit(port, "\n{"From:\nContent-Type:\n\nPay\n".repeat(max_text_size / 25)}")
   require_text(report, "== Stopped: more than 50000 parts ==\n")
+}
+
+fn check_most_unclosed_multiparts(port: net.Port) {
+  for last in ["Transfer-Encoding: base64\n\nUGF5", "Type: text/html\n\nPay\nbegin 644 a\nend"] {
+    messages = List.filled_by(24_000, index => {
+      "From: x\nContent-Type: multipart/a; boundary={index}\n\n--{index}\nContent-{last}\n\n"
+        + "Thank you\n".repeat(6)
+    })
+
+    require_text(submit(port, "\n{messages.join("")}"), "\n    48001 text/")
+  }
 }
 
 fn multipart(boundary: Str, parts: [Text]) -> Text {

@@ -21,6 +21,8 @@ pub data Label {
   file_name: Text? = none,
   charset: Text?,
   encoding: mime.Encoding,
+  is_flowed: Bool,           // it has `format=flowed`
+  deletes_space: Bool,       // it has `delsp=yes`
   fields: List<Field> = [],  // the ones to show, if the part starts a message
   depth: Int,
   is_attached: Bool,  // it, or a multipart around it, is marked or named as a file
@@ -91,6 +93,8 @@ pub fn Label.new(headers: mime.Headers, place: Place, was_cut: Bool) -> Label {
       headers.param_lossy("content-type", "charset")
     },
     encoding,
+    is_flowed: has_parameter(headers, "format", "flowed"),
+    deletes_space: has_parameter(headers, "delsp", "yes"),
     depth: place.depth,
     is_attached,
     is_unclear,
@@ -105,6 +109,10 @@ pub fn Label.new(headers: mime.Headers, place: Place, was_cut: Bool) -> Label {
   }
 
   label
+}
+
+fn has_parameter(headers: mime.Headers, name: Str, value: Str) -> Bool {
+  headers.param_lossy("content-type", name) is some(found) and found.equals_no_case_ascii(value)
 }
 
 // Some programs end a line at a lone CR. This is whether they'd find a Content- field, or the end

@@ -40,3 +40,7 @@ pub fn multipart(boundary: Str, parts: [Text]) -> Text {
 pub fn forwarded(message: Str) -> Text {
   "Content-Type: message/rfc822\r\nContent-Disposition: attachment; filename=m\r\n\r\n{message}"
 }
+
+pub fn flowed(text: Str, deletes_space: Bool = false) -> Text {
+  "Content-Type: text/plain; format=flowed{if deletes_space { "; delsp=yes" } else { "" }}\n\n{text}"
+}

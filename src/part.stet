@@ -4,6 +4,7 @@ import codec
 import sha256
 import extra/mime
 import ./excerpt { Piece }
+import ./flowed
 import ./label { Label, Reason, max_depth }
 import ./pasted_message { Message }
 
@@ -95,7 +96,7 @@ pub fn Leaf.finish(edit self, edit spare_chars: Int) -> (Part, List<Message>) {
       var text = @take_text()
       is_cut = @size > max_text_size
       if @label.origin is not :sent and not fit(edit text, edit spare_chars) { is_cut = true }
-      :text(to_readable(@label.media_type, text, edit pasted))
+      :text(to_readable(@label, text, edit pasted))
     }
     :unwrap => panic("a message isn't a leaf")
     :withhold(reason) => :withheld(reason, codec.hex(@hash.digest()))
@@ -119,9 +120,10 @@ fn fit(edit text: Text, edit spare_chars: Int) -> Bool {
   fits
 }
 
-fn to_readable(media_type: Str, take text: Text, edit pasted: List<Message>) -> Readable {
-  if media_type == "text/html" { return :html(text) }
-  if media_type != "text/plain" { return :plain(excerpt.pieces_of(text)) }
+fn to_readable(label: Label, take text: Text, edit pasted: List<Message>) -> Readable {
+  if label.media_type == "text/html" { return :html(text) }
+  if label.media_type != "text/plain" { return :plain(excerpt.pieces_of(text)) }
+  if label.is_flowed { text = flowed.join(text, label.deletes_space) }
   (pieces, messages) = pasted_message.split(text)
   pasted = messages
   :plain(pieces)

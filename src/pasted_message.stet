@@ -254,11 +254,11 @@ fn ends_a_tag(line: Str) -> Bool {
 }
 
 // As in the rest of a text, a line ends in CR, LF or both.
-fn line_end(text: Str, at: Int) -> Int {
+pub fn line_end(text: Str, at: Int) -> Int {
   at + (text.bytes[at..].find_in(line_ends) else (text.size - at))
 }
 
-fn next_line_start(text: Str, end: Int) -> Int {
+pub fn next_line_start(text: Str, end: Int) -> Int {
   match text.bytes[end..] {
     [] => end
     ['\r', '\n', ..] => end + 2
@@ -268,7 +268,7 @@ fn next_line_start(text: Str, end: Int) -> Int {
 
 fn count_lines(text: Str) -> Int { 1 + text.count("\n") + text.count("\r") - text.count("\r\n") }
 
-fn is_blank(line: Str) -> Bool { line.chars.all(char => is_unseen(char)) }
+pub fn is_blank(line: Str) -> Bool { line.chars.all(char => is_unseen(char)) }
 
 fn is_unseen(char: Char) -> Bool { char.is_space() or unicode.is_default_ignorable(char) }
 

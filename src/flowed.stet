@@ -1,4 +1,5 @@
 // Joins the lines that a mail program has wrapped and marked as `format=flowed` (RFC 3676).
+import ./file_edges { Seam }
 import ./pasted_message { is_blank, line_end, next_line_start }
 
 // `margin` is the line's marks and their padding.
@@ -6,7 +7,12 @@ type Line { mark_count: Int, margin: Str, words: Str, ending: Str }
 
 // `deletes_space` is `delsp=yes`. Lines that aren't joined keep the ends that they came with.
 pub fn join(text: Str, deletes_space: Bool) -> Text {
-  var joined = "", at = 0, line = line_at(text, 0)
+  (joined, seams) = join_all(text, deletes_space)
+  if seams.is_empty() { joined } else { file_edges.reopen(joined, seams) }
+}
+
+fn join_all(text: Str, deletes_space: Bool) -> (Text, List<Seam>) {
+  var joined = "", seams = List<Seam>(), at = 0, line = line_at(text, 0)
   while at < text.size {
     if line.mark_count > 0 { joined.add(line.margin) }
     loop {
@@ -19,10 +25,12 @@ pub fn join(text: Str, deletes_space: Bool) -> Text {
       }
 
       joined.add(if deletes_space { last.words.trim_suffix(" ") } else { last.words })
+      end = if line.mark_count > 0 { at + line.margin.size } else { at }
+      seams.push(Seam { at: joined.size, removed: text[at - last.ending.size..end] })
     }
   }
 
-  joined
+  (joined, seams)
 }
 
 fn line_at(text: Str, start: Int) -> Line {

@@ -16,12 +16,13 @@ const field_name_bytes =
 
 pub type Filter {
   state: State = :prose,
-  in_base64: Bool = false,     // in a run of it that began with a long line
-  dashed_line: Text? = none,   // it's a boundary if the next line that isn't blank is a field
-  boundary: Text? = none,      // the last one, with its quote marks and indent
-  field_name: Text? = none,    // of the Content- field that the next line may continue
-  has_value: Bool = false,     // whether that field's value has begun
+  in_base64: Bool = false,  // in a run of it that began with a long line
+  dashed_line: Text? = none,  // it's a boundary if the next line that isn't blank is a field
+  boundary: Text? = none,  // the last one, with its quote marks and indent
+  field_name: Text? = none,  // of the Content- field that the next line may continue
+  has_value: Bool = false,  // whether that field's value has begun
   margin: Margin = Margin {},  // of the pasted header's fields
+  pub readonly has_announced: Bool = false,  // whether the last line announced a file or Base64
 }
 
 type Margin { quote_marks: Text = "", indent: Text = "" }
@@ -32,12 +33,14 @@ type Body = base64 | attachment | uuencoded | base64_file
 
 pub fn Filter.new() -> Filter { Filter {} }
 
-// Takes the text's next line, and returns whether it's part of a file.
-pub fn Filter.withholds(edit self, quoted_line: Str) -> Bool {
+// Takes the text's next line, and returns whether it's part of a file. `is_folded` says that the
+// line is known to continue a field, though it may not be indented.
+pub fn Filter.withholds(edit self, quoted_line: Str, is_folded: Bool = false) -> Bool {
+  @has_announced = false
   tidied = inert.tidy(quoted_line)
   whole_line = tidied.trim_end()
   line = unquoted(whole_line)
-  if @state is :header(body) and @starts_body(body, whole_line) {
+  if @state is :header(body) and not is_folded and @starts_body(body, whole_line) {
     @state = :body(body)
 
     // A header that has only given an encoding may yet go on to name a file.
@@ -54,6 +57,7 @@ pub fn Filter.withholds(edit self, quoted_line: Str) -> Bool {
   if @in_base64 { return true }
 
   announced = @read_field(whole_line)
+  @has_announced = announced is not none
   if line.is_empty() {
     if @state is :header(body) { @state = :body(body) }
     return false
@@ -64,6 +68,7 @@ pub fn Filter.withholds(edit self, quoted_line: Str) -> Bool {
     @dashed_line = "{whole_line}"
   } else if begun_file(line) is some(body) {
     @state = :body(body)
+    @has_announced = true
   } else if announced is some(body) and @state is not :header(:attachment) {
     @state = :header(body)
   }
@@ -75,6 +80,9 @@ pub fn Filter.withholds(edit self, quoted_line: Str) -> Bool {
 pub fn Filter.is_in_file(self) -> Bool {
   @state is :header(:attachment) | :body(:attachment | :uuencoded | :base64_file)
 }
+
+// Whether a line that was just withheld has to be Base64 for that.
+pub fn Filter.is_in_base64(self) -> Bool { @state is not :body(:attachment | :uuencoded) }
 
 // Ends a file that would otherwise go on to the end of the text.
 pub fn Filter.end_unbounded_file(edit self) {
@@ -126,7 +134,7 @@ fn Filter.starts_body(self, body: Body, whole_line: Str) -> Bool {
 }
 
 // A URL has a colon too.
-fn is_field(line: Str) -> Bool {
+pub fn is_field(line: Str) -> Bool {
   (name, _) = split_field(line) else return false
   not name.is_empty() and not line[name.size..].starts_with("://")
 }
@@ -161,6 +169,8 @@ fn is_long_base64(line: Str) -> Bool {
   is_hash = line.trim_chars(hex_bytes).is_empty() and line.bytes.any(byte => byte.is_digit())
   not is_hash and (line.size % 4 == 0 or line.has('+') or line.has('/'))
 }
+
+pub fn begins_file(line: Str) -> Bool { begun_file(line) is not none }
 
 // Reads the first line that uuencode writes.
 fn begun_file(line: Str) -> Body? {
@@ -212,7 +222,7 @@ fn announced_body(field_name: Str, kind: Str, value: Str) -> Body? {
   }
 }
 
-fn is_file_type(media_type: Str) -> Bool {
+pub fn is_file_type(media_type: Str) -> Bool {
   media_type.has('/')
     and not readable_types.has(media_type)
     and not media_type.starts_with("multipart/")

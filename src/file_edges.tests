@@ -1,0 +1,137 @@
+import codec
+import ./mail { flowed, report_on, section }
+
+const long_line = "U0VDUkVU".repeat(9)
+const withheld = "! Withheld (pasted file or encoded data)"
+const mixed_header = "From: x\nContent-Type: multipart/mixed; boundary=b"
+
+fn text_of(report: Str) -> List<Text> { section(report, "Part 1: text/plain") }
+
+fn shows_file(report: Str) -> Bool { report.contains("SECRET") or report.contains("U0VDUkVU") }
+
+// The report on flowed text, and on the same text in a part that isn't flowed, without the size.
+fn flowed_report(text: Str, deletes_space: Bool) -> Text {
+  without_size(report_on(flowed(text, deletes_space)))
+}
+
+fn fixed_report(text: Str) -> Text {
+  without_size(report_on("Content-Type: text/plain\n\n{text}"))
+}
+
+fn without_size(report: Str) -> Text {
+  (before, after) = report.cut_text("\n1 text/plain, ")
+  before + (after?.cut_text(" byte").1 else panic("the outline has the text"))
+}
+
+// Breaks a line as a program that sends `delsp=yes` may.
+fn wrapped_at(line: Str, at: Int) -> Text {
+  "{line[..at]} \n{if line.bytes[at] is ' ' | '>' { " " } else { "" }}{line[at..]}"
+}
+
+test "a file isn't joined to the words around it" {
+  file = each(
+    "Content-Type: text/csv \n\nSECRET",
+    "Content-Type: text/csv \nSECRET,1\nSECRET,2",
+    "Content-Type: text/csv \nSECRET\n\nSECRET",
+    "Content-Type: text/csv\nX-Mailer: a \nSECRET",
+    "Content-Type: text/plain;\n  name=a.txt\n\nSECRET",
+    "Content-Disposition: form-data \nX-Mailer: a\n\nSECRET",
+    "Content-Disposition: attachment; filename=\"a \nSECRET",
+    "Content-Transfer-Encoding: base64 \nU0VDUkVU \nThank you",
+    "begin 644 a \nSECRET\nend",
+    "begin-base64 644 a \nU0VDUkVU \nThank you",
+    "{long_line}\n{long_line}\nU0VDUkVU \nThank you",
+    "{long_line} \nThank you",
+  )
+  text = "{each("Here it is.", "Subject: a.", "See a.pdf")} \n{file}"
+  quoted = text.lines().map(line => "> {line}").join("\n")
+  ending = each("\n", "\r\n", "\r")
+  report = flowed_report(each(text, quoted).replace("\n", ending), each(false, true))
+  expect not shows_file(report) and report.contains(withheld)
+  expect report.contains("Thank you") == file.contains("Thank you")
+}
+
+test "only the lines at a file's edges stay apart" {
+  text = "Is this \nreal? \n{long_line} \nU0VDUkVU \nThank you, \nAnn"
+  expect text_of(flowed_report(text, false))
+    == ["| Is this real?", "{withheld}: 2 lines", "| Thank you, Ann"]
+}
+
+test "what only looks like a file's beginning is joined" {
+  line = each("Content-Type: text/html", "Content-Type: image/png", "begin by paying", "Thanks")
+  expect flowed_report("It says \n{line}", false) == fixed_report("It says {line}")
+}
+
+test "Base64 whose lines end in spaces is still a pasted message's body" {
+  text = "From: x\nContent-Type: text/html\nContent-Transfer-Encoding: base64\n\nUGF5 \nIG5vdw=="
+  (deletes_space, count) = each((false, "2 lines"), (true, "1 line"))
+  report = flowed_report(text, deletes_space)
+  expect text_of(report).last() == "! Unwrapped below (pasted message): {count}"
+  expect section(report, "Part 2: text/html") == ["From: x", "| Pay now"]
+}
+
+test "a line of Base64 is withheld whole, wherever it's wrapped" {
+  line = each(long_line, "AB+/".repeat(18))
+  expect flowed_report("See\n{wrapped_at(line, each(1..72))}", true) == fixed_report("See\n{line}")
+}
+
+test "a file is withheld wherever its header is wrapped" {
+  field = each(
+    "Content-Type: text/csv",
+    "Content-Type: text/plain; name=\"a b.txt\"",
+    "Content-Disposition: inline; filename*0=a",
+    "Content-Disposition: attachment",
+  )
+  before = each("", "{mixed_header}\n\n--b\n")
+  for at in 1..field.size {
+    expect not shows_file(flowed_report("{before}{wrapped_at(field, at)}\n\nSECRET\n--b--", true))
+  }
+}
+
+test "a pasted attachment's fields and lines are joined" {
+  text =
+    "{mixed_header}\n\n--b\nContent-Type: text/csv; \nheader=present; name=\"my \nbill.csv\"\n\n"
+      + "SECRET, \nSECRET \nSECRET\n--b--"
+  report = flowed_report(text, false)
+  expect report == fixed_report(text.replace(" \n", " "))
+  expect report.contains("3 text/csv \"my bill[.]csv\", 21 bytes [withheld: attachment]")
+}
+
+test "a pasted message is unwrapped wherever its lines are wrapped" {
+  lines: List<Text> = [
+    "From: x@spam.example",
+    "Content-Transfer-Encoding: base64",
+    "Subject: Your account is locked",
+    "Date: Thu, 7 Jan 2027 10:00:00 +0000",
+    "Content-Type: text/html; charset=utf-8",
+    "",
+    codec.base64("<a href=\"http://evil.example\">bank.example</a>"),
+  ]
+  for index, line in lines {
+    for at in 1..line.size {
+      wrapped = lines[..index] + [wrapped_at(line, at)] + lines[index + 1..]
+      expect flowed_report(wrapped.join("\n"), true) == fixed_report(lines.join("\n"))
+    }
+  }
+}
+
+test "long Base64 that's wrapped in a pasted field is withheld, and its message is unwrapped" {
+  report =
+    flowed_report("From: x\nX-Token: \n{long_line} \nend.\nContent-Type: text/html\n\nPay", false)
+  expect section(report, "Part 2: text/html") == ["From: x", "| Pay"] and not shows_file(report)
+}
+
+test "a link is checked as if it were on one line, even where its path looks like Base64" {
+  path = "aB/3".repeat(40)
+  line = each(
+    "At bank.example <https://evil.example/{path}?u=http://b.example>",
+    "At bank.example/{path} <https://b.example>",
+    "At bank.example <https://{"aB3x".repeat(40)}@b.example>",
+  )
+  expected = fixed_report("{line}\n\n{long_line}")
+  expect section(expected, "Hosts").has("b[.]example") and expected.contains("! Misleading link")
+  for width in 2..line.size {
+    pieces = line.bytes.chunks(width).map(piece => " {piece.utf8_lossy()}")
+    expect flowed_report("{pieces.join(" \n")}\n\n{long_line}", true) == expected
+  }
+}

@@ -44,6 +44,13 @@ pub fn Filter.new() -> Filter { Filter {} }
 
 pub fn Filter.is_in_file(self) -> Bool { @file is not none }
 
+pub fn Filter.is_in_bare_file(self) -> Bool { @file is some(:bare_base64) }
+
+// Whether this line has the start of a file whose URL began on the last one.
+pub fn Filter.is_wrapped_onto(self, line: Str) -> Bool {
+  is_wrapped_before_file(@line_end, unquoted(line))
+}
+
 // Returns what's left of a line after any file that's wrapped onto it, or none if that's all of it.
 pub fn Filter.after_file(edit self, line: Str) -> Str? {
   if edit @file is some(:enclosed(enclosure)) {

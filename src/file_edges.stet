@@ -1,5 +1,6 @@
 // Files in text are found by how their lines begin and end, so joining flowed lines could hide one,
 // and it would then be shown. This reads the lines as they were sent, and undoes just those joins.
+import ./data_url
 import ./inert
 import ./pasted { is_base64, is_field, unquoted }
 import ./pasted_message { line_end, next_line_start }
@@ -14,7 +15,7 @@ pub data Seam { at: Int, removed: Str }
 type Opening = restored | folded
 
 // A line as it was sent, without its marks. `seam` is where it was joined on, if it was.
-type Piece { words: Str, seam: Int? = none, in_field: InField = :no }
+type Piece { words: Str, seam: Int? = none, splits_word: Bool = false, in_field: InField = :no }
 
 // Whether a piece continues a pasted field. One that `may` could also be a file's first line.
 type InField = no | may | does
@@ -24,6 +25,7 @@ type Word = plain | dotted | url
 
 type Scan {
   files: pasted.Filter = pasted.Filter.new(),
+  urls: data_url.Filter = data_url.Filter.new(),
   openings: Map<Int, Opening> = Map(),
   has_file: Bool = false,
   follows_base64: Bool = false,
@@ -71,14 +73,15 @@ fn Scan.read_line(edit self, text: Str, start: Int, seams: [Seam]) {
     // The first piece may have been nothing but a `>` that had padding before it.
     to = max(from, seams.get(index)?.at else text.size)
     words = text[from..to]
+    splits_word = seam is not none and not last.ends_with(" ") and not words.starts_with(" ")
     if word is :url and is_base64(words.trim_end()) {
       // This is more of the URL, and not a file.
     } else if is_field_line {
       is_sure = from <= name_end or is_quoted or continues_parameter(last, words)
       in_field: InField = if is_sure { :does } else if seam is none { :no } else { :may }
-      _ = @read(Piece { words: text[from..type_end(text, from, to)], seam, in_field })
+      _ = @read(Piece { words: text[from..type_end(text, from, to)], seam, splits_word, in_field })
     } else {
-      _ = @read(Piece { words, seam })
+      _ = @read(Piece { words, seam, splits_word })
     }
 
     word = word.after(text.bytes[max(from - 2, start)..to])
@@ -93,6 +96,15 @@ fn Scan.read_line(edit self, text: Str, start: Int, seams: [Seam]) {
 fn Scan.read(edit self, piece: Piece) -> Bool {
   words = inert.tidy(piece.words)
   line = unquoted(words.trim_end())
+  after_url = @urls.after_file(piece.words)
+
+  // A word's pieces are joined with no space, so a `data:` URL's file takes them all.
+  if piece.splits_word and after_url is none and is_base64(line) { return true }
+  in_bare_url = after_url is none and @urls.is_in_bare_file()
+  begins_url_file = after_url is some(rest) and @urls.is_wrapped_onto(rest)
+  if after_url is some(rest) { _ = @urls.without_files(rest.trim_end()) }
+  if (in_bare_url or begins_url_file) and not piece.splits_word { @open(piece.seam, :restored) }
+
   begins_field = is_field(line) or pasted.begins_file(line)
   follows_announcement = @files.has_announced
   may_begin_file = follows_announcement or @files.is_in_file()
@@ -105,13 +117,14 @@ fn Scan.read(edit self, piece: Piece) -> Bool {
 
   if begins_field { @field_seam = piece.seam }
   if @files.has_announced { @open(@field_seam.take(), :restored) }
-  @has_file = @has_file or is_withheld
-  @follows_base64 = is_withheld and @files.is_in_base64()
+  if is_withheld or in_bare_url or begins_url_file { @has_file = true }
+  @follows_base64 =
+    (is_withheld and @files.is_in_base64()) or (in_bare_url and not piece.splits_word)
 
   // Any other file is withheld whatever its lines are. This goes on as if it had ended, since a
   // pasted multipart can end it where the filter wouldn't.
-  if is_withheld and not @follows_base64 { @files = pasted.Filter.new() }
-  is_withheld
+  if is_withheld and not @files.is_in_base64() { @files = pasted.Filter.new() }
+  is_withheld or in_bare_url
 }
 
 fn Scan.open(edit self, seam: Int?, opening: Opening) {

@@ -135,3 +135,26 @@ test "a link is checked as if it were on one line, even where its path looks lik
     expect flowed_report("{pieces.join(" \n")}\n\n{long_line}", true) == expected
   }
 }
+
+test "a data: URL's file is withheld when its lines end in spaces" {
+  url = each(
+    "data:a/b;base64,U0VDUkVU \nU0VDUkVU \nU0VDUkVU",
+    "data:a/b;base64, \n{long_line} \nU0VDUkVU",
+    "data:a/b;base64,U0VDUkVU\nU0VDUkVU",
+    "data:a/b; \nbase64,U0VDUkVU",
+    "'data: \na/b,SECRET \nSECRET'",
+  )
+  report = flowed_report("See:  \n{url} \n- Thank you", each(false, true))
+  expect not shows_file(report) and report.contains("Thank you")
+}
+
+test "a data: URL is read as one line if that withholds its file" {
+  expect flowed_report("See 'data:a/b,SECRET \nSECRET' now", false)
+    == fixed_report("See 'data:a/b,SECRET SECRET' now")
+  line = "See {each("", "'")}data:a/b;base64,{long_line}{long_line}' now"
+  for at in 1..line.size {
+    expect not shows_file(flowed_report(wrapped_at(line, at), true))
+  }
+
+  expect flowed_report("{line[..40]} \n{line[40..112]} \n{line[112..]}", true) == fixed_report(line)
+}

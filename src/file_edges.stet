@@ -14,8 +14,14 @@ pub data Seam { at: Int, removed: Str }
 // A `folded` line is indented, so that the pasted header that it's in stays unbroken.
 type Opening = restored | folded
 
-// A line as it was sent, without its marks. `seam` is where it was joined on, if it was.
-type Piece { words: Str, seam: Int? = none, splits_word: Bool = false, in_field: InField = :no }
+// A line as it was sent, without its marks.
+type Piece {
+  words: Str,
+  seam: Int? = none,  // where it was joined on
+  splits_word: Bool = false,
+  splits_url: Bool = false,
+  in_field: InField = :no,
+}
 
 // Whether a piece continues a pasted field. One that `may` could also be a file's first line.
 type InField = no | may | does
@@ -23,13 +29,17 @@ type InField = no | may | does
 // What the last word is so far. It's a URL once it has a scheme, or a dot and then a slash.
 type Word = plain | dotted | url
 
+type Dashed { seam: Int?, is_known: Bool }
+
 type Scan {
   files: pasted.Filter = pasted.Filter.new(),
   urls: data_url.Filter = data_url.Filter.new(),
   openings: Map<Int, Opening> = Map(),
   has_file: Bool = false,
   follows_base64: Bool = false,
-  field_seam: Int? = none,  // before the last field, which may yet announce a file
+  field_seam: Int? = none,     // before the last field, which may yet announce a file
+  endings: Set<Text> = Set(),  // the lines that could end a file or a part, if they come
+  dashed: Dashed? = none,      // the last piece, if it could be a boundary
 }
 
 pub fn reopen(joined: Str, seams: [Seam]) -> Text {
@@ -73,17 +83,23 @@ fn Scan.read_line(edit self, text: Str, start: Int, seams: [Seam]) {
     // The first piece may have been nothing but a `>` that had padding before it.
     to = max(from, seams.get(index)?.at else text.size)
     words = text[from..to]
-    splits_word = seam is not none and not last.ends_with(" ") and not words.starts_with(" ")
-    if word is :url and is_base64(words.trim_end()) {
-      // This is more of the URL, and not a file.
-    } else if is_field_line {
-      is_sure = from <= name_end or is_quoted or continues_parameter(last, words)
-      in_field: InField = if is_sure { :does } else if seam is none { :no } else { :may }
-      _ = @read(Piece { words: text[from..type_end(text, from, to)], seam, splits_word, in_field })
-    } else {
-      _ = @read(Piece { words, seam, splits_word })
+    var piece = Piece {
+      words,
+      seam,
+      splits_word: seam is not none and not last.ends_with(" ") and not words.starts_with(" "),
+      splits_url: word is :url,
     }
 
+    if is_field_line {
+      piece.words = text[from..type_end(text, from, to)]
+      if seam is not none { piece.in_field = :may }
+      if from <= name_end or is_quoted or continues_parameter(last, words) {
+        piece.in_field = :does
+      }
+    }
+
+    // A URL's path may look like Base64.
+    if not (piece.splits_url and is_base64(words.trim_end())) { _ = @read(piece) }
     word = word.after(text.bytes[max(from - 2, start)..to])
     if has_paired_quotes and words.count("\"") % 2 == 1 { is_quoted = not is_quoted }
     seam = seams.get(index)?.at
@@ -115,6 +131,7 @@ fn Scan.read(edit self, piece: Piece) -> Bool {
     @open(piece.seam, if is_folded { :folded } else { :restored })
   }
 
+  @read_boundary(piece, line)
   if begins_field { @field_seam = piece.seam }
   if @files.has_announced { @open(@field_seam.take(), :restored) }
   if is_withheld or in_bare_url or begins_url_file { @has_file = true }
@@ -125,6 +142,29 @@ fn Scan.read(edit self, piece: Piece) -> Bool {
   // pasted multipart can end it where the filter wouldn't.
   if is_withheld and not @files.is_in_base64() { @files = pasted.Filter.new() }
   is_withheld or in_bare_url
+}
+
+// Without its boundary, a pasted file would be read as more of the part before it. A dashed line is
+// a boundary if it has come before, or if a field follows it.
+fn Scan.read_boundary(edit self, piece: Piece, line: Str) {
+  if @dashed.take() is some(last)
+      and (is_field(line) or (last.is_known and not piece.splits_word)) {
+    @open(last.seam, :restored)
+    @open(piece.seam, :restored)
+  }
+
+  if pasted.begins_file(line) { @endings.add("end") }
+  if line != "end" and not line.starts_with("--") { return }
+  is_known = @endings.has(line) or @endings.has(line.trim_suffix("--"))
+  if is_known { @open(piece.seam, :restored) }
+  if line == "end" {
+    if not is_known { return }
+    _ = @endings.swap_remove(line)
+  } else if not piece.splits_url {
+    @endings.add(line)
+  }
+
+  @dashed = Dashed { seam: piece.seam, is_known }
 }
 
 fn Scan.open(edit self, seam: Int?, opening: Opening) {

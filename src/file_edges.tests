@@ -158,3 +158,27 @@ test "a data: URL is read as one line if that withholds its file" {
 
   expect flowed_report("{line[..40]} \n{line[40..112]} \n{line[112..]}", true) == fixed_report(line)
 }
+
+test "a pasted file keeps the boundaries around it" {
+  page = each("Content-Type: text/html", "Content-Transfer-Encoding: quoted-printable")
+  file = each(
+    "Content-ID: <a>\nContent-Type: text/csv\n\nSECRET",
+    "Content-Type: message/rfc822\n\nContent-Type: text/csv\n\nSECRET",
+    "\nbegin 644 a\nSECRET \nend",
+  )
+  text = "{mixed_header}\n\nMIME \n--b \n{page}\n\n<b>Pay</b> \n--b \n{file} \n--b-- \nThanks"
+  report = flowed_report(text, false)
+  expect report == fixed_report(text) and not shows_file(report)
+  expect not shows_file(flowed_report(text, true))
+}
+
+test "the words after a file are still shown" {
+  file = each("--b\nContent-Type: text/csv\n\nSECRET \n--b--", "begin 644 a\nSECRET \nend")
+  expect flowed_report("See \n{file} \nThe \nend", false) == fixed_report("See\n{file}\nThe end")
+}
+
+test "a boundary or a host that's wrapped beside its dashes is joined" {
+  text = "{mixed_header}c\n\n--b \nc\n\n{"http://xn \n--caf-dma.example\n\n".repeat(2)}"
+    + "--b \nc\nContent-Type: text/csv\n\nSECRET\n--b \nc--"
+  expect flowed_report(text, true) == fixed_report(text.replace(" \n", ""))
+}

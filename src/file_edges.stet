@@ -8,16 +8,17 @@ import ./pasted_message { line_end, next_line_start }
 // More than the size of any type that isn't a file's.
 const max_type_size = 32
 
-// A place in the joined text, and the line end and the marks that were there.
-pub data Seam { at: Int, removed: Str }
+// A place in the joined text where a line was joined on, or just lost its padding. `removed` is any
+// line end and marks that were there, and `is_padded` is only for a line with no marks.
+pub data Seam { at: Int, removed: Str, is_padded: Bool }
 
-// A `folded` line is indented, so that the pasted header that it's in stays unbroken.
-type Opening = restored | folded
+type Opening = restored | indented
 
-// A line as it was sent, without its marks.
+// A line as it was sent, without its marks and padding.
 type Piece {
   words: Str,
-  seam: Int? = none,  // where it was joined on
+  at: Int,  // where its seam is, if it has one
+  is_padded: Bool,
   splits_word: Bool = false,
   splits_url: Bool = false,
   in_field: InField = :no,
@@ -29,7 +30,7 @@ type InField = no | may | does
 // What the last word is so far. It's a URL once it has a scheme, or a dot and then a slash.
 type Word = plain | dotted | url
 
-type Dashed { seam: Int?, is_known: Bool }
+type Dashed { at: Int, is_known: Bool }
 
 type Scan {
   files: pasted.Filter = pasted.Filter.new(),
@@ -37,7 +38,8 @@ type Scan {
   openings: Map<Int, Opening> = Map(),
   has_file: Bool = false,
   follows_base64: Bool = false,
-  field_seam: Int? = none,     // before the last field, which may yet announce a file
+  field_openings: List<(Int, Opening)> = [],  // to make if the last field announces a file
+  is_field_open: Bool = false,
   endings: Set<Text> = Set(),  // the lines that could end a file or a part, if they come
   dashed: Dashed? = none,      // the last piece, if it could be a boundary
 }
@@ -46,8 +48,10 @@ pub fn reopen(joined: Str, seams: [Seam]) -> Text {
   var scan = Scan {}, at = 0, rest = seams
   while at < joined.size {
     end = line_end(joined, at)
+    is_padded = rest.first()?.at == at
+    if is_padded { rest = rest[1..] }
     count = rest.find_where(seam => seam.at > end) else rest.size
-    scan.read_line(joined[..end], at, rest[..count])
+    scan.read_line(joined[..end], at, is_padded, rest[..count])
     rest = rest[count..]
     at = next_line_start(joined, end)
   }
@@ -58,7 +62,7 @@ pub fn reopen(joined: Str, seams: [Seam]) -> Text {
     opening = scan.openings.get(seam.at) else continue
     text.add(joined[copied..seam.at])
     text.add(seam.removed)
-    if opening is :folded { text.add(" ") }
+    if opening is :indented { text.add(" ") }
     copied = seam.at
   }
 
@@ -67,34 +71,35 @@ pub fn reopen(joined: Str, seams: [Seam]) -> Text {
 }
 
 // Reads the joined line that begins at `start` and ends `text`.
-fn Scan.read_line(edit self, text: Str, start: Int, seams: [Seam]) {
+fn Scan.read_line(edit self, text: Str, start: Int, is_padded: Bool, joins: [Seam]) {
   line = without_marks(text[start..])
-  if seams.is_empty() or is_base64(line.trim()) {
+  if joins.is_empty() or is_base64(line.trim()) {
     // Base64 may be joined if it's still withheld then.
-    if @read(Piece { words: line }) or seams.is_empty() { return }
+    if @read(Piece { words: line, at: start, is_padded }) or joins.is_empty() { return }
   }
 
-  var from = text.size - line.size, seam: Int? = none, last: Str = ""
-  var is_quoted = false, word = Word.plain
+  var from = text.size - line.size, last: Str = "", is_quoted = false, word = Word.plain
   name_end = from + (if is_field(unquoted(line)) { line.find(':') else 0 } else { -1 })
   is_field_line = name_end >= from or line.bytes is [' ' | '\t', ..]
   has_paired_quotes = line.count("\"") % 2 == 0
-  for index in 0..=seams.size {
+  for index in 0..=joins.size {
     // The first piece may have been nothing but a `>` that had padding before it.
-    to = max(from, seams.get(index)?.at else text.size)
+    to = max(from, joins.get(index)?.at else text.size)
     words = text[from..to]
-    var piece = Piece {
-      words,
-      seam,
-      splits_word: seam is not none and not last.ends_with(" ") and not words.starts_with(" "),
-      splits_url: word is :url,
+    var piece = Piece { words, at: start, is_padded }
+    if index > 0 {
+      piece.at = joins[index - 1].at
+      piece.is_padded = joins[index - 1].is_padded
+      piece.splits_word = not last.ends_with(" ") and not words.starts_with(" ")
+      piece.splits_url = word is :url
     }
 
     if is_field_line {
       piece.words = text[from..type_end(text, from, to)]
-      if seam is not none { piece.in_field = :may }
       if from <= name_end or is_quoted or continues_parameter(last, words) {
         piece.in_field = :does
+      } else if index > 0 {
+        piece.in_field = :may
       }
     }
 
@@ -102,7 +107,6 @@ fn Scan.read_line(edit self, text: Str, start: Int, seams: [Seam]) {
     if not (piece.splits_url and is_base64(words.trim_end())) { _ = @read(piece) }
     word = word.after(text.bytes[max(from - 2, start)..to])
     if has_paired_quotes and words.count("\"") % 2 == 1 { is_quoted = not is_quoted }
-    seam = seams.get(index)?.at
     last = words
     from = to
   }
@@ -119,22 +123,24 @@ fn Scan.read(edit self, piece: Piece) -> Bool {
   in_bare_url = after_url is none and @urls.is_in_bare_file()
   begins_url_file = after_url is some(rest) and @urls.is_wrapped_onto(rest)
   if after_url is some(rest) { _ = @urls.without_files(rest.trim_end()) }
-  if (in_bare_url or begins_url_file) and not piece.splits_word { @open(piece.seam, :restored) }
+  if (in_bare_url or begins_url_file) and not piece.splits_word { @openings[piece.at] = :restored }
 
   begins_field = is_field(line) or pasted.begins_file(line)
   follows_announcement = @files.has_announced
-  may_begin_file = follows_announcement or @files.is_in_file()
+  was_in_file = @files.is_in_file()
+  may_begin_file = follows_announcement or was_in_file
   is_folded = not begins_field
     and (piece.in_field is :does or (piece.in_field is :may and not may_begin_file))
   is_withheld = @files.withholds(words, is_folded)
+
+  // An indent keeps a pasted header unbroken, so that its message is still unwrapped.
   if is_withheld or @follows_base64 or (follows_announcement and begins_field) {
-    @open(piece.seam, if is_folded { :folded } else { :restored })
+    @openings[piece.at] = if is_folded { :indented } else { :restored }
   }
 
+  if was_in_file or is_withheld or in_bare_url or begins_url_file { @has_file = true }
   @read_boundary(piece, line)
-  if begins_field { @field_seam = piece.seam }
-  if @files.has_announced { @open(@field_seam.take(), :restored) }
-  if is_withheld or in_bare_url or begins_url_file { @has_file = true }
+  @read_field(piece, line, begins_field)
   @follows_base64 =
     (is_withheld and @files.is_in_base64()) or (in_bare_url and not piece.splits_word)
 
@@ -144,31 +150,54 @@ fn Scan.read(edit self, piece: Piece) -> Bool {
   is_withheld or in_bare_url
 }
 
+// A field that announces a file has to begin a line. It also needs the padding that was its only
+// indent, unless the line before shows that it goes on.
+fn Scan.read_field(edit self, piece: Piece, line: Str, begins_field: Bool) {
+  if begins_field {
+    @field_openings = [(piece.at, :restored)]
+  } else if piece.is_padded and not @is_field_open {
+    @field_openings.push((piece.at, :indented))
+  }
+
+  @is_field_open = line.bytes is [.., ':' | ';']
+
+  // A message's header may be all that keeps a file out of a pasted page before it.
+  if is_message_field(line) { @openings[piece.at] = :restored }
+  if not @files.has_announced { return }
+  for (at, opening) in replace(edit @field_openings, []) { @openings[at] = opening }
+}
+
 // Without its boundary, a pasted file would be read as more of the part before it. A dashed line is
 // a boundary if it has come before, or if a field follows it.
 fn Scan.read_boundary(edit self, piece: Piece, line: Str) {
   if @dashed.take() is some(last)
       and (is_field(line) or (last.is_known and not piece.splits_word)) {
-    @open(last.seam, :restored)
-    @open(piece.seam, :restored)
+    @openings[last.at] = :restored
+    @openings[piece.at] = :restored
   }
 
   if pasted.begins_file(line) { @endings.add("end") }
   if line != "end" and not line.starts_with("--") { return }
   is_known = @endings.has(line) or @endings.has(line.trim_suffix("--"))
-  if is_known { @open(piece.seam, :restored) }
+  if is_known and piece.is_padded and @has_file {
+    // Without its padding, a file's line could pass for its boundary.
+    @openings[piece.at] = :indented
+    return
+  }
+
+  if is_known { @openings[piece.at] = :restored }
   if line == "end" {
     if not is_known { return }
     _ = @endings.swap_remove(line)
-  } else if not piece.splits_url {
+  } else if not piece.splits_url and not piece.is_padded {
     @endings.add(line)
   }
 
-  @dashed = Dashed { seam: piece.seam, is_known }
+  @dashed = Dashed { at: piece.at, is_known }
 }
 
-fn Scan.open(edit self, seam: Int?, opening: Opening) {
-  if seam is some(at) { @openings[at] = opening }
+fn is_message_field(line: Str) -> Bool {
+  ["from:", "content-type:"].any(name => line.bytes.starts_with_no_case_ascii(name))
 }
 
 fn without_marks(line: Str) -> Str {

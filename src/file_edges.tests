@@ -3,6 +3,7 @@ import ./mail { flowed, report_on, section }
 
 const long_line = "U0VDUkVU".repeat(9)
 const withheld = "! Withheld (pasted file or encoded data)"
+const html_header = "From: x\nContent-Type: text/html"
 const mixed_header = "From: x\nContent-Type: multipart/mixed; boundary=b"
 
 fn text_of(report: Str) -> List<Text> { section(report, "Part 1: text/plain") }
@@ -181,4 +182,61 @@ test "a boundary or a host that's wrapped beside its dashes is joined" {
   text = "{mixed_header}c\n\n--b \nc\n\n{"http://xn \n--caf-dma.example\n\n".repeat(2)}"
     + "--b \nc\nContent-Type: text/csv\n\nSECRET\n--b \nc--"
   expect flowed_report(text, true) == fixed_report(text.replace(" \n", ""))
+}
+
+test "padding stays only where a file would be shown without it" {
+  part = each(
+    "Content-Type: text/plain\n ; name=a.txt\n\nSECRET",
+    "Content-Type: text/plain; charset=\n utf-8;\n name=a.txt\n\nSECRET",
+    "Content-Type:\n text/csv\n\nSECRET",
+    "Content-Type: text/csv\n\nSECRET \n --b\nTo: SECRET",
+    "Content-Type: text/csv\n\n --b\n\nSECRET\n --b--\nSECRET",
+  )
+  report = flowed_report("{each("", "{mixed_header}\n\n")}--b\n{part}\n--b--\n Thanks", false)
+  expect not shows_file(report) and text_of(report).last() == "| Thanks"
+}
+
+test "source whose lines are all padded is unwrapped" {
+  source = "{mixed_header}\n\n--b\nContent-Type: text/plain;\n name=a\n\nSECRET\n--b\n\nPay\n--b--"
+  expect flowed_report(" {source.replace("\n", "\n ")}", false) == fixed_report(source)
+}
+
+test "Base64 between two pasted pages isn't read as the first one's text" {
+  text = "{html_header}\n\nPay\n{long_line}\nAnd \nFrom: x \nContent-Type: text/html\n\n<b>Pay</b>"
+  expect flowed_report(text, false) == fixed_report(text) and not shows_file(fixed_report(text))
+  later = "{html_header}\n\nPay \nFrom: x\nContent-Type: text/plain\n\n{long_line}\n<b>Pay</b>"
+  expect not shows_file(flowed_report(later, false))
+}
+
+// Pieces that make up a text when they come in any order. Each file takes all that's in its piece.
+table Fragment | text: Str {
+  words        | "Pay now."
+  blank        | ""
+  field        | "Note: a"
+  page         | "From: x\nContent-Type: text/html\n\n<b>Pay</b>"
+  parts        | "\nFrom: x\nContent-Type: multipart/mixed; boundary=c\n\n--c\nContent-Type: text/html\n\n<b>Pay</b>\n--c\nContent-Type: a/b\n\nSECRET\n--c--"
+  file         | "--e\nContent-Type: text/csv\n\nSECRET\nSECRET\n--e--"
+  bare_file    | "--f\nContent-Disposition: attachment\nSECRET,1\n--f--"
+  uuencoded    | "begin 644 a\nSECRET\nend"
+  base64       | "U0VDUkVUU0VDUkVUU0VDUkVUU0VDUkVUU0VDUkVUU0VDUkVUU0VDUkVUU0VDUkVU\nU0VDUkVU"
+  data_url     | "See data:a/b;base64,U0VDUkVU\nU0VDUkVU"
+}
+
+test "no file is shown, whichever lines end in spaces" (
+  fragments: List<Fragment>,
+  ends: List<Bool>,
+) {
+  var text = ""
+  usual_end = each(false, true)
+  for index, line in fragments.map(fragment => "{fragment.text}").join("\n").lines() {
+    text.add(if ends.get(index) else usual_end { "{line} \n" } else { "{line}\n" })
+  }
+
+  report = report_on(flowed(text, each(false, true)))
+  expect not shows_file(report) or shows_file(fixed_report(text))
+}
+
+test "any flowed text gets a whole report" (lines: List<Text>) {
+  text = lines.join(each(" \n", " \r ", " \n> ", " \nContent-Type: a/b", " \n{long_line} \n"))
+  expect report_on(flowed(text, each(false, true))).ends_with("== End ==\n")
 }

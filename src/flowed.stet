@@ -14,7 +14,12 @@ pub fn join(text: Str, deletes_space: Bool) -> Text {
 fn join_all(text: Str, deletes_space: Bool) -> (Text, List<Seam>) {
   var joined = "", seams = List<Seam>(), at = 0, line = line_at(text, 0)
   while at < text.size {
-    if line.mark_count > 0 { joined.add(line.margin) }
+    if line.mark_count > 0 {
+      joined.add(line.margin)
+    } else if not line.margin.is_empty() {
+      seams.push(Seam { at: joined.size, removed: "", is_padded: true })
+    }
+
     loop {
       at += line.margin.size + line.words.size + line.ending.size
       last = replace(edit line, line_at(text, at))
@@ -26,7 +31,8 @@ fn join_all(text: Str, deletes_space: Bool) -> (Text, List<Seam>) {
 
       joined.add(if deletes_space { last.words.trim_suffix(" ") } else { last.words })
       end = if line.mark_count > 0 { at + line.margin.size } else { at }
-      seams.push(Seam { at: joined.size, removed: text[at - last.ending.size..end] })
+      removed = text[at - last.ending.size..end]
+      seams.push(Seam { at: joined.size, removed, is_padded: line.margin == " " })
     }
   }
 

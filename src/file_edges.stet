@@ -116,6 +116,13 @@ fn Scan.read_line(edit self, text: Str, start: Int, is_padded: Bool, joins: [Sea
 fn Scan.read(edit self, piece: Piece) -> Bool {
   words = inert.tidy(piece.words)
   line = unquoted(words.trim_end())
+
+  // One `data:` URL's Base64 would take the start of another.
+  if @urls.is_in_bare_file() and line.lower_ascii().contains("data:") {
+    @openings[piece.at] = :restored
+    @has_file = true
+  }
+
   after_url = @urls.after_file(piece.words)
 
   // A word's pieces are joined with no space, so a `data:` URL's file takes them all.

@@ -143,6 +143,7 @@ test "a data: URL's file is withheld when its lines end in spaces" {
     "data:a/b;base64, \n{long_line} \nU0VDUkVU",
     "data:a/b;base64,U0VDUkVU\nU0VDUkVU",
     "data:a/b; \nbase64,U0VDUkVU",
+    "data:a/b;base64,U0VDUkVU \ndata:a/b;base64,U0VDUkVU",
     "'data: \na/b,SECRET \nSECRET'",
   )
   report = flowed_report("See:  \n{url} \n- Thank you", each(false, true))

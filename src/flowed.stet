@@ -5,6 +5,11 @@ import ./pasted_message { is_blank, line_end, next_line_start }
 // `margin` is the line's marks and their padding.
 type Line { mark_count: Int, margin: Str, words: Str, ending: Str }
 
+// A quick look. Text changes only if it has a space at the start or the end of a line.
+pub fn may_change(text: Str) -> Bool {
+  text.starts_with(" ") or [" \n", " \r", "\n ", "\r "].any(edge => text.contains(edge))
+}
+
 // `deletes_space` is `delsp=yes`. Lines that aren't joined keep the ends that they came with.
 pub fn join(text: Str, deletes_space: Bool) -> Text {
   (joined, seams) = join_all(text, deletes_space)

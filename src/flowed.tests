@@ -137,5 +137,7 @@ test "lines are joined as in a plain model" (drawn: List<(Marks, Bool, Words)>) 
   lines = drawn.map(
     ((marks, is_padded, words)) => "{marks.text}{if is_padded { " " } else { "" }}{words.text}"
   )
-  expect join(lines.join(ending), deletes_space) == model(lines, deletes_space).join(ending)
+  text = lines.join(ending)
+  expect join(text, deletes_space) == model(lines, deletes_space).join(ending)
+  expect may_change(text) or join(text, deletes_space) == text
 }

@@ -123,9 +123,17 @@ fn fit(edit text: Text, edit spare_chars: Int) -> Bool {
 fn to_readable(label: Label, take text: Text, edit pasted: List<Message>) -> Readable {
   if label.media_type == "text/html" { return :html(text) }
   if label.media_type != "text/plain" { return :plain(excerpt.pieces_of(text)) }
-  if label.is_flowed { text = flowed.join(text, label.deletes_space) }
+  var joined_lines = 0
+  if label.is_flowed and flowed.may_change(text) {
+    joined_lines = pasted_message.count_lines(text)
+    text = flowed.join(text, label.deletes_space)
+  }
+
   (pieces, messages) = pasted_message.split(text)
   pasted = messages
+
+  // Each flowed level reads the bodies inside it again too.
+  if edit pasted.first() is some(message) { message.searched_lines += joined_lines }
   :plain(pieces)
 }
 

@@ -266,7 +266,9 @@ pub fn next_line_start(text: Str, end: Int) -> Int {
   }
 }
 
-fn count_lines(text: Str) -> Int { 1 + text.count("\n") + text.count("\r") - text.count("\r\n") }
+pub fn count_lines(text: Str) -> Int {
+  1 + text.count("\n") + text.count("\r") - text.count("\r\n")
+}
 
 pub fn is_blank(line: Str) -> Bool { line.chars.all(char => is_unseen(char)) }
 

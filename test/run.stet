@@ -23,6 +23,7 @@ fn main() {
   check_deepest_pastes(port)
   check_most_pasted_headers(port)
   check_most_unclosed_multiparts(port)
+  check_largest_flowed_texts(port)
   if exec.stop(server, :term, 20s) is not :exited(0) { panic("the server didn't stop cleanly") }
 }
 
@@ -122,6 +123,24 @@ fn check_most_unclosed_multiparts(port: net.Port) {
 
     require_text(submit(port, "\n{messages.join("")}"), "\n    48001 text/")
   }
+}
+
+fn check_largest_flowed_texts(port: net.Port) {
+  header = "Content-Type: text/plain; format=flowed; delsp=yes\n"
+  path = "a \n".repeat(max_text_size / 3 - 20)
+  report = submit(port, "{header}\nbank.example/ \n{path}  <http://ev \nil.example>")
+  require_text(report, "names bank[.]example, but leads to evil[.]example\n")
+
+  // Each level has a line to join, so each reads all the lines inside it.
+  var headers = ""
+  for _ in 0..31 {
+    headers = "From: x\n{header}Content-Transfer-Encoding: quoted-printable\n\na=20\nb\n"
+      + headers.replace("=", "=3D").replace("From:", "From=3A")
+  }
+
+  nested = submit(port, "\n{headers}{"\n".repeat(max_text_size - 20_000)}Pay")
+  require_text(nested, " bytes [cut short]")
+  require_text(nested, "== End ==\n")
 }
 
 fn multipart(boundary: Str, parts: [Text]) -> Text {

@@ -213,9 +213,10 @@ fn without_marks(line: Str) -> Str {
 
 // `recent` is a piece and the two bytes before it, since a seam may be inside `://`.
 fn Word.after(self, recent: [u8]) -> Word {
-  if recent.cut_last(' ').1 is some(last_word) { return Word.plain.after(last_word) }
-  after_dot = if self is :dotted { recent } else { recent.cut('.').1 }
-  if self is :url or recent.contains("://") or after_dot?.has('/') == true { return :url }
+  last_word = recent.cut_last(' ').1
+  (before, rest) = if last_word is some(word) { (Word.plain, word) } else { (self, recent) }
+  after_dot = if before is :dotted { rest } else { rest.cut('.').1 }
+  if before is :url or rest.contains("://") or after_dot?.has('/') == true { return :url }
   if after_dot is none { :plain } else { :dotted }
 }
 

@@ -123,7 +123,17 @@
 - A line that's blank after its marks, or is `-- ` after its marks and padding, is never joined.
 - Links, hosts and pasted messages are found in the joined text, and a pasted body is counted and
   measured as joined. The flowed part's own size doesn't change.
-- Flowed lines stay apart where joining them would show a file.
+- Flowed lines end in CR, LF or both. As elsewhere, spaces and invisible characters are blank.
+- If flowed text has a file or Base64 in it, by its lines as they were sent, these stay apart from
+  the line before: a file's announcement, its first line, a From or Content-Type field, and a dashed
+  line that has come before or has a field after it. The line after such a boundary does too.
+- So do lines of Base64 and the line after them, in a `data:` URL too, unless `delsp=yes` makes them
+  one word that's still withheld. Base64 that continues a URL's word is part of the URL. Long Base64
+  that's wrapped in a pasted field is indented and withheld, and its message is unwrapped.
+- In a file's header, a flowed line continues a field only inside quotes or with a parameter. Any
+  other is the file's first line. The lines inside a file are joined.
+- Padding stays on a file's line that would pass for its boundary, and on a folded line of an
+  announcement, unless that follows `;` or `:`.
 - A file's name or type that's over 256 bytes loses its middle.
 - A client that closes normally partway through a message gets a report on what it sent. One that
   sends nothing gets nothing.

@@ -59,12 +59,15 @@ A message whose source is pasted into plain text, or quoted there by a bounce, i
 header stays in the text, `! Unwrapped below (pasted message): 2 lines` stands in for its body, and
 its parts follow one level below, as if it were attached.
 
+Plain text that's marked `format=flowed` has its wrapped lines joined first, so a wrapped link or
+pasted message is read as if it were whole. Lines stay apart where joining them would show a file.
+
 | Limit | Past it |
 |-|-|
 | 32 levels of nesting. A forward usually takes two | The part is withheld and marked |
 | 4 MiB of text in one part | The rest of that part is left out, and it's marked |
 | 65,536 characters that pasted charsets add to a message, by misreading raw ones | The rest of that pasted text is left out, and it's marked |
-| 8,388,608 lines searched for the ends of one text's pasted bodies, at all levels | The same, for the bodies that are left |
+| 8,388,608 lines searched for the ends of one text's pasted bodies, or for flowed lines to join, at all levels | The same, for the bodies that are left |
 | 1 MiB for one header | The part is withheld and marked |
 | 50,000 parts | The report ends with `== Stopped: more than 50000 parts ==` |
 | 50,000 hosts | The list says that it's incomplete |
@@ -87,7 +90,8 @@ Where a file is pasted into text, some of it can't be told from the text around 
 - The rest of an unquoted `data:` URL that's wrapped in HTML or in a header field.
 - A file in an HTML part's own source, whose lines are run together. In a pasted message, that
   includes one before a later boundary line, and Base64 with no header that has a tag after it.
-- Base64 with no header after an unclosed pasted multipart, if its last part is Base64 text.
+- In flowed text, a line of Base64 that `delsp=yes` joins straight on to a URL, or that's wrapped
+  from one of a pasted message's shown fields. It's read as part of that URL or field.
 
 ## What's proved
 - **Links.** Nothing that the server sends has any of these, however the message was encoded:
@@ -145,6 +149,9 @@ were ever false, that connection would end without `== End ==`.
 - Finding pasted messages and where their bodies end, the rule on their `charset`, and that their
   parts are reported as if attached. Tests draw trees and compare the two reports, and draw texts
   with files among the messages. A script runs the largest and deepest ones.
+- Joining flowed lines, which is compared with a plain model, and that it shows no file. Tests wrap
+  links and headers at every place, and draw texts with files whose lines end in spaces. The proofs
+  about links apply to the lines once they're joined.
 - That an honest link gets no note. It's proved only for the comparison of one pair of hosts.
 - Decoding text, which includes guessing UTF-16's byte order, turning HTML into text, and that no
   ordinary line is left out or gets needless brackets.

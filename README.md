@@ -105,28 +105,33 @@ Where a file is pasted into text, some of it can't be told from the text around 
 - **Control codes.** Nothing that's sent has the UTF-8 for a control code other than a tab or a line
   feed, for a line or paragraph separator, or for a mark that overrides the direction of text.
 - **Forged lines.** Whatever is put in a line, it stays one line, and begins with `=`, `!` or `|` only
-  if it's a heading, a note or quoted text. A part's text gives only quoted lines, and the notes on
-  pasted files, pasted messages and misleading links. Until the message ends, every heading is a
-  part's. The last line is then `== End ==`, unless the limit on parts was reached.
-- **Attachments.** Once a part's header has been read as attached, as unclear, or as anything but a
-  readable type of text, its body isn't kept, and it never reaches the code that writes the report
-  as text. No pasted message is unwrapped from it. Other text does reach that code, unless it's too
-  deep, though which of its lines do is only tested. A forwarded message isn't an attachment in this
-  sense.
+  if it's a heading, a note or quoted text. In its own section, a part's text gives only quoted
+  lines, and the notes on pasted files, pasted messages and misleading links. Until the message ends,
+  every heading is a part's. The last line is then `== End ==`, unless there were too many parts.
+- **Attachments.** If a part's header is read as attached, as unclear, or as anything but readable
+  text, the part has no text in the report, and no pasted message is unwrapped from it. A forwarded
+  message is unwrapped even if it's attached. **Pasted attachments are only partly covered:** their
+  source is also in the text that they were pasted into, and taking it out of that is only tested.
+- **Ordinary text.** Any other text part is shown unless it's too deep. Which of its lines are shown
+  is only tested.
 - **The outline.** Each part whose header has been read, pasted or not, gets exactly one line in it,
   in order, with its number, its depth and its type. A type of over 256 bytes is left out of the
   proof.
-- **Depth.** A part's depth is one more than the number of multiparts, messages and texts that are
-  open around it. If that's over 32, the part is withheld with all its header's fields, and its line
-  in the outline says that it's nested too deeply. A pasted header is still quoted in its text.
+- **Depth.** A part's depth is one more than the number of parts that it's inside, counting any text
+  that it was pasted into. If that's over 32, its body and its fields, such as From and Subject, are
+  withheld, and the outline says that it's nested too deeply. Its type and file name are still given,
+  and a pasted header is still quoted in its text.
 - **Misleading links.** Every link that's found in an HTML part, or in a line of plain text that's
   shown, is checked. If a host that's found in its wording differs from the link's by more than
   `www.`, the part gets a note with both.
-- **Hosts.** Each host that's found in an HTML part's markup is added to the list, unless that's full,
-  and each host in the list gets a line.
+- **Hosts.** Each host that's found in an HTML part's markup is listed, unless the list is full. Two
+  steps of that are proved: the host is added unless the list is flagged as full, and each host that's
+  in the list at the end gets a line. It's only tested that hosts stay in the list, that it isn't
+  flagged before 50,000, and that the report then says so.
 
-The last two suppose that finding links and hosts doesn't panic or loop forever. All of them take
-the claims of Stet's own libraries as given.
+It isn't proved that a report gets finished. If the server panics on a message, or runs out of time
+or memory for it, the connection ends without `== End ==`. All the proofs take the claims of Stet's
+own libraries as given.
 
 ## What's checked at run time
 The proofs of the outline and of depth rely on three things about the mail library's reader. If one

@@ -79,3 +79,103 @@ I saw each of these. Most are limits that README.md or NOTES.md gives, and some 
   the rest of the complaint, with its hosts. It's marked.
 - **No brackets** are put in `0xC0.0x00.0x02.0x01` or `www。銀行。com`, which a browser would open if
   they were copied into it.
+
+## 2027-01-07, second review, at 899773e
+The first review was mostly of pasted and flowed text, so I looked elsewhere. I ran the built server
+on these, and found nothing but what's below:
+- 1,500 generated trees, comparing their outlines, hashes, file names, subjects and text with
+  Python's `email` package. All agreed.
+- About 250 inputs by hand: ways to write a host or a link, malformed headers, charsets, damaged
+  encodings, and ordinary text that looks like a file.
+- About 60 crafted inputs for time, such as 4 MiB pages and style sheets, and 1 MiB headers.
+- 250 clients at once, of which 50 reset their connections, 62 MiB sent before reading, slow senders,
+  and one message whose parts took over 11 minutes to come.
+
+Inputs are written as in the first review, and are in UTF-8.
+
+### Bugs, worst first
+1. **A named text file is shown if no `;` comes between its `charset` and its `name`.**
+   - Input: `SECRET`, with the header `Content-Type: text/plain; charset=us-ascii\n name="pw.txt"`.
+     The same happens with `text/html; charset="utf-8" name="bill.html"`, and with
+     `Content-Disposition: inline; size=3 filename=x.txt`.
+   - Right: withheld. NOTES.md withholds text that has a file name, and a part whose Content-Type is
+     malformed (rule 1). `text/plain name=x.txt` is withheld, and so is the first input when it's
+     pasted into a text.
+   - Got: `| SECRET`, with no name and no mark. The hosts in the file are listed too.
+2. **A URL in plain text can be listed under the bank that it imitates, and not under its own host.**
+   - Input: `https://account.bank.exampleんlogin.evil.example/`, where `ん` is there to pass for a
+     slash. `∕` (U+2215) does the same.
+   - Right: `account[.]bank[.]xn--examplelogin-nv4k[.]evil[.]example`, as it's listed for an `href`.
+     NOTES.md lists hosts as a browser would look them up.
+   - Got: only `account[.]bank[.]example`, so staff would block or report the wrong party.
+   - Other names are cut too. `http://www.evil.中国/` lists `www[.]evil`, `http://i❤.ws/x` lists `i`,
+     and `http://ⓔⓥⓘⓛ.com/x` lists nothing. The honest link
+     `<a href="http://www.shop.中国/">http://www.shop.中国/</a>` is noted as misleading.
+3. **A rule of equals signs is taken for a file, and the evidence under it is withheld.**
+   - Input: `Send the bitcoin to:\n`, 60 `=`, `\n1BoatSLRHtKNngkdXEeobR76b53LETtpyT\n`, 60 `=` and
+     `\nYou have 48 hours.`
+   - Right: all five lines. A row of `=` isn't Base64, and ordinary mail often has one. With 70 of
+     them, the row and the line under it are shown.
+   - Got: `! Withheld (pasted file or encoded data): 3 lines` in place of the rules and the wallet,
+     and the mark `[pasted data withheld]`. A width of 72 does the same, and also takes a heading
+     such as `Evidence` or a number such as `+15550100`. It happens in HTML too.
+4. **A page that's within the limits can get no report at all.**
+   - Input, as `text/html; charset=windows-1252`: `<form action=http://e.example><button><v:rect
+     href=http://e.example><a href=http://e.example><span hidden>x</span><span
+     style="opacity:0">y</span><!--[if mso]>z<![endif]-->`, on one line, and then the five bytes
+     `://\xe9%` 830,000 times.
+   - Right: a report. NOTES.md gives such a text about eight seconds, and README.md's limits don't
+     refuse it.
+   - Got: the connection was reset after 10 s with nothing sent, in three runs of three. The log says
+     that the task used up its processor time. Without the first three tags it takes 6 to 8 s, where
+     NOTES.md gives about two.
+5. **The list misses the very host that a complaint is about, in two common forms.**
+   - Input: `Phishing at hxxps[://]evil[.]example/login`. Right: `evil[.]example`, as for
+     `hxxps://evil[.]example/login` or the bare name. Got: no hosts.
+   - Input, as a header field: `Received: from a.example ([2001:db8::1]:52314 helo=a.example)`, as
+     Exim writes it. Right: the address is listed, as `[192.0.2.1]:52314` is. Got: only
+     `a[.]example`, the name that the sender gave. In text, `client-ip=2001:db8::1;` and
+     `unknown[2001:db8::1]` are missed too.
+6. **A misleading link gets no note (rule 5).**
+   - Input: `www.bank.example <https://evil.example/>`, with U+200B just after the `<`, or between
+     two spaces before it. Right: the note, since invisible characters are dropped. Got: the line
+     `| www[.]bank[.]example <https[:]//evil[.]example/>`, and no note.
+   - Input, as `text/html`: `<template><base href="http://bank.example"></template><base
+     href="http://evil.example"><a href=x>bank.example</a>`. Right: the note, since a browser ignores
+     a `<base>` in a template. Got: none. `<svg>` in place of `<template>` does the same.
+7. **An honest link is noted as misleading.**
+   - Input: `ann.lee+isp@customer.example<mailto:ann.lee+isp@customer.example>`. Right: no note and
+     one host. NOTES.md says that a mailbox's name never counts. Got: `! Misleading link: names
+     ann[.]lee, but leads to customer[.]example`. `ann[.]lee` is listed as a host, from a From field
+     too.
+   - Input, as `text/html`: `<table><tr><td><a href="http://a.example">a.example</td><td>Visit
+     b.example</td></table>`. Right: no note, since the link ends with its cell. Got: a note that it
+     names `b[.]example`, and its target is written after the second cell.
+8. **A date in Portuguese or Italian is taken for a `data:` URL.**
+   - Input: `(Data:07/01/2027, pague em http://evil.example/login)`
+   - Right: the line and its host. `07/01/2027` isn't a type, and there's no file.
+   - Got: `| (Data[:]07/01/2027,(embedded file withheld))`, and no hosts.
+
+### For the owner to decide
+I saw each of these, and the first review doesn't list them.
+- **A slow client that reads only at the end gets nothing.** 10 MB of text parts, sent steadily as
+  `examples/send.py` would over a slow line, was reset after 82 s. That's the server library's limit
+  on a client that doesn't read, but README.md says that only one with over 64 MiB has to read.
+- **Addresses in angle brackets vanish after a pasted HTML header,** with no mark. After
+  `From: x@spam.example\nContent-Type: text/html\n\n<p>Pay</p>\n\n`, the complainer's
+  `The link went to <https://evil.example/login>.` becomes `The link went to .`, and the host isn't
+  listed. The same happens to someone who pastes the header and then the text as they saw it.
+- **A file that's pasted into an HTML part is withheld, but its links aren't.** If the mail program
+  has made `<a>` links of its URLs, their hosts are listed, and their wordings can appear in notes.
+- **Files that are still shown:** yEnc, BinHex, a uuencoded one that opens with `begin 100644 a.txt`
+  or `begin 0 a.txt`, and the short last line of Base64 that has blank lines between its lines.
+- **Misleading links with no note:** a name that's split over two links to one place, as in
+  `<a href=…>paypal</a><a href=…>.com</a>`, the wordings `Amazon.de-Konto` and
+  `paypal.com<sup>1</sup>`, a `<label>` for a submit button, and a target that the complainer has
+  disabled, as in `www.bank.example <hxxps://evil[.]example/login>`.
+- **Redirects whose targets aren't listed:** `?u=www.evil.example`, `/amp/s/evil.example/x`, and
+  `?u=https-3A__evil.example_x`.
+- **Outlook's `[cid:image001.png@01D9A1B2.C3D4E5F0]` is listed as a host,** and gets a note on a
+  misleading link when a `<URL>` follows it.
+- **Text in UTF-32 isn't decoded.** It's shown garbled, with no hosts, notes or mark.
+- **A file's name can be hidden.** `bill.exe` with 50 of U+200B on each side is given as `…`.

@@ -1,14 +1,11 @@
 # Notes
 
 ## Open questions
-- Should rule 1 outrank the ticket on flowed text where a join would show a file, as in
-  `See ` before `Content-Type: text/csv`? It does, so those lines stay apart. The cases are below.
-- Does an unclosed pasted multipart's "Base64 text" include a forwarded message in Base64? It's taken
-  to, since a file after it would be decoded and shown in the same way.
+None.
 
 ## Rules that must always hold
 1. No attachment's contents ever reach the report, even when the file is pasted or wrapped over
-   lines, or is inside or after a pasted message.
+   lines, or is inside or after a pasted message. This outranks joining flowed lines.
 2. Nothing in the report can be clicked, even if transfer encoding split a link across lines.
 3. Every part, pasted or not, appears exactly once in the outline.
 4. A part that's nested too deeply is withheld, and marked.

@@ -73,3 +73,28 @@ test "a message isn't unwrapped if a lone CR hides a second type" {
   expect outline_of("Content-Type: message/rfc822\n more\rContent-Type: image/png\n\nTo: a")
     == ["1 message/rfc822, 5 bytes [withheld: unclear header]"]
 }
+
+test "a text file is withheld when no semicolon comes before its name" {
+  expect report_on("Content-Type: text/plain; charset=us-ascii\n name=\"pw.txt\"\n\nSECRET") == """
+    == Part 1: text/plain ==
+    ! Withheld (attachment): 6 bytes, SHA-256 0917b13a9091915d54b6336f45909539cce452b3661b21f386418a257883b30a
+    ! File name: pw[.]txt
+
+    == Outline ==
+    1 text/plain "pw[.]txt", 6 bytes [withheld: attachment]
+
+    == Hosts ==
+
+    == End ==
+
+    """
+  (start, name) = each(
+    (`Content-Type: text/html; charset="utf-8"`, `name="bill.html"`),
+    ("Content-Disposition: inline; size=3", "filename=x.txt"),
+  )
+  expect report_on("{start} {name}\n\nSECRET") == report_on("{start}; {name}\n\nSECRET")
+}
+
+test "a name inside another parameter's quoted value doesn't count" {
+  expect report_on("Content-Type: text/plain; note=\"my name=ann\"\n\nHello").contains("| Hello\n")
+}

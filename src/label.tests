@@ -1,4 +1,4 @@
-import ./mail { forwarded, multipart, outline_of, report_on }
+import ./mail { flowed, forwarded, multipart, outline_of, report_on }
 
 test "a message whose lines end in CR doesn't spill its attachment into its subject" {
   message = "Subject: Bill\r\n{multipart("b", ["Content-Type: application/pdf\r\n\r\nSECRET"])}"
@@ -97,4 +97,54 @@ test "a text file is withheld when no semicolon comes before its name" {
 
 test "a name inside another parameter's quoted value doesn't count" {
   expect report_on("Content-Type: text/plain; note=\"my name=ann\"\n\nHello").contains("| Hello\n")
+}
+
+// None of these names a file.
+table Parameter | text: Str {
+  bare          | "size=3"
+  quoted        | "charset=\"utf-8\""
+  longer_name   | "a=b username=ann"
+  quoted_name   | "note=\"my name=ann\""
+  spaced_quote  | "a=b note = \"my name=ann\""
+  escaped_quote | "note=\"a\\\" name=ann\""
+  escaped_slash | "note=\"a\\\\\""
+  folded_quote  | "note=\"my\n <own> name=ann\""
+  stray_quote   | "size=3\""
+  comment       | "size=3 (a=\"b)"
+  bracketed     | "start=<a>"
+}
+
+type Parameters = List<Parameter> where it.size <= 4
+
+// Each way that a part can arrive: sent, attached, or pasted into text of each kind.
+fn each_message_with(part: Str) -> Text {
+  each(
+    "{part}",
+    multipart("b", ["{part}"]),
+    "\n{part}",
+    "\n> {part.replace("\n", "\n> ")}",
+    "\nFrom: x\n{part}",
+    "\nFrom: x\n{multipart("b", ["{part}"])}",
+    flowed("See \n{part}"),
+  )
+}
+
+fn field_with(parameters: [Parameter]) -> Text {
+  each("Content-Type: text/plain", "Content-Disposition: inline")
+    + parameters.map(parameter => "; {parameter.text}").join("")
+}
+
+test "white space before a file's name does what a semicolon would" (parameters: Parameters) {
+  field = field_with(parameters)
+  gap = each(" ", "\t", "\r\n  ", " (a) ")
+  name = each("name=a", "FileName = \"my name=a\"", "name*=utf-8''a", "name (a)=b")
+  report = report_on("{field}{gap}{name}\n\nSECRET")
+  expect report == report_on("{field};{gap}{name}\n\nSECRET")
+  expect report.contains("[withheld: attachment]")
+}
+
+test "text is shown just if it has no name, however it arrives" (parameters: Parameters) {
+  name = each("", " name=a", "\n\tname*0=a name*1=b", "; a=\"b\"name=c")
+  report = report_on(each_message_with("{field_with(parameters)}{name}\n\nSECRET"))
+  expect report.contains("SECRET") == name.is_empty()
 }

@@ -296,3 +296,8 @@ test "a header's very long indent isn't read again for each line" {
   text = "{" ".repeat(400_000)}Content-Type: text/csv\n{"\ta\n".repeat(100_000)}SECRET"
   expect shown_lines(text).size == 100_001
 }
+
+test "the attributes of a page that follows its pasted header at once don't name a file" {
+  text = "Content-Type: text/html\n<form>\n  <input type=text name=pin>\n\nThanks"
+  expect shown_lines(text).join("\n") == text
+}

@@ -5,7 +5,8 @@ None.
 
 ## Rules that must always hold
 1. No attachment's contents ever reach the report, even when the file is pasted or wrapped over
-   lines, or is inside or after a pasted message. This outranks joining flowed lines.
+   lines, or is inside or after a pasted message, and however its name or type is spaced or quoted.
+   This outranks joining flowed lines.
 2. Nothing in the report can be clicked, even if transfer encoding split a link across lines.
 3. Every part, pasted or not, appears exactly once in the outline.
 4. A part that's nested too deeply is withheld, and marked.
@@ -20,6 +21,9 @@ None.
 - An attachment is anything but inline text that has no file name, so an attached .txt or .html file
   is withheld too. A message/rfc822 part is unwrapped even when it's attached. An .eml file that's
   sent under any other type is withheld.
+- A `name=` or `filename=` that follows white space, a closing quote or a comment counts as it does
+  after a `;`, in a pasted header too. One inside another parameter's quoted value doesn't, and nor
+  does one in markup that follows a pasted header at once.
 - A part that's too deep gets one marked line in the outline, which stands for all that it holds.
 - Text outside a multipart's boundaries is left out, with no mark.
 - The parts that are shown are text/plain, text/html, text/rfc822-headers, message/feedback-report

@@ -1,5 +1,6 @@
 // What a part's header says about it, and what's done with the part because of that.
 import extra/mime
+import ./parameters { Mender }
 
 // Forwarding a message usually adds two levels: a multipart, and the message/rfc822 part in it.
 pub const max_depth = 32
@@ -134,7 +135,7 @@ fn Label.may_be_file(self) -> Bool {
 fn without_stray_lines(fields: [mime.Field]) -> mime.Headers {
   var raw = List<u8>()
   for field in fields {
-    for index, ended in field.raw.split('\n').list() {
+    for index, ended in mended(field).split('\n').list() {
       (line, after_cr) = ended.trim_end().cut('\r')
       if index > 0 and not continues_field(line) { break }
       raw.extend(line)
@@ -144,6 +145,13 @@ fn without_stray_lines(fields: [mime.Field]) -> mime.Headers {
   }
 
   mime.Headers.parse(raw)
+}
+
+// A field as it was sent, but with a `;` before each name that it gives a file.
+fn mended(field: mime.Field) -> List<u8> {
+  if field.name.lower_ascii() is not "content-type" | "content-disposition" { return field.raw }
+  var mender = Mender.new()
+  mender.with_semicolons(field.raw)
 }
 
 // Some mail programs leave out the indent before a file's name.
@@ -195,7 +203,7 @@ fn boundaries(headers: mime.Headers) -> Set<List<u8>> {
 
 // A name that can't be decoded still counts. It's listed with its section, as in `name*1`.
 fn names_a_file(field: mime.Field) -> Bool {
-  mime.Headers.parse(field.raw)
+  mime.Headers.parse(mended(field))
     .params(field.name)
     .any(((name, _)) => name.cut('*').0 is "name" | "filename")
 }

@@ -148,3 +148,8 @@ test "text is shown just if it has no name, however it arrives" (parameters: Par
   report = report_on(each_message_with("{field_with(parameters)}{name}\n\nSECRET"))
   expect report.contains("SECRET") == name.is_empty()
 }
+
+test "an unquoted file name keeps its spaces" {
+  expect outline_of("Content-Type: image/png; name=my name (1) filename\n\n")
+    == outline_of("Content-Type: image/png; name=\"my name (1) filename\"\n\n")
+}

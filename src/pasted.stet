@@ -2,6 +2,7 @@
 // a complaint, when a bounce quotes it, or when a file is uuencoded.
 import ./inert
 import ./label { continues_field, readable_types }
+import ./parameters { Mender }
 
 // Mail programs wrap Base64 at 60 to 76 columns.
 const min_base64_line_size = 60
@@ -21,6 +22,7 @@ pub type Filter {
   boundary: Text? = none,  // the last one, with its quote marks and indent
   field_name: Text? = none,  // of the Content- field that the next line may continue
   has_value: Bool = false,  // whether that field's value has begun
+  mender: Mender? = none,  // of that field's parameters, until a page's markup begins
   margin: Margin = Margin {},  // of the pasted header's fields
   pub readonly has_announced: Bool = false,  // whether the last line announced a file or Base64
 }
@@ -195,13 +197,22 @@ fn Filter.read_field(edit self, whole_line: Str) -> Body? {
   if split_field(lowered) is some((name, rest)) {
     @field_name = if name.starts_with("content-") { "{name}" } else { none }
     @has_value = false
+    @mender = Mender.new()
     if @state is :prose { @margin = Margin(whole_line) }
     value = rest
+  } else if @mender?.is_in_quotes == false and value.cut_in(ascii_set("=\"")).0.has('<') {
+    // A page may follow its header at once, and `<input name=a>` names no file.
+    @mender = none
   }
 
   kind = if @has_value { "" } else { value.cut_in(ascii_set("; \t(")).0 }
   @has_value = not value.is_empty()
-  announced_body(try @field_name, kind, value)
+  name = try @field_name
+  if edit @mender is some(mender) {
+    return announced_body(name, kind, mender.with_semicolons(value))
+  }
+
+  announced_body(name, kind, value)
 }
 
 fn split_field(line: Str) -> (Str, Str)? {
@@ -212,7 +223,7 @@ fn split_field(line: Str) -> (Str, Str)? {
 
 // `kind` is the first word of the field's value, if that's on this line. Just any word there isn't
 // enough, since a signature's folded list of fields has lines such as `content-type:to`.
-fn announced_body(field_name: Str, kind: Str, value: Str) -> Body? {
+fn announced_body(field_name: Str, kind: Str, value: [u8]) -> Body? {
   match field_name {
     "content-transfer-encoding" if kind == "base64" => :base64
     "content-disposition" | "content-type" if has_name(value) => :attachment
@@ -229,7 +240,7 @@ pub fn is_file_type(media_type: Str) -> Bool {
     and media_type is not "message/rfc822" | "message/global"
 }
 
-fn has_name(value: Str) -> Bool {
+fn has_name(value: [u8]) -> Bool {
   value.contains("filename")
-    or value.split(';').any(parameter => parameter.cut_in(ascii_set("=*")).0.trim() == "name")
+    or value.split(';').any(parameter => parameter.cut_in(ascii_set("=*")).0.trim() == "name".bytes)
 }

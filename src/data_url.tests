@@ -162,3 +162,29 @@ test "every file is withheld, however many there are and whatever is between the
   expect not shows_file(report_on("{before}{files}{after}"))
   expect without_files(files) == line.replace("*", "(embedded file withheld)")
 }
+
+test "a file is withheld when its type has spaces, quotes or escapes" {
+  (text, shown) = each(
+    (
+      `<img src="data:image/png; base64,U0VDUkVU">`,
+      `| <img src="data[:]image/png; base64,(embedded file withheld)">`,
+    ),
+    (
+      `<img src='data:text/html;charset="utf-8";base64,U0VDUkVU'>`,
+      `| <img src='data[:]text/html;charset="utf-8";base64,(embedded file withheld)'>`,
+    ),
+    (
+      `"data:application/pdf;name=my%20bill.pdf;base64,U0VDUkVU"`,
+      `| "data[:]application/pdf;name=my%20bill[.]pdf;base64,(embedded file withheld)"`,
+    ),
+    (
+      `"data:text/csv; charset=utf-8,SECRET,http://secret.example"`,
+      `| "data[:]text/csv; charset=utf-8,(embedded file withheld)"`,
+    ),
+    ("data:text/html is blocked, Ann", "| data[:]text/html is blocked, Ann"),
+  )
+  (media_type, body) = each(("text/plain", "{text}"), ("text/html", text.replace("<", "&lt;")))
+  report = report_on("Content-Type: {media_type}; charset=utf-8\n\n{body}")
+  expect section(report, "Part 1: {media_type}") == [shown]
+  expect section(report, "Hosts") == []
+}

@@ -188,3 +188,70 @@ test "a file is withheld when its type has spaces, quotes or escapes" {
   expect section(report, "Part 1: {media_type}") == [shown]
   expect section(report, "Hosts") == []
 }
+
+table Parameter | text: Str {
+  plain         | "charset=utf-8"
+  word          | "inline"
+  spaced        | "charset = utf-8"
+  quoted        | "name=\"my bill; (1), c:\""
+  apostrophes   | "charset='utf-8'"
+  escaped       | "name=my%20bill"
+  accented      | "name*=résumé"
+}
+
+table Semicolon | text: Str {
+  tight         | ";"
+  spaced        | "; "
+  surrounded    | " \t;  "
+  no_break      | ";\u{a0}"
+}
+
+type Parameters = List<(Semicolon, Parameter)> where it.size <= 3
+
+fn each_type_with(parameters: [(Semicolon, Parameter)]) -> Text {
+  written = parameters.map(((semicolon, parameter)) => "{semicolon.text}{parameter.text}")
+  "image/svg+xml{written.join("")}{each("", ";base64", " ; BASE64 ")}"
+}
+
+test "just the file is withheld, however its type is spaced or quoted" (parameters: Parameters) {
+  (opener, closer) = each(("", ""), ("\"", "\""), ("'", "'"), ("(", ")"))
+  start = "See {opener}data:{each_type_with(parameters)},"
+  line = "{start}ZZQ{closer} a.example"
+  expect without_files(line) == "{start}(embedded file withheld){closer} a.example"
+  report = report_on(each("\n{line}", "Content-Type: text/html\n\n{line}", "Subject: {line}\n\n"))
+  expect not shows_file(report) and section(report, "Hosts") == ["a[.]example"]
+}
+
+test "a file is withheld wherever such a type is wrapped" (parameters: Parameters, place: u8) {
+  start = "data:{each_type_with(parameters)},"
+  before = start.first_bytes(1 + Int(place) % (start.size - 1))
+  (header, line_break) = each(("", "\n"), ("Content-Type: text/plain; format=flowed\n", " \n"))
+  text = "[{before}{line_break}{start.trim_prefix(before)}ZZQ{line_break}ZZQ]\nThank you"
+  report = report_on("{header}\n{text}")
+  expect not shows_file(report) and report.contains("| Thank you\n")
+}
+
+test "any type at all is a file's if Base64 follows it" {
+  media_type = each(" image/png", "image/svg%2Bxml", "a/b; name=my bill (1)", `a/b;c=\"d\"`)
+  expect without_files("\"data:{media_type};base64,ZZQ\"")
+    == "\"data:{media_type};base64,(embedded file withheld)\""
+}
+
+test "a file isn't shown as part of another's type" {
+  expect not shows_file(without_files(`data:a/b; c="data:d/e,ZZQ";base64,ZZQ`))
+}
+
+test "prose that only mentions a type stays whole" {
+  text = each(
+    "We block data:text/html; however, Ann got one",
+    "We block data:text/html; charset=utf-8, and others",
+    "(data:text/html; images, scripts) are blocked",
+    "(data:text/html; it is blocked,Ann)",
+    "(data:text/html;charset=utf-8), Ann",
+    `["data:text/html; charset=utf-8","http://a.example"]`,
+    "(Data:07/01/2027; hora=10, pague)",
+    "Your data: name/address; age,job",
+    "(data:km/h , miles)",
+  )
+  expect without_files(text) == text
+}

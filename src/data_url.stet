@@ -1,11 +1,8 @@
 // A `data:` URL holds a whole file, which is an attachment by another route.
+import ./data_header { Header }
 import ./host
 import ./inert
 import ./pasted { margin_of, unquoted }
-
-const type_bytes = ascii_set_where(
-  byte => byte is 'a'..='z' | 'A'..='Z' | '0'..='9' | '/' | '+' | '-' | '.' | '_' | ';' | '='
-)
 
 const base64_bytes =
   ascii_set_where(byte => byte is 'a'..='z' | 'A'..='Z' | '0'..='9' | '+' | '/' | '=' | '%')
@@ -32,7 +29,7 @@ pub fn without_files(text: Str) -> Text { cut_files(text).0 }
 pub type Filter {
   file: File? = none,    // the one that the next line may continue
   quote_count: Int = 0,  // of the `>` marks before the line where it began
-  line_end: Text = "",   // the last line's, after any comma, where a URL may have begun
+  last_line: Text = "",  // without its margin, since a URL may have begun there
 }
 
 // A URL has no end of its own, so its file's end goes by what came before it.
@@ -48,7 +45,7 @@ pub fn Filter.is_in_bare_file(self) -> Bool { @file is some(:bare_base64) }
 
 // Whether this line has the start of a file whose URL began on the last one.
 pub fn Filter.is_wrapped_onto(self, line: Str) -> Bool {
-  is_wrapped_before_file(@line_end, unquoted(line))
+  wrapped_start(@last_line, unquoted(line)) is not none
 }
 
 // Returns what's left of a line after any file that's wrapped onto it, or none if that's all of it.
@@ -73,8 +70,8 @@ pub fn Filter.after_file(edit self, line: Str) -> Str? {
 
 pub fn Filter.without_files(edit self, line: Str) -> Text {
   words = unquoted(line)
-  start = replace(edit @line_end, "{words.cut_last(',').1 else words}")
-  if not is_wrapped_before_file(start, words) { return @cut_files(line) }
+  last_line = replace(edit @last_line, "{words}")
+  start = wrapped_start(last_line, words) else return @cut_files(line)
   margin_of(line) + @cut_files(start + words).trim_prefix(start)
 }
 
@@ -84,10 +81,17 @@ fn Filter.cut_files(edit self, line: Str) -> Text {
   shown
 }
 
-// Prose can end a line in `data:` too, so this counts only a file that can itself be wrapped.
-fn is_wrapped_before_file(start: Str, next_line: Str) -> Bool {
-  (rest, some(_)) = next_line.cut(',') else return false
-  not rest.lower_ascii().contains("data:") and cut_files("{start}{rest},").1 is not none
+// Returns the end of a line, from where a URL is opened whose file begins on the next. Prose can
+// end a line in `data:` too, so this counts only a file that can itself be wrapped.
+fn wrapped_start(line: Str, next_line: Str) -> Text? {
+  if not next_line.has(',') { return none }
+  joined = line + next_line
+  at = try joined.bytes.first_items(line.size + 4).lower_ascii().find_last_bytes("data:")
+  opener = opened_by(line[..at])?.opener
+  header = try data_header.read(joined[at + 5..], is_enclosed: opener is not none)
+  if at + 5 + header.size < line.size { return none }
+  if opener is some(char) { return "{char}{line[at..]}" }
+  if header.is_base64 { "{line[at..]}" } else { none }
 }
 
 // Any more of them are the file's, or close it.
@@ -101,15 +105,15 @@ fn without_quote_marks(line: Str, count: Int) -> Str {
 fn cut_files(text: Str) -> (Text, File?) {
   var out = "", rest = text, unfinished: File? = none, shown_size: Int? = none
   while rest.cut(':') is (before, some(after)) {
-    header = after[..after.bytes.skip(0, type_bytes)]
     out.add(before)
     out.add(":")
     rest = after
-    if not before.last_bytes(4).equals_no_case_ascii("data") or not header.has('/') { continue }
-    file = after[header.size..].strip_prefix(",") else continue
-    out.add("{header},(embedded file withheld)")
-    is_base64 = header.lower_ascii().ends_with(";base64")
+    if not before.last_bytes(4).equals_no_case_ascii("data") { continue }
     var enclosure = opened_by(before[..before.size - 4])
+    Header { size, is_base64 } =
+      data_header.read(after, is_enclosed: enclosure is not none) else continue
+    out.add("{after[..size]},(embedded file withheld)")
+    file = after[size + 1..]
     if edit enclosure is some(open) {
       // The file may be markup with a stray `>`, so nothing more of this text is shown.
       if open.opener == '<' and not is_base64 { shown_size = shown_size else out.size }

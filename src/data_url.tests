@@ -197,6 +197,8 @@ table Parameter | text: Str {
   apostrophes   | "charset='utf-8'"
   escaped       | "name=my%20bill"
   accented      | "name*=résumé"
+  in_charset    | "name*=utf-8''r%C3%A9"
+  in_source     | "charset=&quot;utf-8&quot;"
 }
 
 table Semicolon | text: Str {
@@ -239,6 +241,7 @@ test "any type at all is a file's if Base64 follows it" {
 
 test "a file isn't shown as part of another's type" {
   expect not shows_file(without_files(`data:a/b; c="data:d/e,ZZQ";base64,ZZQ`))
+  expect not shows_file(without_files(`data:a/b; name="metadata: 1";base64,ZZQ`))
 }
 
 test "prose that only mentions a type stays whole" {
@@ -252,6 +255,12 @@ test "prose that only mentions a type stays whole" {
     "(Data:07/01/2027; hora=10, pague)",
     "Your data: name/address; age,job",
     "(data:km/h , miles)",
+    "data:text/html;这是危险的,请看",
   )
   expect without_files(text) == text
+}
+
+test "a long run of types that never end isn't read once for each" {
+  types = each(`data:a/b;c="`, `c="data:a/b; "; `, `c="data:a"; `, "data:a/b;c='").repeat(50_000)
+  expect without_files("{types} Thanks").ends_with(" Thanks")
 }

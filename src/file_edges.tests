@@ -241,3 +241,9 @@ test "any flowed text gets a whole report" (lines: List<Text>) {
   text = lines.join(each(" \n", " \r ", " \n> ", " \nContent-Type: a/b", " \n{long_line} \n"))
   expect report_on(flowed(text, each(false, true))).ends_with("== End ==\n")
 }
+
+test "Base64 isn't joined on to a URL that has ended" {
+  report = report_on(flowed("<http://evil.example/x> \n{long_line}", deletes_space: true))
+  expect text_of(report) == ["| <http[:]//evil[.]example/x>", "{withheld}: 1 line"]
+  expect section(report, "Hosts") == ["evil[.]example"]
+}

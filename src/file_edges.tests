@@ -247,3 +247,26 @@ test "Base64 isn't joined on to a URL that has ended" {
   expect text_of(report) == ["| <http[:]//evil[.]example/x>", "{withheld}: 1 line"]
   expect section(report, "Hosts") == ["evil[.]example"]
 }
+
+table Chunk | text: Str            | ends_word: Bool {
+  url       | "http://a.example/x" | false
+  path      | "a.example/"         | false
+  letters   | "é"                  | false
+  opening   | "<"                  | true
+  closing   | ">"                  | true
+  quote     | "\""                 | true
+  space     | " "                  | true
+  tab       | "\t"                 | true
+  wide      | "\u{3000}"           | true
+}
+
+test "Base64 is shown only if it continues a URL's own word" (chunks: List<(Chunk, Bool)>) {
+  var text = "See", is_in_url = false
+  for (chunk, is_wrapped) in chunks {
+    if is_wrapped and not chunk.ends_word { text.add(" \n") }
+    text.add(chunk.text)
+    is_in_url = chunk is :url | :path or (is_in_url and not chunk.ends_word)
+  }
+
+  expect shows_file(report_on(flowed("{text}x \n{long_line}", deletes_space: true))) == is_in_url
+}

@@ -132,8 +132,9 @@ None.
   the line before: a file's announcement, its first line, a From or Content-Type field, and a dashed
   line that has come before or has a field after it. The line after such a boundary does too.
 - So do lines of Base64 and the line after them, in a `data:` URL too, unless `delsp=yes` makes them
-  one word that's still withheld. Base64 that continues a URL's word is part of the URL. Long Base64
-  that's wrapped in a pasted field is indented and withheld, and its message is unwrapped.
+  one word that's still withheld. Base64 that continues a URL's word is part of the URL, and that
+  word ends at white space, `<`, `>` or `"`. Long Base64 that's wrapped in a pasted field is indented
+  and withheld, and its message is unwrapped.
 - In a file's header, a flowed line continues a field only inside quotes or with a parameter. Any
   other is the file's first line. The lines inside a file are joined.
 - Padding stays on a file's line that would pass for its boundary, and on a folded line of an

@@ -1,5 +1,6 @@
 // Files in text are found by how their lines begin and end, so joining flowed lines could hide one,
 // and it would then be shown. This reads the lines as they were sent, and undoes just those joins.
+import unicode
 import ./data_url
 import ./inert
 import ./pasted { is_base64, is_field, unquoted }
@@ -105,7 +106,7 @@ fn Scan.read_line(edit self, text: Str, start: Int, is_padded: Bool, joins: [Sea
 
     // A URL's path may look like Base64.
     if not (piece.splits_url and is_base64(words.trim_end())) { _ = @read(piece) }
-    word = word.after(text.bytes[max(from - 2, start)..to])
+    word = word.after(text[start..to].last_bytes(to - from + 2))
     if has_paired_quotes and words.count("\"") % 2 == 1 { is_quoted = not is_quoted }
     last = words
     from = to
@@ -211,10 +212,11 @@ fn without_marks(line: Str) -> Str {
   if line.starts_with(">") { line.trim_start_chars(">").trim_prefix(" ") } else { line }
 }
 
-// `recent` is a piece and the two bytes before it, since a seam may be inside `://`.
-fn Word.after(self, recent: [u8]) -> Word {
-  last_word = recent.cut_last(' ').1
-  (before, rest) = if last_word is some(word) { (Word.plain, word) } else { (self, recent) }
+// `recent` is a piece and up to two bytes before it, since a seam may be inside `://`.
+fn Word.after(self, recent: Str) -> Word {
+  (earlier, rest) =
+    unicode.split_suffix_where(recent, char => not char.is_space() and char is not '<' | '>' | '"')
+  before = if earlier.is_empty() { self } else { Word.plain }
   after_dot = if before is :dotted { rest } else { rest.cut('.').1 }
   if before is :url or rest.contains("://") or after_dot?.has('/') == true { return :url }
   if after_dot is none { :plain } else { :dotted }

@@ -1,3 +1,5 @@
+import ./mail { report_on, section }
+
 fn embedded_in(line: Str) -> List<Host> {
   var hosts = List<Host>()
   scan(line, (name, role) => if role is :embedded { hosts.push(name) })
@@ -47,4 +49,18 @@ test "the target of a redirect is embedded, and not named" {
 
 test "a very long word takes no longer than many short ones" {
   expect named_in(each("a..", "://", "%25", "@.").repeat(100_000)) == []
+}
+
+fn hosts_of(body: Str, media_type: Str = "text/plain") -> List<Text> {
+  section(report_on("Content-Type: {media_type}; charset=utf-8\n\n{body}"), "Hosts")
+    .map(name => name.replace("[.]", ".").replace("[:]", ":"))
+}
+
+test "a host with other letters is listed as far as it's clear, and then whole" {
+  expect hosts_of("https://account.bank.exampleんlogin.evil.example/")
+    == ["account.bank.example", "account.bank.xn--examplelogin-nv4k.evil.example"]
+  expect hosts_of("http://www.evil.中国/") == ["www.evil", "www.evil.xn--fiqs8s"]
+  expect hosts_of("http://i❤.ws/x") == ["i", "xn--i-7iq.ws"]
+  expect hosts_of("http://ⓔⓥⓘⓛ.com/x") == ["evil.com"]
+  expect hosts_of("http://b.example，谢谢") == ["b.example"]
 }

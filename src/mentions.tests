@@ -1,4 +1,4 @@
-import ./mail { report_on, section }
+import ./mail { notes_on, report_on, section }
 
 fn embedded_in(line: Str) -> List<Host> {
   var hosts = List<Host>()
@@ -63,4 +63,41 @@ test "a host with other letters is listed as far as it's clear, and then whole" 
   expect hosts_of("http://i❤.ws/x") == ["i", "xn--i-7iq.ws"]
   expect hosts_of("http://ⓔⓥⓘⓛ.com/x") == ["evil.com"]
   expect hosts_of("http://b.example，谢谢") == ["b.example"]
+}
+
+table Letters | text: Str {
+  latin       | "bank"
+  dot         | ".a"
+  accented    | "é"
+  cyrillic    | "д"
+  han         | "中"
+  kana        | "ん"
+  thai        | "กี"
+  circled     | "ⓔ"
+  slash       | "\u{2215}"
+  emoji       | "❤\u{fe0f}"
+  number      | "②x"
+  escaped     | "%E4%B8%AD"
+}
+
+type Name = List<Letters> where it.size <= 6
+
+test "the host that a link in a page leads to is listed wherever text has its URL" (name: Name) {
+  url = "https://{each("", "ann@")}w{name.map(letters => letters.text).join("")}.example"
+  :host(actual) = host.destination(url) else panic("it's a host")
+  (media_type, before) = each(
+    ("text/plain", "See "),
+    ("text/plain", "请访问"),
+    ("text/plain", "http://a.example/?u="),
+    ("text/html", "<p>"),
+    ("text/html", "<script>go('"),
+  )
+  after = each("", "/x", ":81", "，谢谢", "）", "＞", "...", ").")
+  expect hosts_of("{before}{url}{after}", media_type).last() == actual
+}
+
+test "a whole host isn't one that a link's wording names" {
+  expect notes_on("text/plain", "http://b.example谢谢 <http://b.example>") == []
+  expect notes_on("text/html", "<a href=//c.example>http://b.example谢谢</a>")
+    == ["names b.example, but leads to c.example"]
 }

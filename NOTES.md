@@ -16,6 +16,7 @@ None.
 8. A pasted message's parts are reported as they would be if it were attached, apart from the rule
    on `charset`.
 9. A link that flowed text wraps is listed and checked as if it were on one line.
+10. A URL's own host is listed, whatever letters it's written in.
 
 ## Other rules
 - An attachment is anything but inline text that has no file name, so an attached .txt or .html file
@@ -90,6 +91,8 @@ None.
 - Invisible characters are dropped, and control codes become U+FFFD.
 - Hosts are listed in the order found, as a browser would look them up: in lower case, with `xn--`
   for other alphabets, and with numeric addresses in their usual form. Redirects' targets count.
+- A URL's host that has letters or symbols outside ASCII is listed as far as a reader would take it,
+  and then whole, up to any punctuation. Only the first counts as a name in a link's wording.
 - A host that begins with `!` or `=` has brackets around that, so it can't pass for a note or a
   heading.
 - A bare word with a dot counts as a host unless it ends in a number, a single letter, a common file

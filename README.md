@@ -80,6 +80,13 @@ A pasted message isn't unwrapped if its source is in an HTML part, is indented o
 marks. Nor is an ordinary inline forward, which has no `Content-Type`. If a pasted body has no clear
 end, the complainer's words after it are read as part of it.
 
+Text can't always say where a URL's host ends, since Chinese puts no space after one. So a host with
+letters or symbols outside ASCII may be listed twice: as far as a reader would take it, and then
+whole, as a browser would look it up. **Either may be the wrong one.** `http://www.evil.中国/` lists
+`www[.]evil` too, and `http://b.example谢谢` lists a host that nobody meant. Punctuation such as `，`
+ends the host, and so does `。` beside a symbol or a letter of a script like Chinese. If the words
+that run on make it too long for DNS, the whole one isn't listed.
+
 An encoded word in a header field that's in `utf-16` with no byte order mark is read as big-endian.
 
 Where a file is pasted into text, some of it can't be told from the text around it, and is shown:

@@ -5,8 +5,9 @@ import ./inert
 
 // A host is `named` if a reader would take the text to be about it, and `embedded` if it's inside
 // another URL, as the real target of a redirect is. A `decoy` is a URL's user name that looks like
-// a host.
-pub type Role = named | embedded | decoy
+// a host. A `run_on` is all that a browser would take for a URL's host, where a reader may see
+// less.
+pub type Role = named | embedded | decoy | run_on
 
 // Redirects are wrapped in redirects, and each one escapes the last again.
 const max_escape_layers = 3
@@ -79,7 +80,7 @@ fn plain_form(char: Char) -> Char {
 fn scan_urls(text: Str, found: fn(Host)) {
   var rest = text
   while rest.cut_text("://").1 is some(after) {
-    if url_host(after) is some(name) { found(name) }
+    scan_host(after, (name, _) => found(name))
     rest = after
   }
 }
@@ -106,7 +107,7 @@ pub fn scan_markup(markup: Str, found: fn(Host)) {
     // Anywhere else, two slashes are in a path or begin a comment.
     if before.trim_end().bytes is not [] | [.., '"' | '\'' | '(' | '=' | ','] { continue }
     if after.starts_with("/") { continue }
-    if url_host(after) is some(name) and name.has('.') { found(name) }
+    scan_host(after, (name, _) => if name.has('.') { found(name) })
   }
 }
 
@@ -116,7 +117,7 @@ fn scan_word(word: Str, found: fn(Host, Role)) {
   is_in_path = scan_bare(if url is none { before } else { before.trim_end_chars(letters) }, found)
   if not is_in_path and url is some(rest) {
     if not before.bytes.ends_with_no_case_ascii("mailto") { scan_user_name(rest, found) }
-    if url_host(rest) is some(name) { found(name, :named) }
+    scan_host(rest, found)
     scan_embedded(rest, name => found(name, :embedded))
   } else if is_in_path {
     scan_embedded(word, name => found(name, :embedded))
@@ -155,17 +156,35 @@ fn scan_bare(word: Str, found: fn(Host, Role)) -> Bool {
 }
 
 // In prose a URL has no clear end, so its host stops at the first punctuation, as in
-// `(http://a.b)`.
-fn url_host(after_scheme: Str) -> Host? {
+// `(http://a.b)`. Other letters and symbols may be the host's or the sentence's, so it's read both
+// ways.
+fn scan_host(after_scheme: Str, found: fn(Host, Role)) {
   // Stopping at a slash too keeps a long run of URLs from being read once for each.
   first_segment = after_scheme.trim_start_chars("/").cut_in(ascii_set("/ \t\r\n<>\"")).0
   authority = host.authority(first_segment)
   written = host.without_port(authority)
-  if written.starts_with("[") { return host.canonical(written) }
+  apparent = apparent_host(written)
+  if host.canonical(apparent) is some(name) { found(name, :named) }
+  if written.bytes.is_ascii() { return }
+  whole = unicode.split_prefix_where(written, char => may_be_in_name(char)).0.cut_text("..").0
+  if whole != apparent and host.canonical(whole) is some(name) { found(name, :run_on) }
+}
+
+// The part that a reader would take for the host.
+fn apparent_host(written: Str) -> Str {
+  if written.starts_with("[") { return written }
   short = unicode.split_prefix_where(written, char => is_in_name(char)).0.trim_end_chars(".")
-  if short.has('.') { return host.canonical(short.cut_text("..").0) }
+  if short.has('.') { return short.cut_text("..").0 }
   long = unicode.split_prefix_where(written, char => is_in_name(char) or unicode.is_letter(char)).0
-  host.canonical(long.trim_end_chars("."))
+  long.trim_end_chars(".")
+}
+
+// The wide `<`, `>` and `|` are symbols, but serve as punctuation, and no browser takes them.
+fn may_be_in_name(char: Char) -> Bool {
+  if Int(char) < 128 { return is_in_name(char) }
+  not char.is_space()
+    and not unicode.category(char).label.starts_with("P")
+    and char is not '＜' | '＞' | '｜' | '\u{fffd}'
 }
 
 fn is_in_name(char: Char) -> Bool {

@@ -92,7 +92,7 @@ test "the host that a link in a page leads to is listed wherever text has its UR
     ("text/html", "<p>"),
     ("text/html", "<script>go('"),
   )
-  after = each("", "/x", ":81", "，谢谢", "）", "＞", "...", ").")
+  after = each("", "/x", ":81", "，谢谢", "）", "＞", "...", "...and", ").")
   expect hosts_of("{before}{url}{after}", media_type).last() == actual
 }
 

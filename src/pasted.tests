@@ -301,3 +301,25 @@ test "the attributes of a page that follows its pasted header at once don't name
   text = "Content-Type: text/html\n<form>\n  <input type=text name=pin>\n\nThanks"
   expect shown_lines(text).join("\n") == text
 }
+
+test "the evidence between two rows of equals signs is shown" {
+  row = "=".repeat(each(60, 64, 72, 76, 80))
+  lines: List<Text> = [
+    "Send the bitcoin to:",
+    row,
+    "1BoatSLRHtKNngkdXEeobR76b53LETtpyT",
+    row,
+    "You have 48 hours.",
+  ]
+  (media_type, line_break) = each(("text/plain", "\n"), ("text/html", "<br>"))
+  report = report_on("Content-Type: {media_type}; charset=utf-8\n\n{lines.join(line_break)}")
+  expect section(report, "Part 1: {media_type}") == lines.map(line => "| {line}")
+  size = 72 + 2 * row.size + 4 * line_break.size
+  expect section(report, "Outline") == ["1 {media_type}, {size} bytes"]
+}
+
+test "Base64 under a row of equals signs is still withheld" {
+  row = "=".repeat(72)
+  expect section(report_on("\n{row}\n{"U0VDUkVU".repeat(9)}"), "Part 1: text/plain")
+    == ["| {row}", "! Withheld (pasted file or encoded data): 1 line"]
+}

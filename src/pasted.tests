@@ -1,5 +1,5 @@
 import codec
-import ./mail { report_on, section }
+import ./mail { flowed, report_on, section }
 
 fn shown_lines(text: Str) -> List<Text> {
   var filter = Filter.new(), shown = List<Text>()
@@ -322,4 +322,48 @@ test "Base64 under a row of equals signs is still withheld" {
   row = "=".repeat(72)
   expect section(report_on("\n{row}\n{"U0VDUkVU".repeat(9)}"), "Part 1: text/plain")
     == ["| {row}", "! Withheld (pasted file or encoded data): 1 line"]
+}
+
+// What may come above a ruled line. Each way that Base64 can go on to a next line is here.
+table Above   | text: Str {
+  words       | "Pay now"
+  word        | "Evidence"
+  base64      | "U0VDUkVUU0VDUkVUU0VDUkVUU0VDUkVUU0VDUkVUU0VDUkVUU0VDUkVUU0VDUkVU"
+  padded      | "U0VDUkVUU0VDUkVUU0VDUkVUU0VDUkVUU0VDUkVUU0VDUkVUU0VDUkVUU0VDUkVU\nU0VDUkVUQQ=="
+  announced   | "Content-Transfer-Encoding: base64\n\nU0VDUkVU"
+  encoded     | "begin-base64 644 a\nU0VDUkVU"
+  data_url    | "data:a/b;base64,U0VDUkVU"
+  wrapped_url | "data:a/b;base64,U0VDUkVU\nU0VDUkVU"
+  message     | "From: x\nContent-Type: text/plain\nContent-Transfer-Encoding: base64\n\nUGF5"
+}
+
+type RowSize = Int where 3 <= it <= 90
+
+test "a ruled line and the word under it are shown, and no file is" (above: Above, size: RowSize) {
+  row = "=".repeat(size)
+  word = each("1BoatSLRHtKNngkdXEeobR76b53LETtpyT", "3a7f".repeat(16))
+  below = each("", "\n\n{row}\n{"U0VDUkVU".repeat(9)}")
+  text = "{above.text}\n{row}\n{word}{below}"
+  deletes_space = each(false, true)
+  report = report_on(
+    each(
+      "\n{text}",
+      "\n> {text.replace("\n", "\n> ")}",
+      "Content-Type: text/html\n\n{text.replace("\n", "<br>")}",
+      flowed(text.replace("\n{row}", " \n{row}"), deletes_space),
+      flowed(text.replace("{row}\n", "{row} \n"), deletes_space),
+    )
+  )
+  expect report.count(row) == text.count(row) and report.contains(word)
+  expect not report.contains("U0VDUkVU") and not report.contains("SECRET")
+}
+
+test "a ruled line inside a file is withheld with it" {
+  (start, end) = each(("--b\nContent-Type: text/csv\n", "\n--b--"), ("'data:a/b,", "'"))
+  report = report_on("\n{start}\n=====\nSECRET{end}")
+  expect not report.contains("=====") and not report.contains("SECRET")
+}
+
+test "Base64's padding isn't a ruled line" {
+  expect shown_lines("{"U0VDUkVU".repeat(9)}\nQQ\n==\nThank you") == ["Thank you"]
 }

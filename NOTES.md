@@ -17,6 +17,7 @@ None.
    on `charset`.
 9. A link that flowed text wraps is listed and checked as if it were on one line.
 10. A URL's own host is listed, whatever letters it's written in.
+11. A ruled line never causes ordinary text to be withheld.
 
 ## Other rules
 - An attachment is anything but inline text that has no file name, so an attached .txt or .html file
@@ -44,6 +45,9 @@ None.
   pasted header that announces a file, up to its boundary or the end of the text. So a sender can
   get their own text withheld, though not without a mark. A file that's pasted with no header or
   encoding is just text.
+- A ruled line is three or more `=` and nothing else, after any indent or `>` marks. It's never
+  Base64, so it ends a run or a body of that, and flowed text doesn't join it into one. Inside any
+  other file, it's withheld with the rest.
 - A pasted header announces a file by `attachment` or `form-data`, by a `name` or `filename`, or by
   any type but readable text, a multipart or a forwarded message, even on a folded line.
 - That file begins after a blank line, or at the first line that's neither a field nor a field's

@@ -2,7 +2,7 @@
 import ./data_header { Header }
 import ./host
 import ./inert
-import ./pasted { margin_of, unquoted }
+import ./pasted { is_ruled, margin_of, unquoted }
 
 const base64_bytes =
   ascii_set_where(byte => byte is 'a'..='z' | 'A'..='Z' | '0'..='9' | '+' | '/' | '=' | '%')
@@ -60,7 +60,8 @@ pub fn Filter.after_file(edit self, line: Str) -> Str? {
   } else if @file is not none {
     tidied = inert.tidy(line)
     contents = unquoted(tidied.trim_end())
-    if not contents.is_empty() and contents.trim_chars(base64_bytes).is_empty() { return none }
+    is_base64 = not contents.is_empty() and contents.trim_chars(base64_bytes).is_empty()
+    if is_base64 and not is_ruled(contents) { return none }
   }
 
   @file = none

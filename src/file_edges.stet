@@ -3,7 +3,7 @@
 import unicode
 import ./data_url
 import ./inert
-import ./pasted { is_base64, is_field, unquoted }
+import ./pasted { is_base64, is_field, is_ruled, unquoted }
 import ./pasted_message { line_end, next_line_start }
 
 // More than the size of any type that isn't a file's.
@@ -76,13 +76,17 @@ fn Scan.read_line(edit self, text: Str, start: Int, is_padded: Bool, joins: [Sea
   line = without_marks(text[start..])
   if joins.is_empty() or is_base64(line.trim()) {
     // Base64 may be joined if it's still withheld then.
-    if @read(Piece { words: line, at: start, is_padded }) or joins.is_empty() { return }
+    if @read(Piece { words: line, at: start, is_padded }) or joins.is_empty() {
+      if @follows_base64 { @set_ruled_lines_apart(text, text.size - line.size, joins) }
+      return
+    }
   }
 
   var from = text.size - line.size, last: Str = "", is_quoted = false, word = Word.plain
   name_end = from + (if is_field(unquoted(line)) { line.find(':') else 0 } else { -1 })
   is_field_line = name_end >= from or line.bytes is [' ' | '\t', ..]
   has_paired_quotes = line.count("\"") % 2 == 0
+  var has_base64 = false
   for index in 0..=joins.size {
     // The first piece may have been nothing but a `>` that had padding before it.
     to = max(from, joins.get(index)?.at else text.size)
@@ -106,10 +110,29 @@ fn Scan.read_line(edit self, text: Str, start: Int, is_padded: Bool, joins: [Sea
 
     // A URL's path may look like Base64.
     if not (piece.splits_url and is_base64(words.trim_end())) { _ = @read(piece) }
+    if @follows_base64 or @urls.is_in_bare_file() { has_base64 = true }
     word = word.after(text[start..to].last_bytes(to - from + 2))
     if has_paired_quotes and words.count("\"") % 2 == 1 { is_quoted = not is_quoted }
     last = words
     from = to
+  }
+
+  if has_base64 { @set_ruled_lines_apart(text, text.size - line.size, joins) }
+}
+
+// A ruled line that's joined to a word with no space could pass for Base64, and take the word with
+// it. The joined line's words begin at `start`.
+fn Scan.set_ruled_lines_apart(edit self, text: Str, start: Int, joins: [Seam]) {
+  var from = start
+  for index, seam in joins {
+    last = text[min(from, seam.at)..seam.at]
+    next = text[seam.at..joins.get(index + 1)?.at else text.size]
+    splits_word = not last.ends_with(" ") and not next.starts_with(" ")
+    if splits_word and (is_ruled(last.trim()) or is_ruled(next.trim())) {
+      @openings[seam.at] = :restored
+    }
+
+    from = seam.at
   }
 }
 
@@ -118,8 +141,8 @@ fn Scan.read(edit self, piece: Piece) -> Bool {
   words = inert.tidy(piece.words)
   line = unquoted(words.trim_end())
 
-  // One `data:` URL's Base64 would take the start of another.
-  if @urls.is_in_bare_file() and line.lower_ascii().contains("data:") {
+  // One `data:` URL's Base64 would take the start of another, or a ruled line.
+  if @urls.is_in_bare_file() and (line.lower_ascii().contains("data:") or is_ruled(line)) {
     @openings[piece.at] = :restored
     @has_file = true
   }

@@ -162,8 +162,11 @@ fn Filter.continues(self, body: Body, whole_line: Str) -> Bool {
 }
 
 pub fn is_base64(line: Str) -> Bool {
-  not line.is_empty() and line.trim_chars(base64_bytes).is_empty()
+  not line.is_empty() and line.trim_chars(base64_bytes).is_empty() and not is_ruled(line)
 }
+
+// A row of equals signs that's longer than Base64's padding can be.
+pub fn is_ruled(line: Str) -> Bool { line.starts_with("===") and line.trim_chars("=").is_empty() }
 
 // Hashes and wallets' addresses are long too, and they're evidence. Their sizes or letters differ.
 fn is_long_base64(line: Str) -> Bool {

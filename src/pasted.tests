@@ -352,6 +352,7 @@ test "a ruled line and the word under it are shown, and no file is" (above: Abov
       "Content-Type: text/html\n\n{text.replace("\n", "<br>")}",
       flowed(text.replace("\n{row}", " \n{row}"), deletes_space),
       flowed(text.replace("{row}\n", "{row} \n"), deletes_space),
+      flowed(text.replace("\n{row}\n", " \n{row} \n"), deletes_space),
     )
   )
   expect report.count(row) == text.count(row) and report.contains(word)

@@ -101,3 +101,7 @@ test "a whole host isn't one that a link's wording names" {
   expect notes_on("text/html", "<a href=//c.example>http://b.example谢谢</a>")
     == ["names b.example, but leads to c.example"]
 }
+
+test "a link whose slashes are in brackets is listed" {
+  expect hosts_of("Phishing at hxxps[://]evil[.]example/login") == ["evil.example"]
+}

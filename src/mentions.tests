@@ -105,3 +105,23 @@ test "a whole host isn't one that a link's wording names" {
 test "a link whose slashes are in brackets is listed" {
   expect hosts_of("Phishing at hxxps[://]evil[.]example/login") == ["evil.example"]
 }
+
+test "a link gives the same hosts whichever of its marks are in brackets" (dots: List<Bool>) {
+  (start, hosts) = each(
+    ("evil.example/a.b", "evil.example"),
+    ("192.0.2.1:81", "192.0.2.1"),
+    ("bank.example@evil.example", "evil.example"),
+    ("a.b.example/?u=http://evil.example", "a.b.example evil.example"),
+  )
+  separator = each("://", "[:]//", "[://]")
+  var link = ""
+  for index, piece in "hxxps://{start}".replace("://", separator).split('.').list() {
+    if index > 0 {
+      link.add(if dots.get(index - 1) == true { "[.]" } else { "." })
+    }
+
+    link.add(piece)
+  }
+
+  expect hosts_of("See {link} now", each("text/plain", "text/html")).join(" ") == hosts
+}

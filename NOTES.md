@@ -97,6 +97,7 @@ None.
   for other alphabets, and with numeric addresses in their usual form. Redirects' targets count.
 - A URL's host that has letters or symbols outside ASCII is listed as far as a reader would take it,
   and then whole, up to any punctuation. Only the first counts as a name in a link's wording.
+- A link that's been disabled with `[.]`, `[:]` or `[://]` gives the same hosts as without them.
 - A host that begins with `!` or `=` has brackets around that, so it can't pass for a note or a
   heading.
 - A bare word with a dot counts as a host unless it ends in a number, a single letter, a common file

@@ -31,7 +31,7 @@ const file_extensions: Set<Text> = Set.of([
 // Calls `found` for each host in a line of prose, in order.
 pub fn scan(line: Str, found: fn(Host, Role)) {
   // Someone who complains has often disabled the link already.
-  text = inert.tidy(line).replace("[.]", ".").replace("[:]", ":")
+  text = inert.tidy(line).replace("[.]", ".").replace("[:]", ":").replace("[://]", "://")
   var rest: Str = text
   while not rest.is_empty() {
     (word, after) = rest.cut_in(ascii_set(" \t<>\""))

@@ -125,3 +125,12 @@ test "a link gives the same hosts whichever of its marks are in brackets" (dots:
 
   expect hosts_of("See {link} now", each("text/plain", "text/html")).join(" ") == hosts
 }
+
+test "an IPv6 address is listed with a port after it, or a name before it" {
+  report = report_on(
+    "Received: from a.example ([2001:db8::1]:52314 helo=a.example)\n\n"
+      + "client-ip=2001:db8::2; unknown[2001:db8::3] std::vector at 10:30:15"
+  )
+  expect section(report, "Hosts")
+    == ["a[.]example", "2001[:]db8::1", "2001[:]db8::2", "2001[:]db8::3"]
+}

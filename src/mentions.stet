@@ -19,6 +19,9 @@ const hair_space = "\u{200a}"
 
 const letters = ascii_set_where(byte => byte is 'a'..='z' | 'A'..='Z')
 
+const digits = ascii_set("0123456789")
+const address_bytes = ascii_set("0123456789abcdefABCDEF:.")
+
 // There's no list of top-level domains here, so any word might be one, apart from these. Endings
 // that are also domains, such as zip and mov, are left out.
 const file_extensions: Set<Text> = Set.of([
@@ -137,14 +140,43 @@ fn ipv6_address(word: Str) -> Host? {
   if address.find(':') == 4 { host.canonical("[{address}]") } else { none }
 }
 
+// Reads an address that's only a part of its word. `text` begins with it, and `before` is any
+// punctuation before that. Also returns what follows it.
+fn split_ipv6_address(before: Str, text: Str) -> (Host, Str)? {
+  size = text.bytes.skip(0, address_bytes)
+  after = text[size..]
+
+  // A dot or a lone colon at its end is the sentence's.
+  run = text[..size].trim_end_chars(".")
+  written = if run.ends_with("::") { run } else { run.trim_suffix(":") }
+
+  // Code such as `Feed::add` has no digit, or goes on with other letters.
+  if not written.has(':') or not written.bytes.any(byte => byte.is_digit()) { return none }
+  if after.bytes is ['a'..='z' | 'A'..='Z' | '_', ..] { return none }
+  is_set_off =
+    after.bytes is [']', ':', '0'..='9', ..] or (before.ends_with("=") and written.contains("::"))
+  if written.find(':') != 4 and (not is_set_off or written.has('.')) { return none }
+  without_port = written.trim_end_chars(digits).strip_suffix(":") else written.cut('.').0
+  (try (host.canonical("[{written}]") else host.canonical("[{without_port}]")), after)
+}
+
 // Finds hosts that have no scheme. Stops and returns true if one is followed by a path.
 fn scan_bare(word: Str, found: fn(Host, Role)) -> Bool {
   spaced = word.replace("..", "  ")
-  var rest: Str = spaced
+  var rest: Str = spaced, last_run: Str = ""
   while not rest.is_empty() {
     (gap, from_name) = unicode.split_prefix_where(rest, char => not is_in_name(char))
+    before = gap.trim_suffix("::")
+    if not continues_groups(last_run, gap)
+        and split_ipv6_address(before, rest[before.size..]) is some((address, after_address)) {
+      found(address, :named)
+      rest = after_address
+      continue
+    }
+
     (run, after) = unicode.split_prefix_where(from_name, char => is_in_name(char))
     rest = after
+    last_run = run
     name = run.trim_chars(ascii_set(".-_"))
     is_mailbox_name = rest.starts_with("@")
     if is_mailbox_name or not looks_like_host(name, gap.ends_with("@")) { continue }
@@ -153,6 +185,14 @@ fn scan_bare(word: Str, found: fn(Host, Role)) -> Bool {
   }
 
   false
+}
+
+// The last groups of a longer run, such as a fingerprint or `x2001:0db8::1`, aren't an address.
+fn continues_groups(last_run: Str, gap: Str) -> Bool {
+  not last_run.is_empty()
+    and gap.trim_chars(":").is_empty()
+    and (last_run.trim_chars(address_bytes).is_empty()
+      or last_run.last_bytes(4).to_u64() is not none)
 }
 
 // In prose a URL has no clear end, so its host stops at the first punctuation, as in

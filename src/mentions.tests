@@ -139,7 +139,7 @@ test "an IPv6 address is listed with a port after it, or a name before it" {
 table Setting  | text: Str {
   alone        | "*"
   port         | "([*]:52314"
-  bare_port    | "*:52314"
+  bare_port    | "*:52314: "
   dotted_label | "smtp.remote-ip=*;"
   named        | "unknown[*]"
   host_named   | "b.example[*]:25"
@@ -169,9 +169,9 @@ test "code, times and fingerprints aren't addresses, wherever they are" (setting
     "Face::b64encode",
     "10:30:15",
     "2027:10:30:15",
-    "00:1a:2b:3c:4d:5e:6f:70",
+    "id=00:1a:2b:3c:4d:5e:6f:70 ",
     "1a2b:".repeat(15) + "1a2b",
-    "xs[1::2]",
+    "xs[1::2];",
   )
   expect named_in(setting.text.replace("*", text)) == named_in(setting.text.replace("*", "x"))
 }

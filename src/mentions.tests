@@ -180,3 +180,9 @@ test "an address with a short first group is listed where it can't be code" {
   expect named_in("[::1]:25 ip=64:ff9b::1 xs[::2] 64:ff9b::2 [::ffff:192.0.2.1]:25")
     == ["::1", "64:ff9b::1", "192.0.2.1"]
 }
+
+test "the host of a copy's recipient is listed, but the link doesn't lead there" {
+  page = `<a href="mailto:help@bank.example?cc=x@evil.example">help@bank.example</a>`
+  expect hosts_of(page, "text/html") == ["bank.example", "evil.example"]
+  expect notes_on("text/html", page) == []
+}

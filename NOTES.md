@@ -120,7 +120,8 @@ None.
   comments too.
 - Text inside links of two kinds, such as a button in an `<a>`, is the wording of both.
 - A subdomain is a different host, apart from `www.`, so honest newsletters get some notes too.
-- A `mailto:` leads only to its first recipient.
+- A `mailto:` leads only to its first recipient, but the hosts of all are listed, with those in its
+  `to`, `cc` and `bcc`. An address in its subject or body isn't.
 - A URL in a wording also names any host that its user name looks like, as in
   `https://bank.example@evil.example`. That one isn't listed. A mailbox's name never counts.
 - In a link's wording, a capitalized ending counts if it has up to four letters or a path, so

@@ -4,9 +4,9 @@ import ./host { Host }
 import ./inert
 
 // A host is `named` if a reader would take the text to be about it, and `embedded` if it's inside
-// another URL, as the real target of a redirect is. A `decoy` is a URL's user name that looks like
-// a host. A `run_on` is all that a browser would take for a URL's host, where a reader may see
-// less.
+// another URL, as a redirect's target or a `cc` recipient is. A `decoy` is a URL's user name that
+// looks like a host. A `run_on` is all that a browser would take for a URL's host, where a reader
+// may see less.
 pub type Role = named | embedded | decoy | run_on
 
 // Redirects are wrapped in redirects, and each one escapes the last again.
@@ -118,12 +118,34 @@ fn scan_word(word: Str, found: fn(Host, Role)) {
   if ipv6_address(word) is some(address) { return found(address, :named) }
   (before, url) = word.cut_text("://")
   is_in_path = scan_bare(if url is none { before } else { before.trim_end_chars(letters) }, found)
-  if not is_in_path and url is some(rest) {
+  own_url = if is_in_path { none } else { url }
+  if own_url is some(rest) {
     if not before.bytes.ends_with_no_case_ascii("mailto") { scan_user_name(rest, found) }
     scan_host(rest, found)
-    scan_embedded(rest, name => found(name, :embedded))
-  } else if is_in_path {
-    scan_embedded(word, name => found(name, :embedded))
+  }
+
+  if word.has(':') { scan_recipients(word, name => found(name, :embedded)) }
+  if is_in_path or url is not none {
+    scan_embedded(own_url else word, name => found(name, :embedded))
+  }
+}
+
+// Calls `found` for the host of each recipient of a `mailto:` link, those of copies included.
+pub fn scan_recipients(link: Str, found: fn(Host)) {
+  lowered = link.lower_ascii()
+  (first, query) = (lowered.cut_text("mailto:").1 else return).cut('?')
+  scan_mailboxes(first, found)
+  for field in (query else "").split_in(ascii_set("?&")) {
+    // A page's source writes `&` as `&amp;`.
+    (name, some(value)) = field.trim_prefix("amp;").cut('=') else continue
+    if name is "to" | "cc" | "bcc" { scan_mailboxes(value, found) }
+  }
+}
+
+fn scan_mailboxes(escaped: Str, found: fn(Host)) {
+  decoded = escaped.percent_decode_lenient().utf8_lossy()
+  for domain in (decoded.cut('@').1 else return).split('@') {
+    scan_host(domain, (name, _) => if name.has('.') { found(name) })
   }
 }
 

@@ -195,6 +195,14 @@ test "a forwarded message is unwrapped, even if it's encoded" {
   ]
 }
 
+test "a forwarded message in Base64 keeps its last bytes when it has no padding" {
+  header = "Content-Type: message/rfc822\nContent-Transfer-Encoding: base64"
+  report = report_on("{header}\n\nRnJvbTogYQoKaHR0cDovL2V2aWwuZXhhbXBsZQ", each(1, 1000))
+  expect section(report, "Part 2: text/plain") == ["From: a", "| http[:]//evil[.]example"]
+  expect section(report, "Outline")[1] == "  2 text/plain, 19 bytes"
+  expect section(report, "Hosts") == ["evil[.]example"]
+}
+
 test "a file that only claims to be a message is withheld" {
   expect outline_of(forwarded("SECRET"))[1] == "  2 text/plain, 6 bytes [withheld: unclear header]"
 }

@@ -31,14 +31,15 @@ const file_extensions: Set<Text> = Set.of([
   "webp", "xls", "xlsm", "xlsx", "xml",
 ])
 
-// Calls `found` for each host in a line of prose, in order.
-pub fn scan(line: Str, found: fn(Host, Role)) {
+// Calls `found` for each host in a line of prose, in order. The `embedded` ones take most of the
+// time, and are found only with `looks_in_urls`.
+pub fn scan(line: Str, found: fn(Host, Role), looks_in_urls: Bool = true) {
   // Someone who complains has often disabled the link already.
   text = inert.tidy(line).replace("[.]", ".").replace("[:]", ":").replace("[://]", "://")
   var rest: Str = text
   while not rest.is_empty() {
     (word, after) = rest.cut_in(ascii_set(" \t<>\""))
-    if word.has('.') or word.has(':') { scan_word(word, found) }
+    if word.has('.') or word.has(':') { scan_word(word, found, looks_in_urls) }
     rest = after else ""
   }
 }
@@ -61,9 +62,11 @@ pub fn named_in_wording(wording: Str) -> List<Host> {
   for word in plain.words() {
     ending = word.trim_end_chars(".").cut_last('.').1 else ""
     ignores_case = ending.bytes.skip(0, letters) <= max_short_ending or word.has('/')
-    scan(if ignores_case { word.lower_ascii() } else { word }, (name, role) => {
-      if role is :named | :decoy { hosts.push(name) }
-    })
+    scan(
+      if ignores_case { word.lower_ascii() } else { word },
+      (name, role) => if role is :named | :decoy { hosts.push(name) },
+      looks_in_urls: false,
+    )
   }
 
   hosts
@@ -114,7 +117,7 @@ pub fn scan_markup(markup: Str, found: fn(Host)) {
   }
 }
 
-fn scan_word(word: Str, found: fn(Host, Role)) {
+fn scan_word(word: Str, found: fn(Host, Role), looks_in_urls: Bool) {
   if ipv6_address(word) is some(address) { return found(address, :named) }
   (before, url) = word.cut_text("://")
   is_in_path = scan_bare(if url is none { before } else { before.trim_end_chars(letters) }, found)
@@ -124,6 +127,7 @@ fn scan_word(word: Str, found: fn(Host, Role)) {
     scan_host(rest, found)
   }
 
+  if not looks_in_urls { return }
   if word.has(':') { scan_recipients(word, name => found(name, :embedded)) }
   if is_in_path or url is not none {
     scan_embedded(own_url else word, name => found(name, :embedded))

@@ -24,6 +24,7 @@ fn main() {
   check_most_pasted_headers(port)
   check_most_unclosed_multiparts(port)
   check_largest_flowed_texts(port)
+  check_longest_runs(port)
   if exec.stop(server, :term, 20s) is not :exited(0) { panic("the server didn't stop cleanly") }
 }
 
@@ -141,6 +142,25 @@ fn check_largest_flowed_texts(port: net.Port) {
   nested = submit(port, "\n{headers}{"\n".repeat(max_text_size - 20_000)}Pay")
   require_text(nested, " bytes [cut short]")
   require_text(nested, "== End ==\n")
+}
+
+// Each text repeats a piece that mustn't be read again for each one before it.
+fn check_longest_runs(port: net.Port) {
+  plain = "Content-Type: text/plain; charset=utf-8\n\n"
+  runs: List<(Text, Text)> = [
+    ("{plain}Content-Type: text/plain; a=b", " name("),
+    (plain, `c="data:a"; data:a/b;c='`),
+    (plain, "data:a/b;\n"),
+    (plain, "1.1::"),
+    ("{plain}mailto:?cc=", "@é.é❤"),
+    ("Content-Type: text/plain; format=flowed; delsp=yes\n\n", "AAAA \n=== \n"),
+    ("Content-Type: text/html; charset=utf-8\n\n<a href=//a.example><button>", "://é❤%"),
+  ]
+  for (start, piece) in runs {
+    run = piece.repeat((max_text_size - 200) / piece.size)
+    report = submit(port, "{start}{run}\n\nSee, ip=2001:db8::1")
+    require_text(report, "\n2001[:]db8::1\n")
+  }
 }
 
 fn multipart(boundary: Str, parts: [Text]) -> Text {

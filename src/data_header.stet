@@ -29,8 +29,8 @@ pub fn read(text: Str, is_enclosed: Bool) -> Header? {
 // Reads one that has spaces, quotes or escapes, as prose does too.
 fn read_loose(text: Str, is_enclosed: Bool) -> Header? {
   end = try text.bytes.find_in(ascii_set(";,:"))
-  if text[end] != ';' or not is_media_type(inert.tidy(text[..end]).trim()) { return none }
-  (written, file) = try without_quoted_values(text[end + 1..])
+  if not is_media_type(inert.tidy(text[..end]).trim()) { return none }
+  (written, file) = try without_quoted_values(text[end..])
   parameters = inert.tidy(written).lower_ascii().replace("''", "")
   last = (parameters.cut_last(';').1 else parameters).trim()
   header = Header { size: text.size - file.size - 1, is_base64: last == "base64" }
@@ -38,7 +38,7 @@ fn read_loose(text: Str, is_enclosed: Bool) -> Header? {
   if not parameters.split(';').all(parameter => is_parameter(parameter)) { return none }
 
   // As in `Your data: name/address; age,job`.
-  if text.starts_with(" ") and not parameters.has('=') { return none }
+  if text.starts_with(" ") and not is_enclosed and not parameters.has('=') { return none }
 
   // Prose has a space after its comma. So may a file, but one that nothing encloses ends there.
   if file.first_chars(1).chars.any(char => not char.is_space()) { return header }

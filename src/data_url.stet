@@ -71,6 +71,14 @@ pub fn Filter.after_file(edit self, line: Str) -> Str? {
 
 pub fn Filter.without_files(edit self, line: Str) -> Text {
   words = unquoted(line)
+
+  // A type's parameters may each have a line.
+  goes_on = words.starts_with(";") or (@last_line.ends_with(";") and not words.is_empty())
+  if goes_on and not words.has(',') {
+    @last_line.add(words)
+    return @cut_files(line)
+  }
+
   last_line = replace(edit @last_line, "{words}")
   start = wrapped_start(last_line, words) else return @cut_files(line)
   margin_of(line) + @cut_files(start + words).trim_prefix(start)

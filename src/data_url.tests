@@ -233,6 +233,18 @@ test "a file is withheld wherever such a type is wrapped" (parameters: Parameter
   expect not shows_file(report) and report.contains("| Thank you\n")
 }
 
+test "a file is withheld when each parameter of its type has a line" {
+  (header, space) = each(("", ""), ("Content-Type: text/plain; format=flowed\n", " "))
+  text = each("data:a/b;\nc=d;\nbase64,ZZQ\nZZQ", "'data:a/b\n;c=d\n;e=f,ZZQ\nZZQ'")
+  report = report_on("{header}\n{text.replace("\n", "{space}\n")}\nThank you")
+  expect not shows_file(report) and report.contains("| Thank you\n")
+}
+
+test "a type with no parameters may be spaced or escaped too" {
+  start = "'data:{each(" text/csv", "text/csv ", "image/svg%2Bxml")},"
+  expect without_files("{start}ZZQ'") == "{start}(embedded file withheld)'"
+}
+
 test "any type at all is a file's if Base64 follows it" {
   media_type = each(" image/png", "image/svg%2Bxml", "a/b; name=my bill (1)", `a/b;c=\"d\"`)
   expect without_files("\"data:{media_type};base64,ZZQ\"")
@@ -254,6 +266,7 @@ test "prose that only mentions a type stays whole" {
     `["data:text/html; charset=utf-8","http://a.example"]`,
     "(Data:07/01/2027; hora=10, pague)",
     "Your data: name/address; age,job",
+    "Your data: name/address,age",
     "(data:km/h , miles)",
     "data:text/html;这是危险的,请看",
   )

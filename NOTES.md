@@ -103,8 +103,8 @@ None.
 - A bare word with a dot counts as a host unless it ends in a number, a single letter, a common file
   extension or a capitalized word. There's no list of top-level domains.
 - An IPv6 address counts in the same places as an IPv4 one, if its first group has four digits. Any
-  other counts only in a URL, after `=`, or in brackets with a port. One that has no decimal digit
-  has to be a whole word, so `Feed::add(x)` isn't a host.
+  other counts only in a URL, after `=`, or in brackets with a port. One that has two groups and no
+  decimal digit has to be a whole word, so `Feed::add(x)` isn't a host.
 - A link is an `<a>`, an `<area>`, a submit button, a `v:` shape with an `href`, or `word <URL>` on
   one line of plain text. Markdown's `[word](URL)` and a `<URL>` on the line after its wording get no
   note, though their hosts are listed.

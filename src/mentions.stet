@@ -176,9 +176,9 @@ fn split_ipv6_address(before: Str, text: Str) -> (Host, Str)? {
   run = text[..size].trim_end_chars(".")
   written = if run.ends_with("::") { run } else { run.trim_suffix(":") }
 
-  // Code such as `Feed::add` has no digit, or goes on with other letters.
-  if not written.has(':') or not written.bytes.any(byte => byte.is_digit()) { return none }
-  if after.bytes is ['a'..='z' | 'A'..='Z' | '_', ..] { return none }
+  // Code such as `Feed::add` has two groups and no digit, or goes on with other letters.
+  if not written.has(':') or after.bytes is ['a'..='z' | 'A'..='Z' | '_', ..] { return none }
+  if written.count(":") <= 2 and not written.bytes.any(byte => byte.is_digit()) { return none }
   is_set_off =
     after.bytes is [']', ':', '0'..='9', ..] or (before.ends_with("=") and written.contains("::"))
   if written.find(':') != 4 and (not is_set_off or written.has('.')) { return none }

@@ -153,6 +153,7 @@ test "an IPv6 address is listed wherever an IPv4 one is" (settings: List<Setting
   written = each(
     "2001:db8::{Int(low).hex(1)}",
     "2001:0DB8:85A3:0:0:0:{Int(low).hex(4)}:1",
+    "fdab:beef::cafe",
     "fe80::{Int(low).hex(1)}:abcd",
   )
   address = host.canonical("[{written}]") else panic("it's an address")

@@ -80,9 +80,10 @@ None.
   UTF-8. Unencoded header fields are read as they were pasted.
 - HTML's hidden text is shown. Scripts, styles and comments aren't, but their URLs' hosts are listed.
 - A `data:` link is withheld. So is the file in any other `data:` URL that gives a type.
-- That type's parameters may have spaces around a `;` or `=`, quoted values or a `%`, and anything
-  but an unquoted `:` or `,` if the last is `base64`. Otherwise, such a type is prose if a space
-  follows its comma, unless a quote or bracket opened it and its last parameter isn't a mere word.
+- That type's parameters may have spaces around a `;` or in a value, quoted values or a `%`, and
+  anything but an unquoted `:` or `,` if the last is `base64`. With any other last one, such a type
+  is prose if a space follows its comma, unless a quote or bracket opened it and it ends in a value
+  of one word. Another `data:` URL in a quoted value begins the file.
 - If a quote or bracket opened that URL, its file goes up to the matching one, or to a blank line if
   that comes first. After `<`, a file that isn't Base64 also takes the rest of its first line.
 - If nothing opened it, a file ends with its word. But Base64 that reaches the end of its line goes

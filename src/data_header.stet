@@ -42,7 +42,9 @@ fn read_loose(text: Str, is_enclosed: Bool) -> Header? {
 
   // Prose has a space after its comma. So may a file, but one that nothing encloses ends there.
   if file.first_chars(1).chars.any(char => not char.is_space()) { return header }
-  if is_enclosed and not last.bytes.all(byte => byte.is_letter()) { header } else { none }
+  ends_in_words =
+    last.bytes.all(byte => byte.is_letter()) or (last.cut_last('=').1 else "").trim().has(' ')
+  if is_enclosed and not ends_in_words { header } else { none }
 }
 
 // A date such as `07/01/2027` isn't one.
@@ -50,9 +52,10 @@ fn is_media_type(word: Str) -> Bool { is_token(word) and word.has('/') and word[
 
 fn is_parameter(text: Str) -> Bool {
   (name, value) = text.cut('=')
-  is_token(name.trim()) and (value else "").split('=').all(word => {
-    word.trim().chars.all(char => unicode.is_letter(char) or is_token("{char}"))
-  })
+  is_token(name.trim())
+    and (value else "").chars.all(
+      char => unicode.is_letter(char) or char is ' ' | '\t' | '=' or is_token("{char}")
+    )
 }
 
 fn is_token(word: Str) -> Bool { word.trim_chars(token_bytes).is_empty() }

@@ -197,6 +197,7 @@ table Parameter | text: Str {
   apostrophes   | "charset='utf-8'"
   escaped       | "name=my%20bill"
   accented      | "name*=résumé"
+  unquoted      | "name=my bill.csv"
   in_charset    | "name*=utf-8''r%C3%A9"
   in_source     | "charset=&quot;utf-8&quot;"
 }
@@ -267,6 +268,7 @@ test "prose that only mentions a type stays whole" {
     "(Data:07/01/2027; hora=10, pague)",
     "Your data: name/address; age,job",
     "Your data: name/address,age",
+    "(data:text/html; charset=utf-8 is blocked, Ann)",
     "(data:km/h , miles)",
     "data:text/html;这是危险的,请看",
   )

@@ -25,7 +25,8 @@ None.
   sent under any other type is withheld.
 - A `name=` or `filename=` that follows white space, a closing quote or a comment counts as it does
   after a `;`, in a pasted header too. One inside another parameter's quoted value doesn't, and nor
-  does one in markup that follows a pasted header at once.
+  does one in markup that follows a pasted header at once. An unquoted `boundary` still takes the
+  rest of its parameter, so that multipart is withheld as one whose boundary never appears.
 - A part that's too deep gets one marked line in the outline, which stands for all that it holds.
 - Text outside a multipart's boundaries is left out, with no mark.
 - The parts that are shown are text/plain, text/html, text/rfc822-headers, message/feedback-report

@@ -87,6 +87,9 @@ whole, as a browser would look it up. **Either may be the wrong one.** `http://w
 ends the host, and so does `。` beside a symbol or a letter of a script like Chinese. If the words
 that run on make it too long for DNS, the whole one isn't listed.
 
+A file's name counts even if the `;` before it is missing. But if its line isn't indented either, a
+part's header has ended there, so that line and the rest are shown as text.
+
 An encoded word in a header field that's in `utf-16` with no byte order mark is read as big-endian.
 
 Where a file is pasted into text, some of it can't be told from the text around it, and is shown:
@@ -95,10 +98,13 @@ Where a file is pasted into text, some of it can't be told from the text around 
 - The rest of a `data:` URL's file after a blank line, or after a stray closing quote or bracket. If
   none opened the URL, its later lines are shown unless they have only Base64.
 - The rest of an unquoted `data:` URL that's wrapped in HTML or in a header field.
+- A `data:` URL's file that isn't Base64, if its type reads as prose, as in
+  `data:text/html; however, Ann`. So is any file whose type is wrapped twice, except beside a `;`.
+- Base64 that comes after a row of `=`, if its lines are too short to be told from words.
 - A file in an HTML part's own source, whose lines are run together. In a pasted message, that
   includes one before a later boundary line, and Base64 with no header that has a tag after it.
-- In flowed text, a line of Base64 that `delsp=yes` joins straight on to a URL, or that's wrapped
-  from one of a pasted message's shown fields. It's read as part of that URL or field.
+- In flowed text, a line of Base64 that `delsp=yes` joins straight on to a URL's own word, or that's
+  wrapped from one of a pasted message's shown fields. It's read as part of that URL or field.
 
 ## What's proved
 - **Links.** Nothing that the server sends has any of these, however the message was encoded:
@@ -152,12 +158,15 @@ were ever false, that connection would end without `== End ==`.
   own reader. Generated trees check this, on both sides of the depth limit, and malformed mail is
   compared with the mail library's whole-message parser.
 - Telling from a header that a part is attached or unclear, and passing that on to the parts inside.
+  Tests draw the parameters and the spacing before a file's name, in sent and pasted headers.
 - That a file's lines don't get into its name or its shown fields when its header is malformed.
 - Finding hosts and links, which include forms' buttons and the links that only Outlook reads, and
   working out what a link's wording looks like and where it leads. These go by rules of thumb, which
-  NOTES.md lists. No page is laid out, so a link with no note may still be misleading.
+  NOTES.md lists. No page is laid out, so a link with no note may still be misleading. Tests draw
+  hosts from many alphabets, the places where an IPv6 address stands, and a `mailto:`'s recipients.
 - Finding files inside text that are pasted, uuencoded or in `data:` URLs, and where they end. These
-  go by rules of thumb too. Tests draw their headers, their line ends and where they're wrapped.
+  go by rules of thumb too. Tests draw their headers and types, their line ends and where they're
+  wrapped, and ruled lines among them.
 - Finding pasted messages and where their bodies end, the rule on their `charset`, and that their
   parts are reported as if attached. Tests draw trees and compare the two reports, and draw texts
   with files among the messages. A script runs the largest and deepest ones.

@@ -1,9 +1,9 @@
-import ./mail { report_on, section }
+import ./mail { report_on, section, text_of }
 
 test "a wrapped URL is withheld up to its closing quote" {
   text = "<img src=\"data:image/png;base64,U0VDUkVU\nU0VDUkVU\nU0VDUkVU\"> see evil.example\nThanks"
   report = report_on("Content-Type: text/plain\n\n{text}")
-  expect section(report, "Part 1: text/plain") == [
+  expect text_of(report) == [
     "| <img src=\"data[:]image/png;base64,(embedded file withheld)",
     "! Withheld (pasted file or encoded data): 2 lines",
     "| \"> see evil[.]example",
@@ -16,7 +16,7 @@ test "a wrapped URL is withheld up to its closing quote" {
 test "a wrapped URL that nothing opened is withheld while its lines are Base64" {
   report =
     report_on("Content-Type: text/plain\n\ndata:image/png;base64,U0VDUkVU\nU0VDUkVU\nThank you")
-  expect section(report, "Part 1: text/plain") == [
+  expect text_of(report) == [
     "| data[:]image/png;base64,(embedded file withheld)",
     "! Withheld (pasted file or encoded data): 1 line",
     "| Thank you",
@@ -36,7 +36,9 @@ fn wrapped(line: Str, breaks: [u8], line_break: Str) -> Text {
 }
 
 // The files in these tests are written with letters that no report has otherwise.
-fn shows_file(report: Str) -> Bool { report.has('Z') or report.has('Q') or report.contains("qz") }
+fn has_file_letters(report: Str) -> Bool {
+  report.has('Z') or report.has('Q') or report.contains("qz")
+}
 
 test "however a file in quotes or brackets is wrapped, just the text around it is shown" (
   breaks: List<u8>,
@@ -60,7 +62,7 @@ test "however a file in quotes or brackets is wrapped, just the text around it i
   lines = wrapped(file, breaks, "\n{margin}")
   report =
     report_on("\n{margin}See {opener}{start}{lines}\n{margin}Z{closer} a.example\n{margin}Thanks")
-  expect not shows_file(report)
+  expect not has_file_letters(report)
   expect report.contains("| {closer} a[.]example\n| {margin}Thanks\n")
   expect section(report, "Hosts") == ["a[.]example"]
   expect report.contains(" [pasted data withheld]")
@@ -71,7 +73,7 @@ test "however bare Base64 is wrapped, just the text around it is shown" (breaks:
   lines = wrapped("ZZQ+ZZQ/ZZQ%2BZZQ==", breaks, "{each("", " ")}\n{margin}")
   after = each("Thank you", "\nThanks")
   report = report_on("\n{margin}See data:image/png;base64,{lines}\n{after}")
-  expect not shows_file(report)
+  expect not has_file_letters(report)
   expect report.contains("| {after.trim()}\n")
   expect report.contains(" [pasted data withheld]") == lines.has('\n')
 }
@@ -86,7 +88,7 @@ test "a file is withheld even if its URL is wrapped before the comma" {
   margin = each("", "> ")
   text = "{before}{start[..at]}\n{start[at..]}ZZQ\nZZQ{after}\nThank you"
   report = report_on("\n{margin}{text.replace("\n", "\n{margin}")}")
-  expect not shows_file(report)
+  expect not has_file_letters(report)
   expect report.contains("| {margin}Thank you\n")
 }
 
@@ -94,7 +96,7 @@ test "a blank line ends a file whose closing mark never comes" {
   opener = each("\"", "(", "<")
   (margin, blank) = each(("", ""), ("", " \u{a0}"), ("> > ", "> >"))
   report = report_on("\n{margin}{opener}data:a/b,Z\n{margin}Z Z\n{blank}\n{margin}Thanks")
-  expect section(report, "Part 1: text/plain")[1..] == [
+  expect text_of(report)[1..] == [
     "! Withheld (pasted file or encoded data): 1 line",
     "| {blank}".trim_end().replace("\u{a0}", " "),
     "| {margin}Thanks",
@@ -112,8 +114,8 @@ test "the line after a URL that has ended is shown" {
   )
   next = each("Thanks", "name/address,age")
   report = report_on("\n{line}\n{next}")
-  expect not shows_file(report)
-  expect section(report, "Part 1: text/plain")[1..] == ["| {next}"]
+  expect not has_file_letters(report)
+  expect text_of(report)[1..] == ["| {next}"]
 }
 
 test "one file can't keep the next from being withheld" {
@@ -125,13 +127,13 @@ test "one file can't keep the next from being withheld" {
     "--b\nContent-Type: text/csv\n\n\"data:a/b,Z\n--b--",
   )
   report = report_on("\n{text}\nThank you")
-  expect not shows_file(report)
+  expect not has_file_letters(report)
   expect report.contains("| Thank you\n")
 }
 
 test "a second file on a line is withheld" {
   report = report_on("Content-Type: text/plain\n\ndata:a/b,ONE data:a/b,TWO")
-  expect section(report, "Part 1: text/plain")
+  expect text_of(report)
     == ["| data[:]a/b,(embedded file withheld) data[:]a/b,(embedded file withheld)"]
 }
 
@@ -159,7 +161,7 @@ test "every file is withheld, however many there are and whatever is between the
   )
   line = pieces.map(piece => "{piece.text} ").join("") + "data:a/b,* ".repeat(each(1, 20))
   files = line.replace("base64,*", "base64,ZZQ").replace("*", "Z://qz.example")
-  expect not shows_file(report_on("{before}{files}{after}"))
+  expect not has_file_letters(report_on("{before}{files}{after}"))
   expect without_files(files) == line.replace("*", "(embedded file withheld)")
 }
 
@@ -222,7 +224,7 @@ test "just the file is withheld, however its type is spaced or quoted" (paramete
   line = "{start}ZZQ{closer} a.example"
   expect without_files(line) == "{start}(embedded file withheld){closer} a.example"
   report = report_on(each("\n{line}", "Content-Type: text/html\n\n{line}", "Subject: {line}\n\n"))
-  expect not shows_file(report) and section(report, "Hosts") == ["a[.]example"]
+  expect not has_file_letters(report) and section(report, "Hosts") == ["a[.]example"]
 }
 
 test "a file is withheld wherever such a type is wrapped" (parameters: Parameters, place: u8) {
@@ -231,14 +233,14 @@ test "a file is withheld wherever such a type is wrapped" (parameters: Parameter
   (header, line_break) = each(("", "\n"), ("Content-Type: text/plain; format=flowed\n", " \n"))
   text = "[{before}{line_break}{start.trim_prefix(before)}ZZQ{line_break}ZZQ]\nThank you"
   report = report_on("{header}\n{text}")
-  expect not shows_file(report) and report.contains("| Thank you\n")
+  expect not has_file_letters(report) and report.contains("| Thank you\n")
 }
 
 test "a file is withheld when each parameter of its type has a line" {
   (header, space) = each(("", ""), ("Content-Type: text/plain; format=flowed\n", " "))
   text = each("data:a/b;\nc=d;\nbase64,ZZQ\nZZQ", "'data:a/b\n;c=d\n;e=f,ZZQ\nZZQ'")
   report = report_on("{header}\n{text.replace("\n", "{space}\n")}\nThank you")
-  expect not shows_file(report) and report.contains("| Thank you\n")
+  expect not has_file_letters(report) and report.contains("| Thank you\n")
 }
 
 test "a type with no parameters may be spaced or escaped too" {
@@ -253,8 +255,8 @@ test "any type at all is a file's if Base64 follows it" {
 }
 
 test "a file isn't shown as part of another's type" {
-  expect not shows_file(without_files(`data:a/b; c="data:d/e,ZZQ";base64,ZZQ`))
-  expect not shows_file(without_files(`data:a/b; name="metadata: 1";base64,ZZQ`))
+  expect not has_file_letters(without_files(`data:a/b; c="data:d/e,ZZQ";base64,ZZQ`))
+  expect not has_file_letters(without_files(`data:a/b; name="metadata: 1";base64,ZZQ`))
 }
 
 test "prose that only mentions a type stays whole" {

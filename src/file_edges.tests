@@ -1,14 +1,10 @@
 import codec
-import ./mail { flowed, report_on, section }
+import ./mail {
+  LineEnd, flowed, html_header, mixed_header, report_on, section, shows_file, text_of,
+}
 
 const long_line = "U0VDUkVU".repeat(9)
 const withheld = "! Withheld (pasted file or encoded data)"
-const html_header = "From: x\nContent-Type: text/html"
-const mixed_header = "From: x\nContent-Type: multipart/mixed; boundary=b"
-
-fn text_of(report: Str) -> List<Text> { section(report, "Part 1: text/plain") }
-
-fn shows_file(report: Str) -> Bool { report.contains("SECRET") or report.contains("U0VDUkVU") }
 
 // The report on flowed text, and on the same text in a part that isn't flowed, without the size.
 fn flowed_report(text: Str, deletes_space: Bool) -> Text {
@@ -46,7 +42,7 @@ test "a file isn't joined to the words around it" {
   )
   text = "{each("Here it is.", "Subject: a.", "See a.pdf")} \n{file}"
   quoted = text.lines().map(line => "> {line}").join("\n")
-  ending = each("\n", "\r\n", "\r")
+  ending = each(LineEnd.all).text
   report = flowed_report(each(text, quoted).replace("\n", ending), each(false, true))
   expect not shows_file(report) and report.contains(withheld)
   expect report.contains("Thank you") == file.contains("Thank you")

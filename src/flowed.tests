@@ -1,9 +1,5 @@
 import codec
-import ./mail { flowed, report_on, section }
-
-const link_note = "! Misleading link: names www[.]bank[.]example, but leads to evil[.]example"
-
-fn text_of(message: Str) -> List<Text> { section(report_on(message), "Part 1: text/plain") }
+import ./mail { LineEnd, flowed, link_note, report_on, section, text_of }
 
 test "a wrapped link gives its own host, and the part keeps its size" {
   message = flowed("Go to http://evil-si \nte.example/login now", deletes_space: true)
@@ -24,12 +20,14 @@ test "a wrapped link gives its own host, and the part keeps its size" {
 
 test "a link that's wrapped after its wording is noted" {
   text = "Log in \nat www.bank.example \n<https://evil.example/login>"
-  expect text_of(flowed(text.replace("\n", each("\n", "\r\n", "\r"))))
-    == ["| Log in at www[.]bank[.]example <https[:]//evil[.]example/login>", link_note]
+  expect text_of(report_on(flowed(text.replace("\n", each(LineEnd.all).text)))) == [
+    "| Log in at www[.]bank[.]example <https[:]//evil[.]example/login>",
+    link_note("www.bank.example", "evil.example"),
+  ]
 }
 
 test "only lines with as many marks are joined, and not blank ones or a signature's dashes" {
-  expect text_of(flowed("> Pay \n> now \n>> or \n>>else\n From me \n\nBye \n-- \nAnn"))
+  expect text_of(report_on(flowed("> Pay \n> now \n>> or \n>>else\n From me \n\nBye \n-- \nAnn")))
     == ["| > Pay now", "| >> or else", "| From me", "|", "| Bye", "| --", "| Ann"]
 }
 
@@ -38,7 +36,7 @@ test "parameters may be in any case, and lines are joined after they're decoded"
     "Content-Type: text/plain; Format=\"Flowed\"; DelSp=Yes\n"
       + "Content-Transfer-Encoding: quoted-printable\n\nPay =20\nnow"
   )
-  expect section(report, "Part 1: text/plain") == ["| Pay now"]
+  expect text_of(report) == ["| Pay now"]
   expect section(report, "Outline") == ["1 text/plain, 9 bytes"]
 }
 
@@ -46,7 +44,7 @@ test "text in UTF-16 is joined too" {
   body = codec.base64("Pa \ny".bytes.flat_map(byte => [byte, 0]))
   header =
     "Content-Type: text/plain; charset={each("utf-16", "utf-16le")}; format=flowed; delsp=yes"
-  expect text_of("{header}\nContent-Transfer-Encoding: base64\n\n{body}") == ["| Pay"]
+  expect text_of(report_on("{header}\nContent-Transfer-Encoding: base64\n\n{body}")) == ["| Pay"]
 }
 
 test "wrapped source is unwrapped, and its body is counted and measured as joined" {
@@ -56,11 +54,10 @@ test "wrapped source is unwrapped, and its body is counted and measured as joine
         + "<a \nhref=\"http://evil.example\">bank.example</a>"
     )
   )
-  expect section(report, "Part 1: text/plain").last()
-    == "! Unwrapped below (pasted message): 1 line"
+  expect text_of(report).last() == "! Unwrapped below (pasted message): 1 line"
   page = section(report, "Part 2: text/html")
   expect page.has("Subject: Your account is locked")
-  expect page.has("! Misleading link: names bank[.]example, but leads to evil[.]example")
+  expect page.has(link_note("bank.example", "evil.example"))
   expect section(report, "Outline")
     == ["1 text/plain, 126 bytes [pasted message]", "  2 text/html, 46 bytes [misleading links]"]
 }
@@ -70,8 +67,7 @@ test "a pasted flowed part is joined" {
     "Content-Type: text/plain\n\n"
       + "From: x@spam.example\nContent-Type: text/plain; format=flowed\n\nPay \nnow"
   )
-  expect section(report, "Part 1: text/plain").last()
-    == "! Unwrapped below (pasted message): 2 lines"
+  expect text_of(report).last() == "! Unwrapped below (pasted message): 2 lines"
   expect section(report, "Part 2: text/plain") == ["From: x[@]spam[.]example", "| Pay now"]
   expect section(report, "Outline")[1] == "  2 text/plain, 8 bytes"
 }
@@ -88,7 +84,8 @@ test "other text isn't joined" {
 
 test "a join drops one space only with delsp=yes, and a line that isn't joined keeps its own" {
   expect join("a  \n  b \n\nc ", deletes_space: true) == "a  b \n\nc "
-  expect text_of("Content-Type: text/plain; format=flowed; delsp=no\n\na \nb") == ["| a b"]
+  expect text_of(report_on("Content-Type: text/plain; format=flowed; delsp=no\n\na \nb"))
+    == ["| a b"]
 }
 
 table Marks | text: Str {
@@ -109,7 +106,7 @@ table Words | text: Str {
   dashes    | "--  "
 }
 
-// The ticket's rules, applied to one pair of lines at a time.
+// The rules for flowed text in NOTES.md, applied to one pair of lines at a time.
 fn model(lines: [Text], deletes_space: Bool) -> List<Text> {
   var out = List<Text>(), open_marks: Int? = none
   for line in lines {
@@ -133,7 +130,7 @@ fn model(lines: [Text], deletes_space: Bool) -> List<Text> {
 
 test "lines are joined as in a plain model" (drawn: List<(Marks, Bool, Words)>) {
   deletes_space = each(false, true)
-  ending = each("\n", "\r\n", "\r")
+  ending = each(LineEnd.all).text
   lines = drawn.map(
     ((marks, is_padded, words)) => "{marks.text}{if is_padded { " " } else { "" }}{words.text}"
   )

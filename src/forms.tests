@@ -1,6 +1,4 @@
-import ./mail { notes_on, report_on, section }
-
-const noted: List<Text> = ["names bank.example, but leads to evil.example"]
+import ./mail { link_note, noted, notes_on, report_on, section }
 
 test "a misleading submit button is noted and marked, and its label is shown" {
   (source, shown) = each(
@@ -15,8 +13,7 @@ test "a misleading submit button is noted and marked, and its label is shown" {
     ),
   )
   report = report_on("Content-Type: text/html\n\n{source}")
-  expect section(report, "Part 1: text/html")
-    == [shown, "! Misleading link: names bank[.]example, but leads to evil[.]example"]
+  expect section(report, "Part 1: text/html") == [shown, link_note("bank.example", "evil.example")]
   expect section(report, "Outline")[0].ends_with(" [misleading links]")
 }
 

@@ -1,4 +1,4 @@
-import ./mail { flowed, forwarded, multipart, outline_of, report_on }
+import ./mail { LineEnd, flowed, forwarded, multipart, outline_of, report_on }
 
 test "a message whose lines end in CR doesn't spill its attachment into its subject" {
   message = "Subject: Bill\r\n{multipart("b", ["Content-Type: application/pdf\r\n\r\nSECRET"])}"
@@ -22,14 +22,8 @@ table HeaderLine | text: Str {
   contents       | "SECRET="
 }
 
-table Ending | text: Str {
-  lf         | "\n"
-  crlf       | "\r\n"
-  cr         | "\r"
-}
-
 test "a file's lines never reach the report, wherever its header seems to end" (
-  lines: List<(Ending, HeaderLine)>,
+  lines: List<(LineEnd, HeaderLine)>,
 ) {
   start = each("Content-Type: image/png", "Note: a\rContent-Disposition: attachment")
   part = start + lines.map(((ending, line)) => "{ending.text}{line.text}").join("")

@@ -1,6 +1,19 @@
 // Helpers that build messages and read reports.
 import ./report { Report }
 
+// Headers to paste into a text.
+pub const html_header = "From: x@spam.example\nContent-Type: text/html"
+pub const mixed_header = "From: x@spam.example\nContent-Type: multipart/mixed; boundary=b"
+
+// What `notes_on` gives for the misleading link that most tests use.
+pub const noted: List<Text> = ["names bank.example, but leads to evil.example"]
+
+pub table LineEnd | text: Str {
+  lf              | "\n"
+  cr              | "\r"
+  cr_lf           | "\r\n"
+}
+
 // The report on a message that arrives in pieces of the given size.
 pub fn report_on(message: [u8], piece_size: Int = 1 << 16) -> Text {
   var report = Report.new(), bytes = List<u8>()
@@ -21,6 +34,12 @@ pub fn section(report: Str, title: Str) -> List<Text> {
   lines[start..start + size].map(line => "{line}")
 }
 
+// The lines under the first heading, in the report on a message of plain text.
+pub fn text_of(report: Str) -> List<Text> { section(report, "Part 1: text/plain") }
+
+// Tests write a file as `SECRET`, or as the Base64 for that.
+pub fn shows_file(report: Str) -> Bool { report.contains("SECRET") or report.contains("U0VDUkVU") }
+
 pub fn outline_of(message: Str) -> List<Text> { section(report_on(message), "Outline") }
 
 // The notes on misleading links, without their brackets.
@@ -30,6 +49,11 @@ pub fn notes_on(media_type: Str, body: Str) -> List<Text> {
     .filter_map(
       line => line.strip_prefix("! Misleading link: ").map(note => note.replace("[.]", "."))
     )
+}
+
+// The report's line on a misleading link.
+pub fn link_note(named: Str, actual: Str) -> Text {
+  "! Misleading link: names {named}, but leads to {actual}".replace(".", "[.]")
 }
 
 pub fn multipart(boundary: Str, parts: [Text]) -> Text {

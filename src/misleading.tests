@@ -1,4 +1,4 @@
-import ./mail { notes_on, outline_of, report_on, section }
+import ./mail { noted, notes_on, outline_of, report_on, section }
 
 test "a link whose wording names a different host is noted" {
   source = each(
@@ -14,7 +14,7 @@ test "a link whose wording names a different host is noted" {
     "<svg><a xlink:href=http://evil.example><text>bank.example</text></a></svg>",
     "<area href=http://evil.example alt=bank.example>",
   )
-  expect notes_on("text/html", source) == ["names bank.example, but leads to evil.example"]
+  expect notes_on("text/html", source) == noted
 }
 
 test "a tag inside a table doesn't end the link around that table" {
@@ -26,9 +26,8 @@ test "a tag inside a table doesn't end the link around that table" {
     "<table></table></a>bank.example</table>",
   )
   expect notes_on("text/html", "<a href=//evil.example><table><tr><td>{cell}</a> other.example")
-    == ["names bank.example, but leads to evil.example"]
-  expect notes_on("text/html", "<a href=//evil.example>bank.example<table><td><a href=/b>")
-    == ["names bank.example, but leads to evil.example"]
+    == noted
+  expect notes_on("text/html", "<a href=//evil.example>bank.example<table><td><a href=/b>") == noted
 }
 
 test "a host that only resembles the named one is different" {
@@ -71,7 +70,7 @@ test "the outline marks a part that has a misleading link" {
 
 test "text of size zero can't break up the name in a link's wording" {
   source = "<a href=//evil.example>bank<span style=font-size:0> x </span>.example</a>"
-  expect notes_on("text/html", source) == ["names bank.example, but leads to evil.example"]
+  expect notes_on("text/html", source) == noted
 }
 
 // Markup that leaves no mark on the screen.
@@ -119,7 +118,7 @@ test "markup that can be seen doesn't make an honest link misleading" {
 
 test "a link in a cell ends with that cell" {
   source = "<a href=//evil.example><table><td><a href=//bank.example>Go<td>bank.example</table></a>"
-  expect notes_on("text/html", source) == ["names bank.example, but leads to evil.example"]
+  expect notes_on("text/html", source) == noted
 }
 
 test "every element that HTML's parser treats as a link's scope keeps the link around it open" {
@@ -134,7 +133,7 @@ test "every element that HTML's parser treats as a link's scope keeps the link a
   )
   inside = each("</a>", "<a href=//bank.example>", "<a href=//bank.example></a></a>")
   expect notes_on("text/html", "<a href=//evil.example>{open}{inside}{close}bank.example</a>")
-    == ["names bank.example, but leads to evil.example"]
+    == noted
 }
 
 test "a name in a relative link's path isn't where it leads" {
@@ -143,7 +142,7 @@ test "a name in a relative link's path isn't where it leads" {
   expect notes_on(
     "text/html",
     "<base href=http://evil.example><a href=http:bank.example>bank.example",
-  ) == ["names bank.example, but leads to evil.example"]
+  ) == noted
 }
 
 test "a link is resolved against its base as the URL standard has it" {
@@ -197,15 +196,14 @@ test "a sign after a name isn't part of it, and a gap that may not show doesn't 
     "<svg><text>bank</text><text x=30>.example</text></svg>",
   )
   expect notes_on("text/html", "<a href=//bank.example>{wording}</a>") == []
-  expect notes_on("text/html", "<a href=//evil.example>{wording}</a>")
-    == ["names bank.example, but leads to evil.example"]
+  expect notes_on("text/html", "<a href=//evil.example>{wording}</a>") == noted
 }
 
 test "a URL whose user name looks like a host names that host, which isn't listed" {
   url = "https://bank.example@evil.example"
   (media_type, body) =
     each(("text/html", "<a href=\"{url}\">{url}</a>"), ("text/plain", "{url} <{url}>"))
-  expect notes_on(media_type, body) == ["names bank.example, but leads to evil.example"]
+  expect notes_on(media_type, body) == noted
   report = report_on("Content-Type: {media_type}\n\n{body}")
   expect section(report, "Outline")[0].ends_with(" [misleading links]")
   expect section(report, "Hosts") == ["evil[.]example"]
@@ -215,8 +213,7 @@ test "a host in a user name counts whatever else that name has" {
   before = each("", "ann:", "ann@", "ann.lee%40")
   after = each("", ":443", ":pass", "@x", "%2Flogin.now", "&id=1")
   url = "{each("https://", "(FTP://")}{before}Bank.Example{after}@evil.example{each("", "/a@b.cd")}"
-  expect notes_on("text/html", "<a href=//evil.example>Go to {url}</a>")
-    == ["names bank.example, but leads to evil.example"]
+  expect notes_on("text/html", "<a href=//evil.example>Go to {url}</a>") == noted
 }
 
 test "a mailbox's name, or a user name that's no other host, doesn't make a link misleading" {
@@ -238,7 +235,7 @@ test "a mailbox's name, or a user name that's no other host, doesn't make a link
 test "a name at the end of a long wording is noted" {
   source =
     `<a href="http://evil.example">To keep your account open please log in at bank.example</a>`
-  expect notes_on("text/html", source) == ["names bank.example, but leads to evil.example"]
+  expect notes_on("text/html", source) == noted
 }
 
 // Pieces of a wording that name no host but the link's own.
@@ -257,7 +254,7 @@ test "a name is noted wherever it is in a wording of any length" (fillers: List<
   name = each("bank.example", "bank<b hidden> </b>.example")
   mix = fillers.map(filler => filler.text).join("")
   wording = "{"Dear sir ".repeat(before)}{mix}{name} {mix}{"thank you ".repeat(after)}"
-  expect notes_on("text/html", start + wording) == ["names bank.example, but leads to evil.example"]
+  expect notes_on("text/html", start + wording) == noted
 }
 
 test "every name is noted, however many a wording has" {

@@ -1,5 +1,5 @@
 import codec
-import ./mail { flowed, report_on, section }
+import ./mail { LineEnd, flowed, report_on, section, text_of }
 
 fn shown_lines(text: Str) -> List<Text> {
   var filter = Filter.new(), shown = List<Text>()
@@ -14,7 +14,7 @@ test "an attachment in pasted source is withheld up to its boundary, and its hos
   text = "--b\nContent-Disposition: attachment\nContent-Transfer-Encoding: base64\n\n"
     + "SECRET\n-----\n\nhttp://secret.example\n--b--\nThanks"
   report = report_on("\n{text}")
-  expect section(report, "Part 1: text/plain") == [
+  expect text_of(report) == [
     "| --b",
     "| Content-Disposition: attachment",
     "| Content-Transfer-Encoding: base64",
@@ -193,7 +193,7 @@ test "a pasted file is withheld when no blank line follows its header" {
   text = "--b\nContent-Type: text/csv\nContent-Disposition: attachment;\nfilename=a.csv\n"
     + "SECRET,1\nSECRET,http://secret.example\n--b--\nThanks"
   report = report_on("Content-Type: text/plain\n\n{text}")
-  expect section(report, "Part 1: text/plain") == [
+  expect text_of(report) == [
     "| --b",
     "| Content-Type: text/csv",
     "| Content-Disposition: attachment;",
@@ -257,14 +257,8 @@ test "a line is indented only if it has more space after the same quote marks" {
 
 test "a lone CR ends a pasted header's line" {
   report = report_on("Content-Type: text/plain\n\nContent-Type: text/csv\r\rSECRET")
-  expect section(report, "Part 1: text/plain")
+  expect text_of(report)
     == ["| Content-Type: text/csv", "|", "! Withheld (pasted file or encoded data): 1 line"]
-}
-
-table LineEnd | text: Str {
-  lf          | "\n"
-  cr          | "\r"
-  cr_lf       | "\r\n"
 }
 
 test "files in text are withheld whatever ends each line" (ends: List<LineEnd>) {
@@ -320,7 +314,7 @@ test "the evidence between two rows of equals signs is shown" {
 
 test "Base64 under a row of equals signs is still withheld" {
   row = "=".repeat(72)
-  expect section(report_on("\n{row}\n{"U0VDUkVU".repeat(9)}"), "Part 1: text/plain")
+  expect text_of(report_on("\n{row}\n{"U0VDUkVU".repeat(9)}"))
     == ["| {row}", "! Withheld (pasted file or encoded data): 1 line"]
 }
 

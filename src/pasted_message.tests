@@ -1,23 +1,20 @@
 import codec
-import ./mail { multipart, report_on, section }
+import ./mail { html_header, link_note, mixed_header, multipart, report_on, section, text_of }
 
 const plain = "Content-Type: text/plain; charset=utf-8\n\n"
 
 const base64_header =
   "From: x@spam.example\nContent-Type: text/html\nContent-Transfer-Encoding: base64"
 
-const html_header = "From: x@spam.example\nContent-Type: text/html"
-
 const wrapped_link = html_header
   + "\nContent-Transfer-Encoding: quoted-printable\n\n"
   + "<a href=3D\"http://evil-si=\nte.example\">bank.example</a>"
 
-const mixed_header = "From: x@spam.example\nContent-Type: multipart/mixed;\n boundary=b"
-const link_note = "! Misleading link: names bank[.]example, but leads to evil-site[.]example"
+const wrapped_link_note = link_note("bank.example", "evil-site.example")
+
+const folded_mixed_header = mixed_header.replace("; ", ";\n ")
 
 fn complaint(text: Str) -> Text { report_on(plain + text) }
-
-fn text_of(report: Str) -> List<Text> { section(report, "Part 1: text/plain") }
 
 // The lines that stand for bodies.
 fn unwrapped(report: Str) -> List<Text> {
@@ -133,7 +130,7 @@ test "only the plain text that's shown is searched, after it's decoded" {
 
 test "a pasted link that quoted-printable splits is noted, and gives no false hosts" {
   report = complaint(wrapped_link)
-  expect section(report, "Part 2: text/html").has(link_note)
+  expect section(report, "Part 2: text/html").has(wrapped_link_note)
   expect section(report, "Hosts") == ["spam[.]example", "bank[.]example", "evil-site[.]example"]
 }
 
@@ -273,7 +270,7 @@ test "a message that's forwarded in a pasted one keeps its charset only if it's 
 
 test "a pasted multipart's body is its first boundary line through its closing one" {
   parts = "--b\n\nPay now\n--b\nContent-Type: text/csv\n\nSECRET\n--b--"
-  report = complaint("{mixed_header}\n\nThis is MIME\n{parts}\nThanks")
+  report = complaint("{folded_mixed_header}\n\nThis is MIME\n{parts}\nThanks")
   expect text_of(report)[4..]
     == ["| This is MIME", "! Unwrapped below (pasted message): 8 lines", "| Thanks"]
   expect section(report, "Part 3: text/plain") == ["| Pay now"]
@@ -293,7 +290,7 @@ test "a pasted message may hold another" {
   header = "From: ann@customer.example\nContent-Type: multipart/mixed; boundary=b"
   report = complaint("{header}\n\n--b\n\n{wrapped_link}\n--b--")
   expect text_of(report).last() == "! Unwrapped below (pasted message): 9 lines"
-  expect section(report, "Part 4: text/html").has(link_note)
+  expect section(report, "Part 4: text/html").has(wrapped_link_note)
   expect section(report, "Outline") == [
     "1 text/plain, 226 bytes [pasted message]",
     "  2 multipart/mixed",
@@ -304,7 +301,7 @@ test "a pasted message may hold another" {
 
 test "a multipart that isn't closed goes to the text's last line that isn't blank" {
   (rest, count) = each(("", "1 line"), ("\n\nPay\n--b\n\nThanks", "6 lines"))
-  report = complaint("{mixed_header}\n\n--b{rest}{each("", "\n", "\n\n\u{a0}\n")}")
+  report = complaint("{folded_mixed_header}\n\n--b{rest}{each("", "\n", "\n\n\u{a0}\n")}")
   expect unwrapped(report) == [count]
   expect section(report, "Outline")[1] == "  2 multipart/mixed [no closing boundary]"
 }
@@ -312,7 +309,7 @@ test "a multipart that isn't closed goes to the text's last line that isn't blan
 test "a multipart isn't closed by a line in a file that only looks like its end" {
   line = each("--b--x", " --b--", "x\r--b--", "--b--\rx", "--b--\u{a0}", "--b--{" ".repeat(1000)}")
   parts = "--b\nContent-Type: text/csv\n\n{line}\nSECRET\n--b--{" ".repeat(each(0, 999))}"
-  report = complaint("{mixed_header}\n\n{parts}\nThanks")
+  report = complaint("{folded_mixed_header}\n\n{parts}\nThanks")
   expect not report.contains("SECRET") and text_of(report).last() == "| Thanks"
   expect section(report, "Outline")[1] == "  2 multipart/mixed"
 }
@@ -334,28 +331,28 @@ test "a boundary is read as it is in an attached message" {
 test "a file that isn't ended inside a multipart doesn't take the text after it" {
   file =
     each("Content-Type: text/csv\n\n--c\nTo: SECRET", "\nbegin 644 a\nSECRET", "\n'data:a/b,SECRET")
-  report = complaint("{mixed_header}\n\n--b\n{file}\n--b--\nThanks")
+  report = complaint("{folded_mixed_header}\n\n--b\n{file}\n--b--\nThanks")
   expect text_of(report)[5..] == ["| Thanks"] and not report.contains("SECRET")
   expect section(report, "Outline")[0].ends_with(" bytes [pasted message]")
 }
 
 test "the search goes on after a multipart, or after its header if it has no body" {
   body = each("", "--bb\n", "--b\n\nPay\n--b--\n")
-  report = complaint("--b\n\n{mixed_header}\n\n{body}{wrapped_link}")
+  report = complaint("--b\n\n{folded_mixed_header}\n\n{body}{wrapped_link}")
   expect unwrapped(report)
     == if body.contains("Pay") { ["4 lines", "2 lines"] } else { ["2 lines"] }
 }
 
 test "the lines before a multipart's first boundary stay in the text, without their files" {
   before = each("Content-Type: text/csv\n\nSECRET", "{html_header}\n\nHello")
-  report = complaint("{mixed_header}\n\n{before}\n--b\n\nPay\n--b--\nThanks")
+  report = complaint("{folded_mixed_header}\n\n{before}\n--b\n\nPay\n--b--\nThanks")
   expect text_of(report)[4..]
     == text_of(unsearched(before)) + ["! Unwrapped below (pasted message): 4 lines", "| Thanks"]
 }
 
 test "a boundary that's inside a file with an end of its own begins no body" {
   start = each("--z\nContent-Type: text/csv\n", "begin 644 a", "Content-Type: a/b\nTo: 'data:a/b,")
-  text = "{mixed_header}\n\n{start}\n--b\n\nSECRET\n--b--\nSECRET\nend\n--z--\nThanks"
+  text = "{folded_mixed_header}\n\n{start}\n--b\n\nSECRET\n--b--\nSECRET\nend\n--z--\nThanks"
   expect complaint(text) == unsearched(text) and not complaint(text).contains("SECRET")
 }
 
@@ -395,9 +392,9 @@ test "a file that's pasted after an unclosed multipart isn't read as its last pa
   file = each(
     "Content-Type: text/csv\n\n{"U0VDUkVU ".repeat(3)}",
     "begin 644 a\nU0VDUkVU\nend",
-    "\n{mixed_header}z\n\n--bz\nContent-Type: image/png\n\nU0VDUkVU\n--bz--",
+    "\n{folded_mixed_header}z\n\n--bz\nContent-Type: image/png\n\nU0VDUkVU\n--bz--",
   )
-  report = complaint("{mixed_header}\n\n--b\n{last}\n{file}")
+  report = complaint("{folded_mixed_header}\n\n--b\n{last}\n{file}")
   expect report.contains("| Pay") and not report.contains("U0VDUkVU")
   expect not report.contains("SECRET") and report.contains("! Withheld (")
 }
@@ -412,7 +409,7 @@ test "an unclosed multipart takes whatever can be withheld or holds no file" {
       "5 lines",
     ),
   )
-  report = complaint("{mixed_header}\n\n--b\n{last}")
+  report = complaint("{folded_mixed_header}\n\n--b\n{last}")
   expect text_of(report)[4..] == ["! Unwrapped below (pasted message): {count}"]
   expect not report.contains("SECRET")
 }
@@ -440,9 +437,9 @@ test "that holds for any Base64 that would be shown, and the search goes on afte
     ("{encoding}\n", "2 lines"),
   )
   after = "Thank you\n{"U0VDUkVU".repeat(12)}\n\n{wrapped_link}"
-  report = complaint("{mixed_header}\n\n--b\n{last}\n{each("", "\n")}{after}")
+  report = complaint("{folded_mixed_header}\n\n--b\n{last}\n{each("", "\n")}{after}")
   expect unwrapped(report) == [count, "2 lines"] and text_of(report).has("| Thank you")
-  expect not report.contains("SECRET") and report.contains(link_note)
+  expect not report.contains("SECRET") and report.contains(wrapped_link_note)
 }
 
 test "an unclosed multipart's last part is found however far away it is" {
@@ -451,7 +448,7 @@ test "an unclosed multipart's last part is found however far away it is" {
   inner = "Content-Type: multipart/mixed; boundary=c\n\n"
   (first, dashed_line) = each((encoded, "--b"), (inner, "--c"), ("{inner}--c\n{encoded}", "--c"))
   last = "{dashed_line}\nContent-Transfer-Encoding: base64\n\nTGFzdA=="
-  report = complaint("{mixed_header}\n\n--b\n{first}{gap}{last}\n\nThanks\n{wrapped_link}")
+  report = complaint("{folded_mixed_header}\n\n--b\n{first}{gap}{last}\n\nThanks\n{wrapped_link}")
   expect text_of(report)[5..7] == ["|", "| Thanks"] and report.contains("\n| Last\n")
 }
 
@@ -530,6 +527,6 @@ test "no file is shown, whatever messages are pasted around it" (fragments: List
 }
 
 test "any text gets a whole report after a pasted header" (text: Text) {
-  header = each(html_header, base64_header, mixed_header, "{mixed_header}\n\n--b")
+  header = each(html_header, base64_header, folded_mixed_header, "{folded_mixed_header}\n\n--b")
   expect complaint("{text}\n{header}\n\n{text}\nContent-Type: a/b").ends_with("== End ==\n")
 }

@@ -1,6 +1,4 @@
-import ./mail { notes_on, report_on, section }
-
-const noted: List<Text> = ["names bank.example, but leads to evil.example"]
+import ./mail { link_note, noted, notes_on, report_on, section }
 
 fn for_outlook(markup: Str) -> Text { "<!--[if mso]>{markup}<![endif]-->" }
 
@@ -12,7 +10,7 @@ test "a misleading link in a comment for Outlook is noted and marked, and isn't 
   )
   report = report_on("Content-Type: text/html\n\n{source}")
   expect section(report, "Part 1: text/html")
-    == ["| Hello", "! Misleading link: names bank[.]example, but leads to evil[.]example"]
+    == ["| Hello", link_note("bank.example", "evil.example")]
   expect section(report, "Outline")[0].ends_with(" [misleading links]")
 }
 

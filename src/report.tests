@@ -1,6 +1,6 @@
 import codec
 import sha256
-import ./mail { forwarded, multipart, outline_of, report_on, section }
+import ./mail { forwarded, multipart, outline_of, report_on, section, text_of }
 
 test "text is shown, an attachment is described, and both are outlined" {
   message = multipart("outer", [
@@ -38,7 +38,7 @@ test "a link is disabled wherever transfer encoding splits it" {
     each(("quoted-printable", "{link}", "=\r\n"), ("base64", codec.base64(link), "\r\n"))
   body = "{encoded[..at]}{line_break}{encoded[at..]}"
   report = report_on("Content-Transfer-Encoding: {encoding}\r\n\r\n{body}", each(1, 1000))
-  expect section(report, "Part 1: text/plain") == ["| https[:]//evil[.]example/pay"]
+  expect text_of(report) == ["| https[:]//evil[.]example/pay"]
 }
 
 test "text is decoded from its charset before its links are disabled" {
@@ -50,7 +50,7 @@ test "text is decoded from its charset before its links are disabled" {
   )
   header =
     "Content-Type: text/plain; charset={charset}\nContent-Transfer-Encoding: quoted-printable"
-  expect section(report_on("{header}\n\n{body}"), "Part 1: text/plain") == ["| café[.]fr"]
+  expect text_of(report_on("{header}\n\n{body}")) == ["| café[.]fr"]
 }
 
 test "the charsets that only mail uses are decoded" {
@@ -76,7 +76,7 @@ test "UTF-16 with no byte order mark is read in either order" {
   header = "Content-Type: text/plain; charset=utf-16\nContent-Transfer-Encoding: base64"
   little = report_on("{header}\n\nUABhAHkAIABhAHQAIABlAHYAaQBsAC4AZQB4AGEAbQBwAGwAZQA=")
   big = report_on("{header}\n\nAFAAYQB5ACAAYQB0ACAAZQB2AGkAbAAuAGUAeABhAG0AcABsAGU=")
-  expect section(little, "Part 1: text/plain") == ["| Pay at evil[.]example"]
+  expect text_of(little) == ["| Pay at evil[.]example"]
   expect section(little, "Hosts") == ["evil[.]example"]
   expect big == little
 }

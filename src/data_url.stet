@@ -171,8 +171,3 @@ fn Enclosure.find_end(edit self, text: Str) -> Int? {
 
   none
 }
-
-test "other uses of the word are left alone" {
-  text = each("Your data: name/address, age", "http://data:[REDACTED]@evil.example", "data:a/b")
-  expect without_files(text) == text
-}

@@ -1,3 +1,4 @@
+import codec
 import ./mail { report_on, section, text_of }
 
 test "a wrapped URL is withheld up to its closing quote" {
@@ -280,4 +281,42 @@ test "prose that only mentions a type stays whole" {
 test "a long run of types that never end isn't read once for each" {
   types = each(`data:a/b;c="`, `c="data:a/b; "; `, `c="data:a"; `, "data:a/b;c='").repeat(50_000)
   expect without_files("{types} Thanks").ends_with(" Thanks")
+}
+
+test "a file in a data URL is withheld behind another scheme, and in plain text" {
+  message = each(
+    "Content-Type: text/html\n\n<a href='view-source:data:,a U0VDUkVU'>Bill</a>",
+    "\n[data:image/png;base64,U0VDUkVU]",
+  )
+  expect not report_on(message).contains("U0VDUkVU")
+}
+
+test "a report depends on nothing in a data URL's file but its size" (noise: List<u8>) {
+  page = "Content-Type: text/html\n\n"
+  (before, after) = each(
+    ("\nSee ", " "),
+    ("\nBill <", ">\n"),
+    ("\n<img src=\"", "\">"),
+    ("Subject: ", "\n\n"),
+    ("{page}[", "]"),
+    ("{page}<a href='jar:view-source:", "'>"),
+    ("{page}<a href='//a.example/?u=", "'></a> "),
+    ("{page}<p style='background: url(", ")'>"),
+    ("{page}<script>go('", "')</script>"),
+  )
+  (start, file) = each(
+    ("data:image/png;base64,", codec.base64(concat([noise, "SECRET"]))),
+    (
+      "DATA:image/svg+xml;charset=utf-8,",
+      concat(["http://secret.example/", noise]).percent_encode(),
+    ),
+  )
+  report = report_on("{before}{start}{file}{after}evil.example")
+  expect report == report_on("{before}{start}{"A".repeat(file.size)}{after}evil.example")
+  expect section(report, "Hosts").has("evil[.]example")
+}
+
+test "other uses of the word are left alone" {
+  text = each("Your data: name/address, age", "http://data:[REDACTED]@evil.example", "data:a/b")
+  expect without_files(text) == text
 }

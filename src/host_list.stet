@@ -52,12 +52,3 @@ pub fn HostList.write(self, edit output: inert.Output) {
     output.add_line(:note, "Only the first {max_hosts} hosts are listed")
   }
 }
-
-test "a full list still takes the hosts that it has, and notes any other" {
-  var list = HostList.new()
-  for number in 0..max_hosts { list.add("h{number}.example") }
-  list.add("h0.example")
-  expect not list.has_overflowed
-  list.add("other.example")
-  expect list.has_overflowed and list.hosts.size == max_hosts
-}

@@ -1,4 +1,4 @@
-import ./mail { LineEnd, flowed, forwarded, multipart, outline_of, report_on }
+import ./mail { LineEnd, flowed, forwarded, multipart, outline_of, report_on, section }
 
 test "a message whose lines end in CR doesn't spill its attachment into its subject" {
   message = "Subject: Bill\r\n{multipart("b", ["Content-Type: application/pdf\r\n\r\nSECRET"])}"
@@ -146,4 +146,91 @@ test "text is shown just if it has no name, however it arrives" (parameters: Par
 test "an unquoted file name keeps its spaces" {
   expect outline_of("Content-Type: image/png; name=my name (1) filename\n\n")
     == outline_of("Content-Type: image/png; name=\"my name (1) filename\"\n\n")
+}
+
+test "however a part is marked as a file, its contents are withheld" {
+  header = each(
+    "Content-Type: application/octet-stream",
+    "Content-Type: text/csv",
+    "Content-Type: text/html; name=login.html",
+    "Content-Type: text/plain; name=a.txt",
+    "Content-Type: text/plain; name*1*=%41",
+    "Content-Type: text/plain name=a.txt",
+    "Content-Type: pdf",
+    "Content-Type: text/plain\r\nContent-Type: image/png",
+    "Content-Type: text/html\r\nContent-Type: text/html-archive",
+    "Content-Type: text/plain\r\nContent-Type: text/plain; name=a.txt",
+    "Content-Type: multipart/mixed",
+    "Content-Type: multipart/mixed; boundary=missing",
+    "content-disposition: ATTACHMENT",
+    "Content-Disposition: form-data",
+    "Content-Disposition: inline; filename*=unknown''a",
+    "Content-Disposition: inline\r\nContent-Disposition: attachment",
+    "Content-Type: text/plain\r\nstray line\r\nContent-Disposition: attachment",
+    "Content-Transfer-Encoding: x-unknown",
+    "Content-Transfer-Encoding: x-uuencode",
+  )
+  part = "{header}\r\n\r\nSECRET"
+  report = report_on(each(part, multipart("b", [part])))
+  expect not report.contains("SECRET")
+  expect report.contains("[withheld: ")
+}
+
+test "two Content-Type fields that agree don't withhold a part" {
+  second = each("TEXT/Plain", "text/plain (a comment)", "text/plain; charset=utf-8")
+  expect outline_of("Content-Type: text/plain\nContent-Type: {second}\n\nPay")
+    == ["1 text/plain, 3 bytes"]
+}
+
+test "the text in an attached multipart is outlined, and withheld" {
+  inner = multipart("a", [multipart("b", ["\r\nSECRET"])])
+  expect outline_of("Content-Disposition: attachment\r\n{inner}") == [
+    "1 multipart/mixed",
+    "  2 multipart/mixed",
+    "    3 text/plain, 6 bytes [withheld: attachment]",
+  ]
+}
+
+test "a header that's too long to read can't hide that its part is attached" {
+  padding = "X-Padding: {"x".repeat(1000)}\r\n".repeat(1100)
+  part = "Content-Type: text/plain\r\n{padding}Content-Disposition: attachment\r\n\r\nSECRET"
+  expect outline_of(part) == ["1 text/plain, 6 bytes [withheld: unclear header]"]
+}
+
+test "a file that only claims to be a message is withheld" {
+  expect outline_of(forwarded("SECRET"))[1] == "  2 text/plain, 6 bytes [withheld: unclear header]"
+}
+
+test "each header field that traces a message is shown, and its host is listed" {
+  name = each(
+    "From",
+    "Sender",
+    "Reply-To",
+    "Return-Path",
+    "To",
+    "Cc",
+    "Date",
+    "Subject",
+    "Message-ID",
+    "Received",
+    "X-Originating-IP",
+  )
+  message = "X-Other: c.example\n{name}: a.example\n{name.lower_ascii()}: by\n b.example\n\nPay"
+  (source, number) = each((message, 1), (forwarded(message), 2))
+  report = report_on(source)
+  expect section(report, "Part {number}: text/plain")
+    == ["{name}: a[.]example", "{name}: by b[.]example", "| Pay"]
+  expect section(report, "Hosts") == ["a[.]example", "b[.]example"]
+}
+
+test "the readable parts of bounces and of abuse reports are shown" {
+  media_type = each("text/rfc822-headers", "message/feedback-report", "message/delivery-status")
+  report = report_on("Content-Type: {media_type}\n\nSource-IP: 192.0.2.1")
+  expect section(report, "Part 1: {media_type}") == ["| Source-IP: 192[.]0[.]2[.]1"]
+}
+
+test "a multipart with an unclear header passes that on to its text" {
+  inner = multipart("a", [multipart("b", ["\r\nSECRET"])])
+  expect outline_of(inner.replace("=\"a\"\r\n", "=a\r\nContent-Type: image/png\r\n"))[2]
+    == "    3 text/plain, 6 bytes [withheld: unclear header]"
 }

@@ -1,5 +1,5 @@
 import codec
-import ./mail { report_on, section }
+import ./mail { report_on, section, text_of }
 
 fn shown(media_type: Str, charset: Str, body: [u8]) -> List<Text> {
   header = "Content-Type: {media_type}; charset=\"{charset}\"\nContent-Transfer-Encoding: base64"
@@ -40,4 +40,52 @@ test "an order that's named or marked counts, even if the other gives more ASCII
   (is_big_endian, name) = each((true, "utf-16be"), (false, "utf-16le"))
   (charset, mark) = each((name, ""), ("utf-16", "\u{feff}"))
   expect shown("text/plain", charset, utf16("{mark}\u{4e00}", is_big_endian)) == ["| \u{4e00}"]
+}
+
+test "text is decoded from its charset before its links are disabled" {
+  (charset, body) = each(
+    ("iso-8859-1", "caf=E9=2Efr"),
+    ("us-ascii", "caf=C3=A9.fr"),
+    ("no-such-charset", "caf=C3=A9.fr"),
+    ("utf-16be", "=00c=00a=00f=00=E9=00.=00f=00r"),
+  )
+  header =
+    "Content-Type: text/plain; charset={charset}\nContent-Transfer-Encoding: quoted-printable"
+  expect text_of(report_on("{header}\n\n{body}")) == ["| café[.]fr"]
+}
+
+test "the charsets that only mail uses are decoded" {
+  (charset, body) = each(
+    ("utf-7", "+xUixVQ evil+AC4-example"),
+    ("unicode-1-1-utf-7", "+xUixVQ evil+AC4-example"),
+    ("iso-2022-kr", "\u{1b}$)C\u{e}>H3g\u{f} evil.example"),
+  )
+  media_type = each("text/plain", "text/html")
+  report = report_on("Content-Type: {media_type}; charset={charset}\n\n{body}")
+  expect section(report, "Part 1: {media_type}") == ["| 안녕 evil[.]example"]
+  expect section(report, "Hosts") == ["evil[.]example"]
+}
+
+test "a byte order mark or a meta tag gives the charset that a header doesn't" {
+  header = "Content-Type: text/html{each("", "; charset=us-ascii", "; charset=no-such-charset")}"
+  body = each("=FF=FE=34=04=30=04", "<meta charset=3Dkoi8-r>=C4=C1")
+  report = report_on("{header}\nContent-Transfer-Encoding: quoted-printable\n\n{body}")
+  expect section(report, "Part 1: text/html") == ["| да"]
+}
+
+test "UTF-16 with no byte order mark is read in either order" {
+  header = "Content-Type: text/plain; charset=utf-16\nContent-Transfer-Encoding: base64"
+  little = report_on("{header}\n\nUABhAHkAIABhAHQAIABlAHYAaQBsAC4AZQB4AGEAbQBwAGwAZQA=")
+  big = report_on("{header}\n\nAFAAYQB5ACAAYQB0ACAAZQB2AGkAbAAuAGUAeABhAG0AcABsAGU=")
+  expect text_of(little) == ["| Pay at evil[.]example"]
+  expect section(little, "Hosts") == ["evil[.]example"]
+  expect big == little
+}
+
+test "text that's over the limit is cut between characters, and marked" {
+  set_time_limit(120s)
+  padding = "x ".repeat((4 << 20) / 2 - 1)
+  report = report_on("\n{padding}yé and more")
+  expect report.contains("x y\n! The rest is too long to show\n")
+  expect section(report, "Outline") == ["1 text/plain, 4,194,314 bytes [cut short]"]
 }

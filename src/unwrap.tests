@@ -1,6 +1,6 @@
 import codec
 import extra/mime
-import ./mail { forwarded, multipart, report_on, section }
+import ./mail { forwarded, multipart, outline_of, report_on, section }
 
 // Each step adds a part to a stack, or wraps the parts on top of it in another.
 type Step = text | file | named_text | group(size: GroupSize) | forward | forward_encoded
@@ -244,4 +244,80 @@ test "pasted parts are outlined once, on both sides of the depth limit" (
 ) {
   sample = paste("p", paste("q", build(steps)))
   check_depth_limit(each(sample, bury(sample, levels, forward_every: 2)), steps, Int(size) + 1)
+}
+
+test "damage is marked, and an unclosed multipart doesn't swallow the next part" {
+  unclosed =
+    "Content-Type: multipart/mixed; boundary=b\n\n--b\nContent-Transfer-Encoding: base64\n\nYW*Jj"
+  expect outline_of(multipart("a", [unclosed, "Content-Type: image/png\n\nSECRET"])) == [
+    "1 multipart/mixed",
+    "  2 multipart/mixed [no closing boundary]",
+    "    3 text/plain, 3 bytes [damaged encoding]",
+    "  4 image/png, 6 bytes [withheld: attachment]",
+  ]
+}
+
+test "a forwarded message is unwrapped, even if it's encoded" {
+  scam = "Subject: =?utf-8?Q?Visit_evil=2Eexample?=\nX-Other: 1\nFrom: <a@evil.example>\n\nPay"
+  encoded =
+    "Content-Type: message/rfc822\nContent-Transfer-Encoding: base64\n\n{codec.base64(scam)}"
+  report = report_on("Subject: Fwd\r\n{multipart("b", [forwarded(encoded)])}", each(1, 1000))
+  expect section(report, "Part 1: multipart/mixed") == ["Subject: Fwd"]
+  expect section(report, "Part 4: text/plain")
+    == ["From: <a[@]evil[.]example>", "Subject: Visit evil[.]example", "| Pay"]
+  expect section(report, "Outline") == [
+    "1 multipart/mixed",
+    "  2 message/rfc822 \"m\"",
+    "    3 message/rfc822",
+    "      4 text/plain, 3 bytes",
+  ]
+}
+
+test "a forwarded message in Base64 keeps its last bytes when it has no padding" {
+  header = "Content-Type: message/rfc822\nContent-Transfer-Encoding: base64"
+  report = report_on("{header}\n\nRnJvbTogYQoKaHR0cDovL2V2aWwuZXhhbXBsZQ", each(1, 1000))
+  expect section(report, "Part 2: text/plain") == ["From: a", "| http[:]//evil[.]example"]
+  expect section(report, "Outline")[1] == "  2 text/plain, 19 bytes"
+  expect section(report, "Hosts") == ["evil[.]example"]
+}
+
+test "the parts of a digest are messages" {
+  digest = "Content-Type: multipart/digest; boundary=b\n\n--b\n\nSubject: Hi\n\nPay\n--b--"
+  expect section(report_on(digest), "Part 3: text/plain") == ["Subject: Hi", "| Pay"]
+}
+
+test "a part at depth 32 is shown, and anything deeper is withheld and marked" {
+  depth = each(31, 32, 33, 34, 200)
+  forward_every = each(1, 2, 3, 1000)
+  var message = "Subject: SECRET\r\n\r\nSECRET"
+  for level in 1..depth {
+    message = if level % forward_every == 0 {
+      forwarded(message)
+    } else {
+      multipart("b{level}", [message])
+    }
+  }
+
+  report = report_on(message)
+  outline = section(report, "Outline")
+  expect outline.size == min(depth, 33)
+  expect report.contains("SECRET") == (depth <= 32)
+  expect outline[outline.size - 1].ends_with("[withheld: nested too deeply]") == (depth > 32)
+}
+
+test "both types of forwarded message are unwrapped, and marked only if their encoding is damaged" {
+  media_type = each("message/rfc822", "message/global")
+  (damage, mark) = each(("", ""), ("*", " [damaged encoding]"))
+  body = "{damage}{codec.base64("Subject: Café\n\nPay")}"
+  report = report_on(multipart("b", [
+    "Content-Type: {media_type}\nContent-Transfer-Encoding: base64\n\n{body}",
+    "\nBye",
+  ]))
+  expect section(report, "Part 3: text/plain") == ["Subject: Café", "| Pay"]
+  expect section(report, "Outline") == [
+    "1 multipart/mixed",
+    "  2 {media_type}{mark}",
+    "    3 text/plain, 3 bytes",
+    "  4 text/plain, 3 bytes",
+  ]
 }

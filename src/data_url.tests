@@ -320,3 +320,10 @@ test "other uses of the word are left alone" {
   text = each("Your data: name/address, age", "http://data:[REDACTED]@evil.example", "data:a/b")
   expect without_files(text) == text
 }
+
+test "a line with a percent sign continues a URL's Base64, and no other" {
+  note = "! Withheld (pasted file or encoded data): 1 line"
+  expect text_of(report_on("\n{"U0VDUkVU".repeat(9)}\n100%")) == [note, "| 100%"]
+  expect text_of(report_on("\ndata:a/b;base64,U0VDUkVU\n100%"))
+    == ["| data[:]a/b;base64,(embedded file withheld)", note]
+}

@@ -266,3 +266,17 @@ test "Base64 is shown only if it continues a URL's own word" (chunks: List<(Chun
 
   expect shows_file(report_on(flowed("{text}x \n{long_line}", deletes_space: true))) == is_in_url
 }
+
+test "a ruled line is joined like any other, unless that would make Base64 of it" {
+  expect text_of(report_on(flowed("Pay \n=== \nnow", deletes_space: true))) == ["| Pay===now"]
+  row = "=".repeat(64)
+  expect text_of(report_on(flowed("Evidence \n{row}", deletes_space: true)))
+    == ["| Evidence", "| {row}"]
+}
+
+test "a line is ruled or not as it was sent, even if a join turns its first words into marks" {
+  (text, shown) =
+    each((" > \n  === \nQQ==", "| > ===\n| QQ=="), (" > \n >=== \nQQ==", "| >>===QQ=="))
+  report = report_on(flowed("{text}  \n{long_line}", deletes_space: true))
+  expect text_of(report).join("\n") == "{shown}\n{withheld}: 1 line"
+}

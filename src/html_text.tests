@@ -1,3 +1,5 @@
+import ./mail { link_note, report_on, section }
+
 test "markup becomes lines of text" {
   source =
     "<!DOCTYPE html><style>p \{}</style><div><p>Dear\n <b>s</b>ir,<p>Pay&nbsp;&lt;now&gt;<br>"
@@ -66,4 +68,17 @@ test "every element that a browser sets apart keeps its words apart" {
 test "an SVG style or script that closes itself doesn't hide the text after it" {
   expect render("<svg><{each("style", "script")}/>bank.example").text == "bank.example"
   expect render("<{each("style", "script")}/>code").text == ""
+}
+
+test "text inside a link of each kind is the wording of all three" {
+  source =
+    "<v:rect href=//c.example><button formaction=//b.example><a href=//a.example>bank.example"
+  report = report_on("Content-Type: text/html\n\n{source}")
+  expect section(report, "Part 1: text/html") == [
+    "| bank[.]example <//a[.]example>",
+    link_note("bank.example", "a.example"),
+    link_note("bank.example", "b.example"),
+    link_note("bank.example", "c.example"),
+  ]
+  expect section(report, "Hosts") == ["bank[.]example", "a[.]example", "c[.]example", "b[.]example"]
 }

@@ -234,3 +234,10 @@ test "a multipart with an unclear header passes that on to its text" {
   expect outline_of(inner.replace("=\"a\"\r\n", "=a\r\nContent-Type: image/png\r\n"))[2]
     == "    3 text/plain, 6 bytes [withheld: unclear header]"
 }
+
+test "a name that follows a quoted boundary marks the multipart as a file" {
+  message = "Content-Type: multipart/mixed; boundary=\"b\" name=\"x\"\n\n--b\n\nSECRET\n--b--"
+  expect outline_of(message)
+    == ["1 multipart/mixed \"x\"", "  2 text/plain, 6 bytes [withheld: attachment]"]
+  expect not report_on(message).contains("SECRET")
+}

@@ -217,3 +217,14 @@ test "each recipient of a mailto: link is listed, and no other address" (fields:
   expect hosts_of(body, media_type) == hosts
   expect notes_on(media_type, body) == []
 }
+
+test "an address that could be code is listed only as a whole word, or after an equals sign" {
+  expect section(report_on("\ndead::beef x=face::feed ip=::1 ::2"), "Hosts")
+    == ["dead[:]:beef", "::1"]
+}
+
+test "a mailto: link leads to its first recipient, and lists them all" {
+  page = `<a href="mailto:a@one.example,b@two.example">two.example</a>`
+  expect notes_on("text/html", page) == ["names two.example, but leads to one.example"]
+  expect hosts_of(page, "text/html") == ["two.example", "one.example"]
+}

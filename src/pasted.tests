@@ -362,3 +362,13 @@ test "a ruled line inside a file is withheld with it" {
 test "Base64's padding isn't a ruled line" {
   expect shown_lines("{"U0VDUkVU".repeat(9)}\nQQ\n==\nThank you") == ["Thank you"]
 }
+
+test "a field with an odd name is taken for a file's first line" {
+  expect text_of(report_on("\nContent-Type: text/csv\nX.Odd: 1\nSECRET"))
+    == ["| Content-Type: text/csv", "! Withheld (pasted file or encoded data): 2 lines"]
+  expect text_of(report_on("\nContent-Type: text/csv\nX-Odd: 1\nSECRET")) == [
+    "| Content-Type: text/csv",
+    "| X-Odd: 1",
+    "! Withheld (pasted file or encoded data): 1 line",
+  ]
+}

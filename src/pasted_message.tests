@@ -530,3 +530,14 @@ test "any text gets a whole report after a pasted header" (text: Text) {
   header = each(html_header, base64_header, folded_mixed_header, "{folded_mixed_header}\n\n--b")
   expect complaint("{text}\n{header}\n\n{text}\nContent-Type: a/b").ends_with("== End ==\n")
 }
+
+test "a pasted charset may add 65,536 characters, and no more" {
+  shown = "| {"Ã©".repeat(65_536)}"
+  whole = complaint(nested("é".repeat(65_536), "iso-8859-1"))
+  expect section(whole, "Part 2: text/plain") == ["From: x", shown]
+  expect section(whole, "Outline")[1] == "  2 text/plain, 131,072 bytes"
+  cut = complaint(nested("é".repeat(65_537), "iso-8859-1"))
+  expect section(cut, "Part 2: text/plain")
+    == ["From: x", "{shown}Ã", "! The rest is too long to show"]
+  expect section(cut, "Outline")[1] == "  2 text/plain, 131,074 bytes [cut short]"
+}

@@ -2,10 +2,7 @@
 import ./data_header { Header }
 import ./host
 import ./inert
-import ./pasted { is_ruled, margin_of, unquoted }
-
-const base64_bytes =
-  ascii_set_where(byte => byte is 'a'..='z' | 'A'..='Z' | '0'..='9' | '+' | '/' | '=' | '%')
+import ./text_lines { is_url_base64, margin_of, unquoted, url_base64_bytes }
 
 // Whether a link's target is one, even behind other schemes, as in `view-source:data:`.
 pub fn is_file(target: Str) -> Bool {
@@ -59,9 +56,7 @@ pub fn Filter.after_file(edit self, line: Str) -> Str? {
     }
   } else if @file is not none {
     tidied = inert.tidy(line)
-    contents = unquoted(tidied.trim_end())
-    is_base64 = not contents.is_empty() and contents.trim_chars(base64_bytes).is_empty()
-    if is_base64 and not is_ruled(contents) { return none }
+    if is_url_base64(unquoted(tidied.trim_end())) { return none }
   }
 
   @file = none
@@ -129,7 +124,7 @@ fn cut_files(text: Str) -> (Text, File?) {
       rest = file[(open.find_end(file) else file.size)..]
       if open.depth > 0 { unfinished = :enclosed(open) }
     } else if is_base64 {
-      rest = file.trim_start_chars(base64_bytes)
+      rest = file.trim_start_chars(url_base64_bytes)
 
       // Looking for a colon first keeps a line of many URLs from being read once for each.
       if not rest.has(':') and inert.tidy(rest).is_blank() { unfinished = :bare_base64 }

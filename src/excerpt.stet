@@ -1,7 +1,7 @@
 // Works out what's shown of a text, which is its lines without the files that are in them, and
 // without the bodies of pasted messages.
 import ./data_url
-import ./pasted
+import ./pasted_file
 
 // `lines` are joined by line feeds.
 pub type Piece = lines(Text) | withheld(line_count: Int) | unwrapped(line_count: Int)
@@ -11,7 +11,7 @@ type Fate = shown | shortened | withheld | begins_body | continues_body
 
 // The lines that have been read so far. Each has a fate, and a line in `shown` that may be empty.
 pub type Draft {
-  files: pasted.Filter = pasted.Filter.new(),
+  files: pasted_file.Filter = pasted_file.Filter.new(),
   urls: data_url.Filter = data_url.Filter.new(),
   fates: List<Fate> = [],
   shown: Text = "",
@@ -49,7 +49,7 @@ pub fn Draft.expect_boundary(edit self) {
 
 // Passes over lines of a pasted multipart, whose files all end with it.
 pub fn Draft.skip(edit self, line_count: Int) {
-  @files = pasted.Filter.new()
+  @files = pasted_file.Filter.new()
   @urls = data_url.Filter.new()
   @fates.grow_by(line_count, :withheld)
   @shown.add("\n".repeat(line_count))

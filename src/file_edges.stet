@@ -3,8 +3,8 @@
 import unicode
 import ./data_url
 import ./inert
-import ./pasted { is_base64, is_field, is_ruled, unquoted }
-import ./pasted_message { line_end, next_line_start }
+import ./pasted_file
+import ./text_lines { is_base64, is_ruled, is_usual_field, line_end, next_line_start, unquoted }
 
 // More than the size of any type that isn't a file's.
 const max_type_size = 32
@@ -34,7 +34,7 @@ type Word = plain | dotted | url
 type Dashed { at: Int, is_known: Bool }
 
 type Scan {
-  files: pasted.Filter = pasted.Filter.new(),
+  files: pasted_file.Filter = pasted_file.Filter.new(),
   urls: data_url.Filter = data_url.Filter.new(),
   openings: Map<Int, Opening> = Map(),
   has_file: Bool = false,
@@ -83,7 +83,7 @@ fn Scan.read_line(edit self, text: Str, start: Int, is_padded: Bool, joins: [Sea
   }
 
   var from = text.size - line.size, last: Str = "", is_quoted = false, word = Word.plain
-  name_end = from + (if is_field(unquoted(line)) { line.find(':') else 0 } else { -1 })
+  name_end = from + (if is_usual_field(unquoted(line)) { line.find(':') else 0 } else { -1 })
   is_field_line = name_end >= from or line.bytes is [' ' | '\t', ..]
   has_paired_quotes = line.count("\"") % 2 == 0
   var has_base64 = false
@@ -156,7 +156,7 @@ fn Scan.read(edit self, piece: Piece) -> Bool {
   if after_url is some(rest) { _ = @urls.without_files(rest.trim_end()) }
   if (in_bare_url or begins_url_file) and not piece.splits_word { @openings[piece.at] = :restored }
 
-  begins_field = is_field(line) or pasted.begins_file(line)
+  begins_field = is_usual_field(line) or pasted_file.begins_file(line)
   follows_announcement = @files.has_announced
   was_in_file = @files.is_in_file()
   may_begin_file = follows_announcement or was_in_file
@@ -177,7 +177,7 @@ fn Scan.read(edit self, piece: Piece) -> Bool {
 
   // Any other file is withheld whatever its lines are. This goes on as if it had ended, since a
   // pasted multipart can end it where the filter wouldn't.
-  if is_withheld and not @files.is_in_base64() { @files = pasted.Filter.new() }
+  if is_withheld and not @files.is_in_base64() { @files = pasted_file.Filter.new() }
   is_withheld or in_bare_url
 }
 
@@ -202,12 +202,12 @@ fn Scan.read_field(edit self, piece: Piece, line: Str, begins_field: Bool) {
 // a boundary if it has come before, or if a field follows it.
 fn Scan.read_boundary(edit self, piece: Piece, line: Str) {
   if @dashed.take() is some(last)
-      and (is_field(line) or (last.is_known and not piece.splits_word)) {
+      and (is_usual_field(line) or (last.is_known and not piece.splits_word)) {
     @openings[last.at] = :restored
     @openings[piece.at] = :restored
   }
 
-  if pasted.begins_file(line) { @endings.add("end") }
+  if pasted_file.begins_file(line) { @endings.add("end") }
   if line != "end" and not line.starts_with("--") { return }
   is_known = @endings.has(line) or @endings.has(line.trim_suffix("--"))
   if is_known and piece.is_padded and @has_file {
@@ -257,7 +257,7 @@ fn type_end(text: Str, from: Int, to: Int) -> Int {
   half = before.cut_last(' ').1 else before
   rest = text[to..].first_bytes(max_type_size).cut_in(ascii_set("; \t(")).0
   media_type = "{half.cut_last(':').1 else half}{rest}".lower_ascii()
-  if half.has('/') and media_type.has('/') and not pasted.is_file_type(media_type) {
+  if half.has('/') and media_type.has('/') and not pasted_file.is_file_type(media_type) {
     to + rest.size
   } else {
     to

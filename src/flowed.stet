@@ -1,6 +1,6 @@
 // Joins the lines that a mail program has wrapped and marked as `format=flowed` (RFC 3676).
 import ./file_edges { Seam }
-import ./pasted_message { is_blank, line_end, next_line_start }
+import ./text_lines { is_blank, line_end, next_line_start }
 
 // `margin` is the line's marks and their padding.
 type Line { mark_count: Int, margin: Str, words: Str, ending: Str }

@@ -7,6 +7,7 @@ import ./excerpt { Piece }
 import ./flowed
 import ./label { Label, Reason, max_depth }
 import ./pasted_message { Message }
+import ./text_lines { count_lines }
 
 // How much of one text part is shown, in bytes after its transfer encoding is undone.
 pub const max_text_size = 4 << 20
@@ -125,7 +126,7 @@ fn to_readable(label: Label, take text: Text, edit pasted: List<Message>) -> Rea
   if label.media_type != "text/plain" { return :plain(excerpt.pieces_of(text)) }
   var joined_lines = 0
   if label.is_flowed and flowed.may_change(text) {
-    joined_lines = pasted_message.count_lines(text)
+    joined_lines = count_lines(text)
     text = flowed.join(text, label.deletes_space)
   }
 

@@ -4,13 +4,12 @@ import extra/mime
 import ./boundary
 import ./excerpt { Draft, Piece }
 import ./label { Label, Place, max_depth }
-import ./pasted
+import ./pasted_file
+import ./text_lines {
+  allowed_field_name, count_lines, is_base64, is_blank, line_end, next_line_start, unquoted,
+  without_last_blanks,
+}
 import ./unwrap { max_parts }
-
-const line_ends = ascii_set("\r\n")
-
-// RFC 5322 allows these in a field's name.
-const name_bytes = ascii_set_where(byte => byte is '!'..='~' and byte != ':')
 
 // `source` is a header and its body, with the line ends that they were pasted with.
 pub data Message {
@@ -68,18 +67,11 @@ fn Search.read_line(edit self) {
 
 fn Search.read_field(edit self, line: Str, start: Int) {
   var fields = @fields.take() else Fields { start }
-  name = field_name(line) else return
+  name = allowed_field_name(line) else return
   if not @draft.shows_last_line() { return }
   if name.equals_no_case_ascii("from") { fields.has_from = true }
   if name.equals_no_case_ascii("content-type") { fields.has_type = true }
   @fields = fields
-}
-
-// A URL has a colon too, and a `>` is a quote mark.
-fn field_name(line: Str) -> Str? {
-  name = line[..line.bytes.skip(0, name_bytes)]
-  value = try line[name.size..].trim_start().strip_prefix(":")
-  if name.is_empty() or name.starts_with(">") or value.starts_with("//") { none } else { name }
 }
 
 fn Search.read_body(edit self, header: Str) {
@@ -186,7 +178,7 @@ fn Search.skip_to(edit self, end: Int) {
 
 // Returns where the lines of Base64 end.
 fn Search.read_base64(edit self) -> Int {
-  while pasted.is_base64(@text[@at..line_end(@text, @at)].trim_end()) { @read_line() }
+  while is_base64(@text[@at..line_end(@text, @at)].trim_end()) { @read_line() }
   @at
 }
 
@@ -211,7 +203,7 @@ fn Search.read_open_body(edit self, label: Label, ends_at_message: Bool) -> Int 
     if not ends_at_message { @header = none }
     if @header is some(next) { return min(next.start, data_start else next.start) }
     if @draft.is_in_file() {
-      end = start + pasted.announcement_start(@text[start..@at])
+      end = start + pasted_file.announcement_start(@text[start..@at])
       return min(end, data_start else end)
     }
 
@@ -246,40 +238,9 @@ fn find_last_hint(text: Str) -> Int {
 
 // An address or a URL in angle brackets isn't a tag.
 fn ends_a_tag(line: Str) -> Bool {
-  (tags, some(_)) = pasted.unquoted(line).cut_last('>') else return false
+  (tags, some(_)) = unquoted(line).cut_last('>') else return false
   tags.split('>').any(tag => {
     inside = tag.cut_last('<').1 else ""
     inside.has(' ') or not (inside.has('@') or inside.contains("://"))
   })
-}
-
-// As in the rest of a text, a line ends in CR, LF or both.
-pub fn line_end(text: Str, at: Int) -> Int {
-  at + (text.bytes[at..].find_in(line_ends) else (text.size - at))
-}
-
-pub fn next_line_start(text: Str, end: Int) -> Int {
-  match text.bytes[end..] {
-    [] => end
-    ['\r', '\n', ..] => end + 2
-    else => end + 1
-  }
-}
-
-pub fn count_lines(text: Str) -> Int {
-  1 + text.count("\n") + text.count("\r") - text.count("\r\n")
-}
-
-pub fn is_blank(line: Str) -> Bool { line.chars.all(char => is_unseen(char)) }
-
-fn is_unseen(char: Char) -> Bool { char.is_space() or unicode.is_default_ignorable(char) }
-
-// Ends a text with its last line that isn't blank, without the line break.
-fn without_last_blanks(text: Str) -> Str {
-  var rest = text
-  while rest.next_back() is some(char) {
-    if not is_unseen(char) { return text[..line_end(text, rest.size)] }
-  }
-
-  rest
 }

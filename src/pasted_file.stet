@@ -3,17 +3,14 @@
 import ./inert
 import ./label { continues_field, readable_types }
 import ./parameters { Mender }
+import ./text_lines {
+  is_base64, is_usual_field, margin_of, split_usual_field, take_last_line, unquoted,
+}
 
 // Mail programs wrap Base64 at 60 to 76 columns.
 const min_base64_line_size = 60
 
-const base64_bytes =
-  ascii_set_where(byte => byte is 'a'..='z' | 'A'..='Z' | '0'..='9' | '+' | '/' | '=')
-
 const hex_bytes = ascii_set("0123456789abcdefABCDEF")
-
-const field_name_bytes =
-  ascii_set_where(byte => byte is 'a'..='z' | 'A'..='Z' | '0'..='9' | '-' | '_')
 
 pub type Filter {
   state: State = :prose,
@@ -65,7 +62,10 @@ pub fn Filter.withholds(edit self, quoted_line: Str, is_folded: Bool = false) ->
     return false
   }
 
-  if @dashed_line.take() is some(dashed) and split_field(line) is not none { @boundary = dashed }
+  if @dashed_line.take() is some(dashed) and split_usual_field(line) is not none {
+    @boundary = dashed
+  }
+
   if line.starts_with("--") and not line.has(' ') {
     @dashed_line = "{whole_line}"
   } else if begun_file(line) is some(body) {
@@ -96,7 +96,7 @@ pub fn announcement_start(text: Str) -> Int {
   var rest = text
   var line = inert.tidy(take_last_line(edit rest))
   if begun_file(unquoted(line)) is not none { return rest.size }
-  while not is_field(unquoted(line)) and not rest.is_empty() {
+  while not is_usual_field(unquoted(line)) and not rest.is_empty() {
     line = inert.tidy(take_last_line(edit rest))
   }
 
@@ -107,38 +107,21 @@ pub fn announcement_start(text: Str) -> Int {
     tidied = inert.tidy(take_last_line(edit rest))
     earlier = tidied.trim_end().strip_prefix(margin) else break
     if continues_field(earlier) { continue }
-    if not is_field(earlier) { break }
+    if not is_usual_field(earlier) { break }
     start = rest.size
   }
 
   start
 }
 
-fn take_last_line(edit text: Str) -> Str {
-  lines = text.trim_suffix("\n").trim_suffix("\r")
-  start = (lines.bytes.find_last_where(byte => byte is '\r' | '\n') else -1) + 1
-  text = lines[..start]
-  lines[start..]
-}
-
-pub fn unquoted(line: Str) -> Str { line.trim_start_chars(ascii_set("> \t")) }
-
-pub fn margin_of(line: Str) -> Str { line.trim_suffix(unquoted(line)) }
-
 // Whether a pasted header's body begins at this line, though no blank line came first.
 fn Filter.starts_body(self, body: Body, whole_line: Str) -> Bool {
   line = unquoted(whole_line)
-  if line.is_empty() or is_field(line) or continues_field(line) { return false }
+  if line.is_empty() or is_usual_field(line) or continues_field(line) { return false }
 
   // A value that lost its indent, such as `application/pdf`, can look like Base64.
   if body is :base64 and @field_name is not none and not @has_value { return false }
   not @margin.is_indented(whole_line)
-}
-
-// A URL has a colon too.
-pub fn is_field(line: Str) -> Bool {
-  (name, _) = split_field(line) else return false
-  not name.is_empty() and not line[name.size..].starts_with("://")
 }
 
 fn Margin.new(whole_line: Str) -> Margin {
@@ -160,13 +143,6 @@ fn Filter.continues(self, body: Body, whole_line: Str) -> Bool {
       not (@boundary is some(boundary) and whole_line.strip_prefix(boundary) is some("" | "--"))
   }
 }
-
-pub fn is_base64(line: Str) -> Bool {
-  not line.is_empty() and line.trim_chars(base64_bytes).is_empty() and not is_ruled(line)
-}
-
-// A row of equals signs that's longer than Base64's padding can be.
-pub fn is_ruled(line: Str) -> Bool { line.starts_with("===") and line.trim_chars("=").is_empty() }
 
 // Hashes and wallets' addresses are long too, and they're evidence. Their sizes or letters differ.
 fn is_long_base64(line: Str) -> Bool {
@@ -197,12 +173,12 @@ fn Filter.read_field(edit self, whole_line: Str) -> Body? {
   if @field_name is none and not line.bytes.starts_with_no_case_ascii("content-") { return none }
   lowered = line.lower_ascii()
   var value: Str = lowered
-  if split_field(lowered) is some((name, rest)) {
+  if split_usual_field(lowered) is some((name, rest)) {
     @field_name = if name.starts_with("content-") { "{name}" } else { none }
     @has_value = false
     @mender = Mender.new()
     if @state is :prose { @margin = Margin(whole_line) }
-    value = rest
+    value = rest.trim()
   } else if @mender?.is_in_quotes == false and value.cut_in(ascii_set("=\"")).0.has('<') {
     // A page may follow its header at once, and `<input name=a>` names no file.
     @mender = none
@@ -216,12 +192,6 @@ fn Filter.read_field(edit self, whole_line: Str) -> Body? {
   }
 
   announced_body(name, kind, value)
-}
-
-fn split_field(line: Str) -> (Str, Str)? {
-  (before, some(value)) = line.cut(':') else return none
-  name = before.trim_end()
-  if name.trim_chars(field_name_bytes).is_empty() { (name, value.trim()) } else { none }
 }
 
 // `kind` is the first word of the field's value, if that's on this line. Just any word there isn't

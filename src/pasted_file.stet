@@ -14,14 +14,19 @@ const hex_bytes = ascii_set("0123456789abcdefABCDEF")
 
 pub type Filter {
   state: State = :prose,
-  in_base64: Bool = false,  // in a run of it that began with a long line
+  in_base64: Bool = false,    // in a run of it that began with a long line
   dashed_line: Text? = none,  // it's a boundary if the next line that isn't blank is a field
-  boundary: Text? = none,  // the last one, with its quote marks and indent
-  field_name: Text? = none,  // of the Content- field that the next line may continue
-  has_value: Bool = false,  // whether that field's value has begun
-  mender: Mender? = none,  // of that field's parameters, until a page's markup begins
-  margin: Margin = Margin {},  // of the pasted header's fields
+  boundary: Text? = none,     // the last one, with its quote marks and indent
+  field: OpenField? = none,
+  margin: Margin = Margin {},                // of the pasted header's fields
   pub readonly has_announced: Bool = false,  // whether the last line announced a file or Base64
+}
+
+// A Content- field that the next line may continue.
+type OpenField {
+  name: Text,
+  has_value: Bool = false,         // whether its value has begun
+  mender: Mender? = Mender.new(),  // of its parameters, until a page's markup begins
 }
 
 type Margin { quote_marks: Text = "", indent: Text = "" }
@@ -43,7 +48,7 @@ pub fn Filter.withholds(edit self, quoted_line: Str, is_folded: Bool = false) ->
     @state = :body(body)
 
     // A header that has only given an encoding may yet go on to name a file.
-    if body is :attachment { @field_name = none }
+    if body is :attachment { @field = none }
   }
 
   if @state is :body(body) {
@@ -120,7 +125,7 @@ fn Filter.starts_body(self, body: Body, whole_line: Str) -> Bool {
   if line.is_empty() or is_usual_field(line) or continues_field(line) { return false }
 
   // A value that lost its indent, such as `application/pdf`, can look like Base64.
-  if body is :base64 and @field_name is not none and not @has_value { return false }
+  if body is :base64 and @field?.has_value == false { return false }
   not @margin.is_indented(whole_line)
 }
 
@@ -169,29 +174,35 @@ fn begun_file(line: Str) -> Body? {
 // of a folded field, so a field goes on until another one or a blank line.
 fn Filter.read_field(edit self, whole_line: Str) -> Body? {
   line = unquoted(whole_line)
-  if line.is_empty() { @field_name = none }
-  if @field_name is none and not line.bytes.starts_with_no_case_ascii("content-") { return none }
+  if line.is_empty() { @field = none }
+  if @field is none and not line.bytes.starts_with_no_case_ascii("content-") { return none }
   lowered = line.lower_ascii()
-  var value: Str = lowered
-  if split_usual_field(lowered) is some((name, rest)) {
-    @field_name = if name.starts_with("content-") { "{name}" } else { none }
-    @has_value = false
-    @mender = Mender.new()
-    if @state is :prose { @margin = Margin(whole_line) }
-    value = rest.trim()
-  } else if @mender?.is_in_quotes == false and value.cut_in(ascii_set("=\"")).0.has('<') {
-    // A page may follow its header at once, and `<input name=a>` names no file.
-    @mender = none
+  (name, value) = split_usual_field(lowered) else {
+    edit field = @field else return none
+    return field.read_continuation(lowered)
   }
 
+  if @state is :prose { @margin = Margin(whole_line) }
+  @field = if name.starts_with("content-") { OpenField { name } } else { none }
+  edit field = @field else return none
+  field.read_value(value.trim())
+}
+
+fn OpenField.read_continuation(edit self, line: Str) -> Body? {
+  // A page may follow its header at once, and `<input name=a>` names no file.
+  if @mender?.is_in_quotes == false and line.cut_in(ascii_set("=\"")).0.has('<') { @mender = none }
+  @read_value(line)
+}
+
+// Takes one line's share of the field's value, in lower case.
+fn OpenField.read_value(edit self, value: Str) -> Body? {
   kind = if @has_value { "" } else { value.cut_in(ascii_set("; \t(")).0 }
   @has_value = not value.is_empty()
-  name = try @field_name
   if edit @mender is some(mender) {
-    return announced_body(name, kind, mender.with_semicolons(value))
+    return announced_body(@name, kind, mender.with_semicolons(value))
   }
 
-  announced_body(name, kind, value)
+  announced_body(@name, kind, value)
 }
 
 // `kind` is the first word of the field's value, if that's on this line. Just any word there isn't

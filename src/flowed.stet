@@ -1,5 +1,6 @@
 // Joins the lines that a mail program has wrapped and marked as `format=flowed` (RFC 3676).
-import ./file_edges { Seam }
+import ./file_edges
+import ./sent_lines { Seam }
 import ./text_lines { is_blank, line_end, next_line_start }
 
 // `margin` is the line's marks and their padding.

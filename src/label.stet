@@ -1,9 +1,7 @@
 // What a part's header says about it, and what's done with the part because of that.
 import extra/mime
+import ./limits { max_depth }
 import ./parameters { Mender }
-
-// Forwarding a message usually adds two levels: a multipart, and the message/rfc822 part in it.
-pub const max_depth = 32
 
 // Where a part is, and what it inherits from the multipart around it.
 pub data Place {

@@ -1,6 +1,7 @@
 // The list of a message's parts, which is held until the message ends.
 import ./inert { Line }
-import ./label { Label, max_depth }
+import ./label { Label }
+import ./limits { max_depth }
 import ./part { Part }
 
 // The most bytes that are shown of a file's name or type.

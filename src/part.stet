@@ -5,12 +5,10 @@ import sha256
 import extra/mime
 import ./excerpt { Piece }
 import ./flowed
-import ./label { Label, Reason, max_depth }
+import ./label { Label, Reason }
+import ./limits { max_depth, max_text_size }
 import ./pasted_message { Message }
 import ./text_lines { count_lines }
-
-// How much of one text part is shown, in bytes after its transfer encoding is undone.
-pub const max_text_size = 4 << 20
 
 pub type Content = parts | text(Readable) | withheld(reason: Reason, sha256: Text)
 pub type Readable = html(source: Text) | plain(List<Piece>)

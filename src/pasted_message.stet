@@ -3,13 +3,13 @@ import unicode
 import extra/mime
 import ./boundary
 import ./excerpt { Draft, Piece }
-import ./label { Label, Place, max_depth }
+import ./label { Label, Place }
+import ./limits { max_depth, max_parts }
 import ./pasted_file
 import ./text_lines {
   allowed_field_name, count_lines, is_base64, is_blank, line_end, next_line_start, unquoted,
   without_last_blanks,
 }
-import ./unwrap { max_parts }
 
 // `source` is a header and its body, with the line ends that they were pasted with.
 pub data Message {

@@ -7,12 +7,13 @@ import ./host_list { HostList }
 import ./html_text
 import ./inert { Line }
 import ./label { Label }
+import ./limits { max_parts }
 import ./misleading {
   Misleading, checked_line_is_noted, checked_page_is_noted, notes_page, notes_plain_line,
 }
 import ./outline { Outline, shorten }
 import ./part { Part }
-import ./unwrap { Finding, Unwrapper, labels_in, max_parts }
+import ./unwrap { Finding, Unwrapper, labels_in }
 
 pub type Report { unwrapper: Unwrapper = Unwrapper.new(), writer: Writer = Writer {} }
   claim @writer.outline.labels() == @unwrapper.drained()

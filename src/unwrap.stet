@@ -4,15 +4,13 @@
 // Reader of its own, and passes the body of any that's inside it on to the next. A message
 // that's pasted into a text gets one too, once that text has ended.
 import extra/mime
-import ./label { Label, Place, max_depth }
-import ./part { Leaf, Part, max_text_size }
+import ./label { Label, Place }
+import ./limits { max_depth, max_parts, max_text_size }
+import ./part { Leaf, Part }
 import ./pasted_message
 
 // A pasted message is read in pieces, since each level that's open holds a copy of one.
 const piece_size = 64 << 10
-
-// The outline is held until the message ends, so it needs a limit.
-pub const max_parts = 50_000
 
 // A charset can make several characters of each one that's pasted raw into quoted-printable text,
 // and nesting could repeat that until a short text took hours. This is how many a message may gain.
@@ -73,8 +71,8 @@ type Level {
   next_was_cut: Bool = false,
 }
 
-type Body = between_parts | leaf(Leaf) | multipart(Box<Level>) | message(Message)
-type Message { number: Int, decoder: mime.Decoder, level: Box<Level> }
+type Body = between_parts | leaf(Leaf) | multipart(Box<Level>) | message(Forwarded)
+type Forwarded { number: Int, decoder: mime.Decoder, level: Box<Level> }
 
 pub fn Unwrapper.new() -> Unwrapper {
   Unwrapper { outermost: Level(Place { starts_message: true }) }
@@ -239,7 +237,7 @@ fn Level.begin_part(edit self, edit findings: Findings) {
     decoder = mime.Decoder.new(label.encoding)
     level =
       Box.of(Level(Place { depth: label.depth + 1, starts_message: true, origin: label.origin }))
-    @body = :message(Message { number: findings.add_part(Part.container(label)), decoder, level })
+    @body = :message(Forwarded { number: findings.add_part(Part.container(label)), decoder, level })
   } else {
     @body = :leaf(Leaf(label))
   }
@@ -325,7 +323,7 @@ fn read_pasted(
   level
 }
 
-fn Message.push(edit self, piece: [u8], edit findings: Findings) {
+fn Forwarded.push(edit self, piece: [u8], edit findings: Findings) {
   proved require @level.agrees_with(findings.progress())
   claim if succeeds {
     @level.agrees_with(findings.progress()) and @level.depth() == (old self).level.depth()
@@ -338,7 +336,7 @@ fn Message.push(edit self, piece: [u8], edit findings: Findings) {
   @level.push(decoded, edit findings)
 }
 
-fn Message.finish(edit self, edit findings: Findings) {
+fn Forwarded.finish(edit self, edit findings: Findings) {
   proved require @level.agrees_with(findings.progress()) and @level.depth() > 1
   claim if succeeds { findings.is_settled((old self).level.depth() - 1) }
   claim if fails { findings.is_full() }

@@ -7,6 +7,7 @@ import ./excerpt { Piece }
 import ./flowed
 import ./label { Label, Reason }
 import ./limits { max_depth, max_text_size }
+import ./paste_budget { Budget }
 import ./pasted_message { Message }
 import ./text_lines { count_lines }
 
@@ -76,9 +77,8 @@ fn Leaf.add_decoded(edit self, decoded: [u8]) {
   }
 }
 
-// Also returns the messages that are pasted into the part. If it was pasted itself, its text has
-// to fit in `spare_chars`, and is counted against that.
-pub fn Leaf.finish(edit self, edit spare_chars: Int) -> (Part, List<Message>) {
+// Also returns the messages that are pasted into the part.
+pub fn Leaf.finish(edit self, edit budget: Budget) -> (Part, List<Message>) {
   claim result.0.label == old @label and result.0.content is not :parts
 
   // Ordinary text is always shown.
@@ -93,9 +93,9 @@ pub fn Leaf.finish(edit self, edit spare_chars: Int) -> (Part, List<Message>) {
   content: Content = match @label.treatment() {
     :show => {
       var text = @take_text()
-      is_cut = @size > max_text_size
-      if @label.origin is not :sent and not fit(edit text, edit spare_chars) { is_cut = true }
-      :text(to_readable(@label, text, edit pasted))
+      fits_budget = budget.admit(edit text, @label.origin)
+      is_cut = @size > max_text_size or not fits_budget
+      :text(to_readable(@label, text, edit pasted, edit budget))
     }
     :unwrap => panic("a message isn't a leaf")
     :withhold(reason) => :withheld(reason, codec.hex(@hash.digest()))
@@ -110,16 +110,12 @@ fn Leaf.take_text(edit self) -> Text {
   decode(@label, if @size > max_text_size { kept.trim_partial_char() } else { kept })
 }
 
-// Returns whether all of the text fitted.
-fn fit(edit text: Text, edit spare_chars: Int) -> Bool {
-  count = text.char_count()
-  fits = count <= spare_chars
-  if not fits { text.truncate(text.first_chars(spare_chars).size) }
-  spare_chars -= min(count, spare_chars)
-  fits
-}
-
-fn to_readable(label: Label, take text: Text, edit pasted: List<Message>) -> Readable {
+fn to_readable(
+  label: Label,
+  take text: Text,
+  edit pasted: List<Message>,
+  edit budget: Budget,
+) -> Readable {
   if label.media_type == "text/html" { return :html(text) }
   if label.media_type != "text/plain" { return :plain(excerpt.pieces_of(text)) }
   var joined_lines = 0
@@ -129,10 +125,8 @@ fn to_readable(label: Label, take text: Text, edit pasted: List<Message>) -> Rea
   }
 
   (pieces, messages) = pasted_message.split(text)
+  budget.count_joined_lines(joined_lines, holds_bodies: not messages.is_empty())
   pasted = messages
-
-  // Each flowed level reads the bodies inside it again too.
-  if edit pasted.first() is some(message) { message.searched_lines += joined_lines }
   :plain(pieces)
 }
 

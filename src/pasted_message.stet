@@ -5,6 +5,7 @@ import ./boundary
 import ./excerpt { Draft, Piece }
 import ./label { Label, Place }
 import ./limits { max_depth, max_parts }
+import ./paste_budget { BodySize }
 import ./pasted_file
 import ./text_lines {
   allowed_field_name, count_lines, is_base64, is_blank, line_end, next_line_start, unquoted,
@@ -12,11 +13,7 @@ import ./text_lines {
 }
 
 // `source` is a header and its body, with the line ends that they were pasted with.
-pub data Message {
-  source: Text,
-  body_chars: Int,
-  searched_lines: Int,  // those that were read one by one to find the body's end
-}
+pub data Message { source: Text, body_size: BodySize }
 
 type Search {
   text: Str,
@@ -92,11 +89,8 @@ fn Search.read_body(edit self, header: Str) {
   body = without_last_blanks(@text[start..end])
   if body.is_empty() { return }
   @draft.take_out(first_line, count_lines(body))
-  @messages.push(Message {
-    source: header + body,
-    body_chars: body.char_count(),
-    searched_lines: @lines_read - lines_before,
-  })
+  body_size = BodySize { char_count: body.char_count(), searched_lines: @lines_read - lines_before }
+  @messages.push(Message { source: header + body, body_size })
 }
 
 // Returns where that line begins, unless there's none or it's inside a file.

@@ -5,20 +5,13 @@
 // that's pasted into a text gets one too, once that text has ended.
 import extra/mime
 import ./label { Label, Place }
-import ./limits { max_depth, max_parts, max_text_size }
+import ./limits { max_depth, max_parts }
 import ./part { Leaf, Part }
+import ./paste_budget { Budget }
 import ./pasted_message
 
 // A pasted message is read in pieces, since each level that's open holds a copy of one.
 const piece_size = 64 << 10
-
-// A charset can make several characters of each one that's pasted raw into quoted-printable text,
-// and nesting could repeat that until a short text took hours. This is how many a message may gain.
-const max_gained_chars = 64 << 10
-
-// Each level searches the bodies inside it again. This is how many lines that may come to in one
-// text, which is twice as many as it can have.
-const max_searched_lines = 2 * max_text_size
 
 data TooManyParts {}
 
@@ -49,8 +42,7 @@ pub type Unwrapper {
 type Findings {
   waiting: List<Finding> = [],
   part_count: Int = 0,
-  searched_lines: Int = 0,              // since the last text that wasn't pasted
-  spare_chars: Int = max_gained_chars,  // for pasted text, with those of the bodies being read
+  paste_budget: Budget = Budget.new(),
 
   // The label of each part whose header has been read, and of each that has been drained.
   begun: ProofOnly<List<Label>> = proof_only([]),
@@ -282,24 +274,17 @@ fn finish_leaf(edit leaf: Leaf, edit findings: Findings) {
   claim if succeeds { findings.is_settled(old leaf.label.depth) }
   claim if fails { findings.is_full() }
 
-  (part, messages) = leaf.finish(edit findings.spare_chars)
+  (part, messages) = leaf.finish(edit findings.paste_budget)
   place = Place { depth: part.label.depth + 1, starts_message: true, origin: :pasted }
-  if part.label.origin is :sent { findings.searched_lines = 0 }
   _ = findings.add_part(part, holds_parts: not messages.is_empty())
   if messages.is_empty() { return }
   for message in take messages {
     invariant findings.is_settled(place.depth)
 
-    spare_chars = findings.spare_chars
-    findings.searched_lines += message.searched_lines
-
-    // Past the limit, a body adds nothing, so its text is cut short.
-    if findings.searched_lines <= max_searched_lines { findings.spare_chars += message.body_chars }
+    body = findings.paste_budget.open(message.body_size)
     var level = read_pasted(message, place, edit findings)
     level.finish(edit findings)
-
-    // What one body doesn't use isn't left for another.
-    findings.spare_chars = min(findings.spare_chars, spare_chars)
+    findings.paste_budget.close(body)
   }
 
   findings.close()

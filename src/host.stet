@@ -14,6 +14,12 @@ const forbidden = ascii_set(" \t#%/:<>?@[\\]^|")
 // Lowercase ASCII with no final dot. A lookalike letter makes an `xn--` label, so it stands out.
 pub type Host = Text where 1 <= it.size <= max_name_size
 
+// Whether a reader takes a character in prose for part of a host's name.
+pub fn is_name_char(char: Char) -> Bool {
+  if Int(char) >= 128 { return inert.is_name_letter(char) }
+  char is 'a'..='z' | 'A'..='Z' | '0'..='9' | '.' | '-' | '_'
+}
+
 // Returns none if no browser could reach a host that's written this way.
 pub fn canonical(written: Str) -> Host? {
   if written.strip_prefix("[")?.strip_suffix("]") is some(inside) {

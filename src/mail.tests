@@ -42,6 +42,12 @@ pub fn shows_file(report: Str) -> Bool { report.contains("SECRET") or report.con
 
 pub fn outline_of(message: Str) -> List<Text> { section(report_on(message), "Outline") }
 
+// The listed hosts, without their brackets.
+pub fn hosts_of(body: Str, media_type: Str = "text/plain") -> List<Text> {
+  section(report_on("Content-Type: {media_type}; charset=utf-8\n\n{body}"), "Hosts")
+    .map(name => name.replace("[.]", ".").replace("[:]", ":"))
+}
+
 // The notes on misleading links, without their brackets.
 pub fn notes_on(media_type: Str, body: Str) -> List<Text> {
   report_on("Content-Type: {media_type}\n\n{body}")

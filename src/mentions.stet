@@ -1,7 +1,9 @@
 // Finds the hosts that a text mentions. Nothing here affects whether a link is disabled.
 import unicode
-import ./host { Host }
+import ./bare_host
+import ./host { Host, is_name_char }
 import ./inert
+import ./ipv6
 
 // A host is `named` if a reader would take the text to be about it, and `embedded` if it's inside
 // another URL, as a redirect's target or a `cc` recipient is. A `decoy` is a URL's user name that
@@ -18,18 +20,6 @@ const max_short_ending = 4
 const hair_space = "\u{200a}"
 
 const letters = ascii_set_where(byte => byte is 'a'..='z' | 'A'..='Z')
-
-const digits = ascii_set("0123456789")
-const address_bytes = ascii_set("0123456789abcdefABCDEF:.")
-
-// There's no list of top-level domains here, so any word might be one, apart from these. Endings
-// that are also domains, such as zip and mov, are left out.
-const file_extensions: Set<Text> = Set.of([
-  "asp", "aspx", "bat", "bmp", "cgi", "css", "csv", "dll", "doc", "docm", "docx", "eml", "exe",
-  "gif", "gz", "htm", "html", "ics", "iso", "jar", "jpeg", "jpg", "js", "json", "jsp", "lnk", "msg",
-  "msi", "pdf", "php", "png", "ppt", "pptx", "rar", "rtf", "scr", "svg", "tar", "txt", "vbs", "wav",
-  "webp", "xls", "xlsm", "xlsx", "xml",
-])
 
 // Calls `found` for each host in a line of prose, in order. The `embedded` ones take most of the
 // time, and are found only with `looks_in_urls`.
@@ -118,9 +108,14 @@ pub fn scan_markup(markup: Str, found: fn(Host)) {
 }
 
 fn scan_word(word: Str, found: fn(Host, Role), looks_in_urls: Bool) {
-  if ipv6_address(word) is some(address) { return found(address, :named) }
+  if ipv6.whole_word(word) is some(address) { return found(address, :named) }
   (before, url) = word.cut_text("://")
-  is_in_path = scan_bare(if url is none { before } else { before.trim_end_chars(letters) }, found)
+  var is_in_path = false
+  bare_host.find(if url is none { before } else { before.trim_end_chars(letters) }, bare => {
+    found(bare.name, :named)
+    is_in_path = bare.has_path
+  })
+
   own_url = if is_in_path { none } else { url }
   if own_url is some(rest) {
     if not before.bytes.ends_with_no_case_ascii("mailto") { scan_user_name(rest, found) }
@@ -157,68 +152,7 @@ fn scan_user_name(after_scheme: Str, found: fn(Host, Role)) {
   authority = after_scheme.trim_start_chars("/").cut_in(ascii_set("/\\?#")).0
   (user_name, some(_)) = authority.cut_last('@') else return
   decoded = user_name.replace("@", " ").percent_decode_lenient().utf8_lossy()
-  _ = scan_bare(decoded, (name, _) => found(name, :decoy))
-}
-
-// As in a Received field. A first group of four digits tells an address from a time.
-fn ipv6_address(word: Str) -> Host? {
-  address = word.trim_chars(ascii_set("[]().,;")).trim_prefix("IPv6:")
-  if address.find(':') == 4 { host.canonical("[{address}]") } else { none }
-}
-
-// Reads an address that's only a part of its word. `text` begins with it, and `before` is any
-// punctuation before that. Also returns what follows it.
-fn split_ipv6_address(before: Str, text: Str) -> (Host, Str)? {
-  size = text.bytes.skip(0, address_bytes)
-  after = text[size..]
-
-  // A dot or a lone colon at its end is the sentence's.
-  run = text[..size].trim_end_chars(".")
-  written = if run.ends_with("::") { run } else { run.trim_suffix(":") }
-
-  // Code such as `Feed::add` has two groups and no digit, or goes on with other letters.
-  if not written.has(':') or after.bytes is ['a'..='z' | 'A'..='Z' | '_', ..] { return none }
-  if written.count(":") <= 2 and not written.bytes.any(byte => byte.is_digit()) { return none }
-  is_set_off =
-    after.bytes is [']', ':', '0'..='9', ..] or (before.ends_with("=") and written.contains("::"))
-  if written.find(':') != 4 and (not is_set_off or written.has('.')) { return none }
-  without_port = written.trim_end_chars(digits).strip_suffix(":") else written.cut('.').0
-  (try (host.canonical("[{written}]") else host.canonical("[{without_port}]")), after)
-}
-
-// Finds hosts that have no scheme. Stops and returns true if one is followed by a path.
-fn scan_bare(word: Str, found: fn(Host, Role)) -> Bool {
-  spaced = word.replace("..", "  ")
-  var rest: Str = spaced, last_run: Str = ""
-  while not rest.is_empty() {
-    (gap, from_name) = unicode.split_prefix_where(rest, char => not is_in_name(char))
-    before = gap.trim_suffix("::")
-    if not continues_groups(last_run, gap)
-        and split_ipv6_address(before, rest[before.size..]) is some((address, after_address)) {
-      found(address, :named)
-      rest = after_address
-      continue
-    }
-
-    (run, after) = unicode.split_prefix_where(from_name, char => is_in_name(char))
-    rest = after
-    last_run = run
-    name = run.trim_chars(ascii_set(".-_"))
-    is_mailbox_name = rest.starts_with("@")
-    if is_mailbox_name or not looks_like_host(name, gap.ends_with("@")) { continue }
-    found(host.canonical(name) else continue, :named)
-    if rest.starts_with("/") or rest.starts_with("?") { return true }
-  }
-
-  false
-}
-
-// The last groups of a longer run, such as a fingerprint or `x2001:0db8::1`, aren't an address.
-fn continues_groups(last_run: Str, gap: Str) -> Bool {
-  not last_run.is_empty()
-    and gap.trim_chars(":").is_empty()
-    and (last_run.trim_chars(address_bytes).is_empty()
-      or last_run.last_bytes(4).to_u64() is not none)
+  bare_host.find(decoded, bare => found(bare.name, :decoy))
 }
 
 // In prose a URL has no clear end, so its host stops at the first punctuation, as in
@@ -232,42 +166,25 @@ fn scan_host(after_scheme: Str, found: fn(Host, Role)) {
   apparent = apparent_host(written)
   if host.canonical(apparent) is some(name) { found(name, :named) }
   if written.bytes.is_ascii() { return }
-  whole = unicode.split_prefix_where(written, char => may_be_in_name(char)).0.cut_text("..").0
+  whole = unicode.split_prefix_where(written, char => browser_keeps(char)).0.cut_text("..").0
   if whole != apparent and host.canonical(whole) is some(name) { found(name, :run_on) }
 }
 
 // The part that a reader would take for the host.
 fn apparent_host(written: Str) -> Str {
   if written.starts_with("[") { return written }
-  short = unicode.split_prefix_where(written, char => is_in_name(char)).0.trim_end_chars(".")
+  short = unicode.split_prefix_where(written, char => is_name_char(char)).0.trim_end_chars(".")
   if short.has('.') { return short.cut_text("..").0 }
-  long = unicode.split_prefix_where(written, char => is_in_name(char) or unicode.is_letter(char)).0
+  long =
+    unicode.split_prefix_where(written, char => is_name_char(char) or unicode.is_letter(char)).0
   long.trim_end_chars(".")
 }
 
-// The wide `<`, `>` and `|` are symbols, but serve as punctuation, and no browser takes them.
-fn may_be_in_name(char: Char) -> Bool {
-  if Int(char) < 128 { return is_in_name(char) }
+// Outside ASCII, a browser keeps symbols and any script's letters in a host. The wide `<`, `>` and
+// `|` are symbols, but serve as punctuation, and no browser takes them.
+fn browser_keeps(char: Char) -> Bool {
+  if Int(char) < 128 { return is_name_char(char) }
   not char.is_space()
     and not unicode.category(char).label.starts_with("P")
     and char is not '＜' | '＞' | '｜' | '\u{fffd}'
-}
-
-fn is_in_name(char: Char) -> Bool {
-  if Int(char) >= 128 { return inert.is_name_letter(char) }
-  char is 'a'..='z' | 'A'..='Z' | '0'..='9' | '.' | '-' | '_'
-}
-
-fn looks_like_host(name: Str, follows_at_sign: Bool) -> Bool {
-  (_, some(ending)) = name.cut_last('.') else return false
-  if ending.to_u64() is not none { return name.count(".") == 3 }
-  lowered = ending.lower_ascii()
-  if follows_at_sign or name.bytes.starts_with_no_case_ascii("www.") { return true }
-  if lowered.starts_with("xn--") or lowered is "com" | "net" | "org" { return true }
-
-  // A capital suggests a missing space, as in `Mr.Smith`.
-  if file_extensions.has(lowered) { return false }
-  [first, second, ..] = ending.first_chars(2).char_list() else return false
-  not (unicode.is_upper(first) and unicode.is_lower(second))
-    and not ending.bytes.any(byte => byte.is_digit() or byte is '-' | '_')
 }

@@ -3,6 +3,7 @@
 import addr
 import unicode
 import ./inert
+import ./mailto
 import ./punycode
 
 // The limits of DNS.
@@ -96,7 +97,7 @@ pub fn destination(target: Str, base_scheme: Str? = none) -> Destination {
   if (scheme is none or scheme == base_scheme) and not has_slashes { return :relative }
   written = match (scheme else "http") {
     "http" | "https" | "ftp" | "ws" | "wss" => authority(rest)
-    "mailto" => mail_domain(rest) else return :nowhere
+    mailto.scheme => mailto.first_domain(rest) else return :nowhere
     "javascript" | "vbscript" | "data" => return :nowhere
     else => if has_slashes { authority(rest) } else { return :nowhere }
   }
@@ -117,9 +118,3 @@ pub fn clean_target(target: Str) -> Text {
 }
 
 const spaces_and_controls = ascii_set_where(byte => byte <= ' ')
-
-// The domain of the first recipient.
-fn mail_domain(recipients: Str) -> Text? {
-  decoded = recipients.cut('?').0.percent_decode_lenient().utf8_lossy()
-  "{(try decoded.cut(',').0.cut_last('@').1).trim_chars(ascii_set(" >"))}"
-}

@@ -87,7 +87,10 @@ fn Writer.start(edit self, tag: html.Tag) {
   @in_code = tag.name is "script" | "style" and not (tag.foreign and tag.is_self_closing)
   for (name, value) in tag.attributes {
     if name.starts_with("xmlns") or data_url.is_file(value) { continue }
-    if name is "href" | "src" | "action" | "formaction" { @scan_target(value) }
+    if name is "href" | "src" | "action" | "formaction" {
+      mentions.scan_target(value, found => @page.hosts.add(found))
+    }
+
     @scan_markup(value)
   }
 
@@ -224,14 +227,6 @@ fn Writer.add_target(edit self, target: Str) {
       "<{host.clean_target(target)}>"
     }
   )
-}
-
-fn Writer.scan_target(edit self, target: Str) {
-  if host.destination(target) is :host(found) { @page.hosts.add(found) }
-  cleaned = host.clean_target(target)
-  if cleaned.bytes.starts_with_no_case_ascii("mailto:") {
-    mentions.scan_recipients(data_url.without_files(cleaned), found => @page.hosts.add(found))
-  }
 }
 
 fn Writer.scan_markup(edit self, text: Str) {

@@ -1,9 +1,11 @@
 // Finds the hosts that a text mentions. Nothing here affects whether a link is disabled.
 import unicode
 import ./bare_host
+import ./data_url
 import ./host { Host, is_name_char }
 import ./inert
 import ./ipv6
+import ./mailto
 
 // A host is `named` if a reader would take the text to be about it, and `embedded` if it's inside
 // another URL, as a redirect's target or a `cc` recipient is. A `decoy` is a URL's user name that
@@ -102,9 +104,16 @@ pub fn scan_markup(markup: Str, found: fn(Host)) {
 
     // Anywhere else, two slashes are in a path or begin a comment.
     if before.trim_end().bytes is not [] | [.., '"' | '\'' | '(' | '=' | ','] { continue }
-    if after.starts_with("/") { continue }
-    scan_host(after, (name, _) => if name.has('.') { found(name) })
+    if not after.starts_with("/") { scan_dotted_host(after, found) }
   }
+}
+
+// Calls `found` for the host that a link leads to, and for those of all its recipients if it's
+// mail.
+pub fn scan_target(target: Str, found: fn(Host)) {
+  if host.destination(target) is :host(name) { found(name) }
+  cleaned = host.clean_target(target)
+  if mailto.is_link(cleaned) { scan_recipients(data_url.without_files(cleaned), found) }
 }
 
 fn scan_word(word: Str, found: fn(Host, Role), looks_in_urls: Bool) {
@@ -118,7 +127,7 @@ fn scan_word(word: Str, found: fn(Host, Role), looks_in_urls: Bool) {
 
   own_url = if is_in_path { none } else { url }
   if own_url is some(rest) {
-    if not before.bytes.ends_with_no_case_ascii("mailto") { scan_user_name(rest, found) }
+    if not before.bytes.ends_with_no_case_ascii(mailto.scheme) { scan_user_name(rest, found) }
     scan_host(rest, found)
   }
 
@@ -129,23 +138,13 @@ fn scan_word(word: Str, found: fn(Host, Role), looks_in_urls: Bool) {
   }
 }
 
-// Calls `found` for the host of each recipient of a `mailto:` link, those of copies included.
-pub fn scan_recipients(link: Str, found: fn(Host)) {
-  lowered = link.lower_ascii()
-  (first, query) = (lowered.cut_text("mailto:").1 else return).cut('?')
-  scan_mailboxes(first, found)
-  for field in (query else "").split_in(ascii_set("?&")) {
-    // A page's source writes `&` as `&amp;`.
-    (name, some(value)) = field.trim_prefix("amp;").cut('=') else continue
-    if name is "to" | "cc" | "bcc" { scan_mailboxes(value, found) }
-  }
+fn scan_recipients(text: Str, found: fn(Host)) {
+  mailto.find_domains(text, domain => scan_dotted_host(domain, found))
 }
 
-fn scan_mailboxes(escaped: Str, found: fn(Host)) {
-  decoded = escaped.percent_decode_lenient().utf8_lossy()
-  for domain in (decoded.cut('@').1 else return).split('@') {
-    scan_host(domain, (name, _) => if name.has('.') { found(name) })
-  }
+// Where there's no scheme, only a name with a dot counts.
+fn scan_dotted_host(text: Str, found: fn(Host)) {
+  scan_host(text, (name, _) => if name.has('.') { found(name) })
 }
 
 fn scan_user_name(after_scheme: Str, found: fn(Host, Role)) {

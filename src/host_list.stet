@@ -36,7 +36,7 @@ pub spec fn HostList.covers(self, names: Set<Host>) -> Bool {
 }
 
 pub fn HostList.add_from_prose(edit self, line: Str) {
-  mentions.scan(line, (name, role) => if role is not :decoy { @add(name) })
+  mentions.find_in_prose(line, (name, role) => if role is not :decoy { @add(name) })
 }
 
 pub fn HostList.write(self, edit output: inert.Output) {

@@ -65,11 +65,11 @@ fn render_for(source: Str, reader: Reader) -> Page {
     match token {
       :start(tag) => writer.start(tag)
       :end(name) => writer.end(name)
-      :text(text) => if writer.in_code { writer.scan_markup(text) } else { writer.add_text(text) }
+      :text(text) => if writer.in_code { writer.add_hosts_in(text) } else { writer.add_text(text) }
 
       // Outlook acts on the markup in some comments.
       :comment(text) => if not text.bytes.starts_with_no_case_ascii("doctype") {
-        writer.scan_markup(text)
+        writer.add_hosts_in(text)
       }
     }
   })
@@ -88,10 +88,10 @@ fn Writer.start(edit self, tag: html.Tag) {
   for (name, value) in tag.attributes {
     if name.starts_with("xmlns") or data_url.is_file(value) { continue }
     if name is "href" | "src" | "action" | "formaction" {
-      mentions.scan_target(value, found => @page.hosts.add(found))
+      mentions.find_in_target(value, found => @page.hosts.add(found))
     }
 
-    @scan_markup(value)
+    @add_hosts_in(value)
   }
 
   if not (@anchors.is_empty() and @buttons.is_empty() and @shapes.is_empty()) {
@@ -229,10 +229,10 @@ fn Writer.add_target(edit self, target: Str) {
   )
 }
 
-fn Writer.scan_markup(edit self, text: Str) {
+fn Writer.add_hosts_in(edit self, text: Str) {
   // A browser's reading has scanned it all, comments included.
   if @reader is :outlook { return }
-  mentions.scan_markup(data_url.without_files(text), found => @page.hosts.add(found))
+  mentions.find_in_markup(data_url.without_files(text), found => @page.hosts.add(found))
 }
 
 fn Writer.add_text(edit self, text: Str, seen: Visibility = :shown) {

@@ -1,4 +1,7 @@
 // Finds the hosts that a text mentions. Nothing here affects whether a link is disabled.
+//
+// A `find_` function searches text for any number of hosts. A `read_` one takes text that begins
+// with one host.
 import unicode
 import ./bare_host
 import ./data_url
@@ -25,20 +28,20 @@ const letters = ascii_set_where(byte => byte is 'a'..='z' | 'A'..='Z')
 
 // Calls `found` for each host in a line of prose, in order. The `embedded` ones take most of the
 // time, and are found only with `looks_in_urls`.
-pub fn scan(line: Str, found: fn(Host, Role), looks_in_urls: Bool = true) {
+pub fn find_in_prose(line: Str, found: fn(Host, Role), looks_in_urls: Bool = true) {
   // Someone who complains has often disabled the link already.
   text = inert.tidy(line).replace("[.]", ".").replace("[:]", ":").replace("[://]", "://")
   var rest: Str = text
   while not rest.is_empty() {
     (word, after) = rest.cut_in(ascii_set(" \t<>\""))
-    if word.has('.') or word.has(':') { scan_word(word, found, looks_in_urls) }
+    if word.has('.') or word.has(':') { find_in_word(word, found, looks_in_urls) }
     rest = after else ""
   }
 }
 
 pub fn named_in(line: Str) -> List<Host> {
   var hosts = List<Host>()
-  scan(line, (name, role) => if role is :named { hosts.push(name) })
+  find_in_prose(line, (name, role) => if role is :named { hosts.push(name) })
   hosts
 }
 
@@ -54,7 +57,7 @@ pub fn named_in_wording(wording: Str) -> List<Host> {
   for word in plain.words() {
     ending = word.trim_end_chars(".").cut_last('.').1 else ""
     ignores_case = ending.bytes.skip(0, letters) <= max_short_ending or word.has('/')
-    scan(
+    find_in_prose(
       if ignores_case { word.lower_ascii() } else { word },
       (name, role) => if role is :named | :decoy { hosts.push(name) },
       looks_in_urls: false,
@@ -75,48 +78,48 @@ fn plain_form(char: Char) -> Char {
 }
 
 // Calls `found` for the host of each full URL, and ignores other names. It suits code and markup.
-fn scan_urls(text: Str, found: fn(Host)) {
+fn find_after_schemes(text: Str, found: fn(Host)) {
   var rest = text
   while rest.cut_text("://").1 is some(after) {
-    scan_host(after, (name, _) => found(name))
+    read_url_host(after, (name, _) => found(name))
     rest = after
   }
 }
 
-// Like `scan_urls`, but also looks under the escapes in a URL's path and query.
-fn scan_embedded(url: Str, found: fn(Host)) {
+// Like `find_after_schemes`, but also looks under the escapes in a URL's path and query.
+fn find_under_escapes(url: Str, found: fn(Host)) {
   var text = "{url}"
-  scan_urls(text, found)
+  find_after_schemes(text, found)
   for _ in 0..max_escape_layers {
     if not text.has('%') { return }
     text = text.percent_decode_lenient().utf8_lossy()
-    scan_urls(text, found)
+    find_after_schemes(text, found)
   }
 }
 
-// Like `scan_embedded`, but also finds `//host`, and the slashes that scripts and JSON escape.
-pub fn scan_markup(markup: Str, found: fn(Host)) {
+// Like `find_under_escapes`, but also finds `//host`, and the slashes that scripts and JSON escape.
+pub fn find_in_markup(markup: Str, found: fn(Host)) {
   text = markup.replace(`\/`, "/")
-  scan_embedded(text, found)
+  find_under_escapes(text, found)
   var rest: Str = text
   while rest.cut_text("//") is (before, some(after)) {
     rest = after
 
     // Anywhere else, two slashes are in a path or begin a comment.
     if before.trim_end().bytes is not [] | [.., '"' | '\'' | '(' | '=' | ','] { continue }
-    if not after.starts_with("/") { scan_dotted_host(after, found) }
+    if not after.starts_with("/") { read_dotted_host(after, found) }
   }
 }
 
 // Calls `found` for the host that a link leads to, and for those of all its recipients if it's
 // mail.
-pub fn scan_target(target: Str, found: fn(Host)) {
+pub fn find_in_target(target: Str, found: fn(Host)) {
   if host.destination(target) is :host(name) { found(name) }
   cleaned = host.clean_target(target)
-  if mailto.is_link(cleaned) { scan_recipients(data_url.without_files(cleaned), found) }
+  if mailto.is_link(cleaned) { find_recipients(data_url.without_files(cleaned), found) }
 }
 
-fn scan_word(word: Str, found: fn(Host, Role), looks_in_urls: Bool) {
+fn find_in_word(word: Str, found: fn(Host, Role), looks_in_urls: Bool) {
   if ipv6.whole_word(word) is some(address) { return found(address, :named) }
   (before, url) = word.cut_text("://")
   var is_in_path = false
@@ -127,27 +130,28 @@ fn scan_word(word: Str, found: fn(Host, Role), looks_in_urls: Bool) {
 
   own_url = if is_in_path { none } else { url }
   if own_url is some(rest) {
-    if not before.bytes.ends_with_no_case_ascii(mailto.scheme) { scan_user_name(rest, found) }
-    scan_host(rest, found)
+    if not before.bytes.ends_with_no_case_ascii(mailto.scheme) { find_decoys(rest, found) }
+    read_url_host(rest, found)
   }
 
   if not looks_in_urls { return }
-  if word.has(':') { scan_recipients(word, name => found(name, :embedded)) }
+  if word.has(':') { find_recipients(word, name => found(name, :embedded)) }
   if is_in_path or url is not none {
-    scan_embedded(own_url else word, name => found(name, :embedded))
+    find_under_escapes(own_url else word, name => found(name, :embedded))
   }
 }
 
-fn scan_recipients(text: Str, found: fn(Host)) {
-  mailto.find_domains(text, domain => scan_dotted_host(domain, found))
+fn find_recipients(text: Str, found: fn(Host)) {
+  mailto.find_domains(text, domain => read_dotted_host(domain, found))
 }
 
 // Where there's no scheme, only a name with a dot counts.
-fn scan_dotted_host(text: Str, found: fn(Host)) {
-  scan_host(text, (name, _) => if name.has('.') { found(name) })
+fn read_dotted_host(text: Str, found: fn(Host)) {
+  read_url_host(text, (name, _) => if name.has('.') { found(name) })
 }
 
-fn scan_user_name(after_scheme: Str, found: fn(Host, Role)) {
+// The hosts that a URL's user name looks like.
+fn find_decoys(after_scheme: Str, found: fn(Host, Role)) {
   authority = after_scheme.trim_start_chars("/").cut_in(ascii_set("/\\?#")).0
   (user_name, some(_)) = authority.cut_last('@') else return
   decoded = user_name.replace("@", " ").percent_decode_lenient().utf8_lossy()
@@ -157,7 +161,7 @@ fn scan_user_name(after_scheme: Str, found: fn(Host, Role)) {
 // In prose a URL has no clear end, so its host stops at the first punctuation, as in
 // `(http://a.b)`. Other letters and symbols may be the host's or the sentence's, so it's read both
 // ways.
-fn scan_host(after_scheme: Str, found: fn(Host, Role)) {
+fn read_url_host(after_scheme: Str, found: fn(Host, Role)) {
   // Stopping at a slash too keeps a long run of URLs from being read once for each.
   first_segment = after_scheme.trim_start_chars("/").cut_in(ascii_set("/ \t\r\n<>\"")).0
   authority = host.authority(first_segment)

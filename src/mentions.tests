@@ -2,7 +2,7 @@ import ./mail { hosts_of, notes_on }
 
 fn embedded_in(line: Str) -> List<Host> {
   var hosts = List<Host>()
-  scan(line, (name, role) => if role is :embedded { hosts.push(name) })
+  find_in_prose(line, (name, role) => if role is :embedded { hosts.push(name) })
   hosts
 }
 

@@ -6,7 +6,7 @@ import ./data_url
 import ./forms { Forms }
 import ./host { Host }
 import ./mentions
-import ./open_links { Ended, OpenLinks, is_in_tables_only }
+import ./open_links { Ended, OpenLinks, Role, is_in_tables_only }
 import ./reader { Reader, may_differ_in_outlook }
 import ./visibility { Sheet, Visibility }
 
@@ -20,16 +20,18 @@ pub data Page {
 // `wordings` has each way that a reader might see it.
 pub data Link { target: Text, wordings: List<Text> }
 
+// Text inside links of two kinds is the wording of both. `Writer.role_of` says what begins each.
+type LinkKind = anchor | button | shape
+
+// Where a link leads. A `shown_url` is written out after its wording.
+type Target = shown_url(Text) | url(Text) | form(forms.Target)
+
 type Writer {
   reader: Reader,
   sheet: Sheet,
   page: Page = Page {},
   forms: Forms = Forms.new(),
-
-  // Text inside links of two kinds is the wording of both.
-  anchors: OpenLinks<Text> = OpenLinks.new(),
-  buttons: OpenLinks<forms.Target> = OpenLinks.new(),
-  shapes: OpenLinks<Text> = OpenLinks.new(),
+  open_links: List<OpenLinks<Target>> = LinkKind.all.map(_ => OpenLinks.new()),  // by kind
 
   // By tag name, whether the gap around each open block can be seen.
   open_blocks: Map<Text, List<Visibility>> = Map(),
@@ -74,9 +76,9 @@ fn render_for(source: Str, reader: Reader) -> Page {
     }
   })
 
-  while writer.anchors.end_innermost() is some(ended) { writer.add_anchor(ended) }
-  while writer.buttons.end_innermost() is some(ended) { writer.add_button(ended) }
-  while writer.shapes.end_innermost() is some(ended) { writer.add_link(ended) }
+  for kind in LinkKind.all {
+    while writer.open_links[Int(kind)].end_innermost() is some(ended) { writer.add_link(ended) }
+  }
 
   // Outlook submits no forms.
   if reader is :browser { writer.page.links.append(writer.forms.links()) }
@@ -94,15 +96,17 @@ fn Writer.start(edit self, tag: html.Tag) {
     @add_hosts_in(value)
   }
 
-  if not (@anchors.is_empty() and @buttons.is_empty() and @shapes.is_empty()) {
+  if @open_links.any(links => not links.is_empty()) {
     seen = @sheet.visibility(tag)
-    @anchors.start_element(tag.name, seen)
-    @buttons.start_element(tag.name, seen)
-    @shapes.start_element(tag.name, seen)
+    for edit links in @open_links { links.start_element(tag.name, seen) }
   }
 
   @start_block(tag)
-  @start_links(tag)
+  for kind in LinkKind.all {
+    role = @role_of(tag, kind)
+    if @open_links[Int(kind)].start_tag(tag.name, role) is some(ended) { @add_link(ended) }
+  }
+
   match tag.name {
     "br" => {
       @page.text.add("\n")
@@ -137,15 +141,14 @@ fn Writer.start(edit self, tag: html.Tag) {
 
 fn Writer.end(edit self, name: Str) {
   @in_code = false
-  if @anchors.end_tag(name) is some(ended) { @add_anchor(ended) }
-  if @buttons.end_tag(name) is some(ended) { @add_button(ended) }
-  if @shapes.end_tag(name) is some(ended) { @add_link(ended) }
+  for kind in LinkKind.all {
+    if @open_links[Int(kind)].end_tag(name) is some(ended) { @add_link(ended) }
+  }
+
   if name == "form" { @forms.end() }
   if name == "pre" { @in_pre = false }
   @end_block(name)
-  @anchors.end_element(name)
-  @buttons.end_element(name)
-  @shapes.end_element(name)
+  for edit links in @open_links { links.end_element(name) }
 }
 
 // A browser ignores a table's rows and cells outside one, and puts SVG's text wherever it's told
@@ -167,48 +170,35 @@ fn Writer.end_block(edit self, name: Str) {
 }
 
 fn Writer.add_wording(edit self, text: Str, seen: Visibility = :shown) {
-  @anchors.add_wording(text, seen)
-  @buttons.add_wording(text, seen)
-  @shapes.add_wording(text, seen)
+  for edit links in @open_links { links.add_wording(text, seen) }
+}
+
+fn Writer.role_of(self, tag: html.Tag, kind: LinkKind) -> Role<Target> {
+  match kind {
+    :anchor => if tag.name == "a" {
+      return :link(link_target(tag).map(url => Target.shown_url(url)))
+    }
+    :button => if tag.name == "button" {
+      return :link(@forms.target_of(tag).map(form => Target.form(form)))
+    }
+    :shape => if @reader is :outlook and tag.name.starts_with("v:") and not tag.is_self_closing {
+      return :nested_link(link_target(tag).map(url => Target.url(url)))
+    }
+  }
+
+  :other
 }
 
 // SVG has a name of its own for the target.
 fn link_target(tag: html.Tag) -> Text? { "{try (tag.get("href") else tag.get("xlink:href"))}" }
 
-fn Writer.start_links(edit self, tag: html.Tag) {
-  anchor = if tag.name == "a" {
-    @anchors.start_link(tag.name, link_target(tag))
-  } else {
-    @anchors.start_tag(tag.name)
-  }
-
-  if anchor is some(ended) { @add_anchor(ended) }
-  button = if tag.name == "button" {
-    @buttons.start_link(tag.name, @forms.target_of(tag))
-  } else {
-    @buttons.start_tag(tag.name)
-  }
-
-  if button is some(ended) { @add_button(ended) }
-  if @reader is :outlook and tag.name.starts_with("v:") and not tag.is_self_closing {
-    @shapes.start_nested(tag.name, link_target(tag))
-  } else if @shapes.start_tag(tag.name) is some(ended) {
-    @add_link(ended)
-  }
-}
-
-fn Writer.add_anchor(edit self, take anchor: Ended<Text>) {
-  @add_target(anchor.target)
-  @add_link(anchor)
-}
-
-fn Writer.add_link(edit self, take link: Ended<Text>) {
+fn Writer.add_link(edit self, take link: Ended<Target>) {
   Ended { target, wordings } = take link
-  @page.links.push(Link { target, wordings })
-}
-
-fn Writer.add_button(edit self, button: Ended<forms.Target>) {
-  @forms.add_label(button.target, button.wordings.join(" "))
+  if target is :shown_url(url) { @add_target(url) }
+  match take target {
+    :shown_url(url) | :url(url) => @page.links.push(Link { target: url, wordings })
+    :form(form) => @forms.add_label(form, wordings.join(" "))
+  }
 }
 
 fn Writer.add_labeled_target(edit self, label: Str, target: Str?) {

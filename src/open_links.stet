@@ -10,6 +10,9 @@ type OpenLink<T> { tag_name: Text, target: T, wording: Wording, scopes: List<Tex
 
 pub data Ended<T> { target: T, wordings: List<Text> }
 
+// What a start tag is to links of this kind. Its target is none if it leads nowhere.
+pub type Role<T> = link(T?) | nested_link(T?) | other
+
 // A browser lets no tag inside one of these end a link that's around it.
 fn is_scope(tag_name: Str) -> Bool {
   tag_name is "table" | "object" | "marquee" | "applet" | "template"
@@ -33,8 +36,20 @@ pub fn OpenLinks.add_wording(edit self, text: Str, visibility: Visibility) {
   if edit @links.last() is some(link) { link.wording.add(text, visibility) }
 }
 
-// Takes a tag of the links' own kind. It ends the link before it, even if it leads nowhere itself.
-pub fn OpenLinks.start_link(edit self, tag_name: Str, take target: T?) -> Ended<T>? {
+// Returns any link that the tag ends.
+pub fn OpenLinks.start_tag(edit self, name: Str, take role: Role<T>) -> Ended<T>? {
+  match take role {
+    :link(target) => @start_link(name, target)
+    :nested_link(target) => {
+      @start_nested(name, target)
+      none
+    }
+    :other => @start_other(name)
+  }
+}
+
+// A tag of the links' own kind ends the link before it, even if it leads nowhere itself.
+fn OpenLinks.start_link(edit self, tag_name: Str, take target: T?) -> Ended<T>? {
   ended = @end_unless_in_scope()
   if take target is some(found) {
     @links.push(OpenLink { tag_name, target: found, wording: Wording.new() })
@@ -44,7 +59,7 @@ pub fn OpenLinks.start_link(edit self, tag_name: Str, take target: T?) -> Ended<
 }
 
 // Like `start_link`, for an element that nests inside the link before it.
-pub fn OpenLinks.start_nested(edit self, tag_name: Str, take target: T?) {
+fn OpenLinks.start_nested(edit self, tag_name: Str, take target: T?) {
   if edit @links.last() is some(link) and (target is not none or link.tag_name == tag_name) {
     link.scopes.push(tag_name)
   }
@@ -52,8 +67,7 @@ pub fn OpenLinks.start_nested(edit self, tag_name: Str, take target: T?) {
   if target is not none { _ = @start_link(tag_name, target) }
 }
 
-// Takes any other start tag.
-pub fn OpenLinks.start_tag(edit self, name: Str) -> Ended<T>? {
+fn OpenLinks.start_other(edit self, name: Str) -> Ended<T>? {
   if is_scope(name) and edit @links.last() is some(link) { link.scopes.push(name) }
   if is_in_tables_only(name) and @is_inside("table") { @end_unless_in_scope() } else { none }
 }

@@ -30,14 +30,14 @@ pub fn find(word: Str, found: fn(BareHost)) {
 }
 
 // Moves on only if there's an IPv6 address.
-fn Cursor.take_address(edit self, gap: Str) -> BareHost? {
+inline fn Cursor.take_address(edit self, gap: Str) -> BareHost? {
   (address, after) = try ipv6.split_off(@rest, gap, @last_run)
   @rest = after
   BareHost { name: address }
 }
 
 // Moves past the next run, whether or not it's a host.
-fn Cursor.take_name(edit self, gap: Str) -> BareHost? {
+inline fn Cursor.take_name(edit self, gap: Str) -> BareHost? {
   (run, after) = unicode.split_prefix_where(@rest[gap.size..], char => is_name_char(char))
   @rest = after
   @last_run = run

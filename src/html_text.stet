@@ -1,5 +1,6 @@
 // Turns an HTML part into plain text, with each link's target written out after its wording.
 // Text that a style would hide is shown too, since it's evidence.
+import arrays
 import html
 import html/appearance
 import ./data_url
@@ -31,7 +32,10 @@ type Writer {
   sheet: Sheet,
   page: Page = Page {},
   forms: Forms = Forms.new(),
-  open_links: List<OpenLinks<Target>> = LinkKind.all.map(_ => OpenLinks.new()),  // by kind
+
+  // One for each kind, in order.
+  open_links: [OpenLinks<Target>; LinkKind.all.size] =
+    arrays.map(LinkKind.all, _ => OpenLinks.new()),
 
   // By tag name, whether the gap around each open block can be seen.
   open_blocks: Map<Text, List<Visibility>> = Map(),

@@ -65,7 +65,7 @@ pub fn is_base64(line: Str) -> Bool { is_encoded(line, base64_bytes) }
 // A URL may escape Base64's punctuation, as in `%2B`. Anywhere else, a line with a `%` is text.
 pub fn is_url_base64(line: Str) -> Bool { is_encoded(line, url_base64_bytes) }
 
-fn is_encoded(line: Str, alphabet: AsciiSet) -> Bool {
+inline fn is_encoded(line: Str, alphabet: AsciiSet) -> Bool {
   not line.is_empty() and line.trim_chars(alphabet).is_empty() and not is_ruled(line)
 }
 
@@ -87,7 +87,7 @@ pub fn is_usual_field(line: Str) -> Bool {
 // Returns the name, which may be empty or a URL's scheme, and all that follows its colon.
 pub fn split_usual_field(line: Str) -> (Str, Str)? { split_field(line, usual_name_bytes) }
 
-fn split_field(line: Str, name_bytes: AsciiSet) -> (Str, Str)? {
+inline fn split_field(line: Str, name_bytes: AsciiSet) -> (Str, Str)? {
   name = line[..line.bytes.skip(0, name_bytes)]
   (name, try line[name.size..].trim_start().strip_prefix(":"))
 }

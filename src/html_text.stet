@@ -1,6 +1,5 @@
 // Turns an HTML part into plain text, with each link's target written out after its wording.
 // Text that a style would hide is shown too, since it's evidence.
-import arrays
 import html
 import html/appearance
 import ./data_url
@@ -34,8 +33,7 @@ type Writer {
   forms: Forms = Forms.new(),
 
   // One for each kind, in order.
-  open_links: [OpenLinks<Target>; LinkKind.all.size] =
-    arrays.map(LinkKind.all, _ => OpenLinks.new()),
+  open_links: [OpenLinks<Target>; LinkKind.all.size] = [OpenLinks.new(); LinkKind.all.size],
 
   // By tag name, whether the gap around each open block can be seen.
   open_blocks: Map<Text, List<Visibility>> = Map(),
